@@ -1,0 +1,17 @@
+# Notes
+
+## Open questions about the spec
+- **Which side of the threshold is a square on?** It can hold readings from both sides, so its mean decides. A mean that equals the threshold isn't weak.
+- **What does "agree best" measure?** The gap between the lowest and the highest reading that the parent would hold. A tie goes to the smaller parent.
+- **Which squares are neighbors?** Roads leave most of a map empty, so a square often has no sibling. The parent is therefore the smallest square that holds two or more, however far up that is.
+- **When does space run short?** When a reading needs one square more than the capacity. Merging then goes on until an eighth of the table is free, so it may cross the threshold somewhat before the very last slot would force it to.
+- **What deserves another drive?** A square with readings on both sides of the threshold, or with fewer readings than the caller asks for.
+
+## Rules that must always hold
+1. Every reading that was accepted is counted in exactly one square, the one that covers the place where it was taken. A refused reading changes nothing.
+2. Squares never overlap.
+3. Merging loses nothing from the count, the sum, the minimum or the maximum.
+4. A weak square is merged with a good one only when no other merge is available.
+5. Nothing is merged while there's room, and then the squares that agree best go first.
+6. The logger's memory never grows, and no reading is turned away for lack of room.
+7. Every weak square is listed in exactly one weak stretch.
