@@ -1,0 +1,31 @@
+import random
+
+fn row_at(x: Int, y: Int, level: Level) -> Row {
+  Row { key: key.ancestor(key.of_point(x, y), level), tally: tally.single(-90) }
+}
+
+test "a point is found in a square of any size, but a square isn't found in a smaller one" {
+  var store = Store(3)
+  store.insert(row_at(0, 0, 3))
+  store.insert(row_at(8, 0, 0))
+  store.insert(row_at(1 << 30, 0, 30))
+  expect store.find_cover(key.of_point(7, 7)) == 0
+  expect store.find_cover(key.of_point(8, 0)) == 1
+  expect store.find_cover(key.of_point(key.map_side - 1, 5)) == 2
+  expect store.find_cover(key.of_point(9, 0)) is none
+  expect store.find_cover(row_at(8, 0, 1).key) is none
+}
+
+// These sizes give full groups, searches that wrap around, and equal tags.
+test "a full table finds each of its squares, and no other" (seed: u32) {
+  var rng = random.new(seed)
+  capacity = [1, 4, 9, 14, 300][rng.below(5)]
+  ys = List.filled_by(capacity + 1, _ => rng.below(1 << 20))
+  var store = Store(capacity)
+  for x, y in ys { store.insert(row_at(x, y, 0)) }
+
+  for x, y in ys {
+    expect store.find_cover(key.of_point(x, y)) == x
+    expect store.find_cover(key.of_point(x, y + 1)) is none
+  }
+}

@@ -1,0 +1,16 @@
+test "a tally has the count, sum and extremes of its readings" (first: Signal, rest: List<Signal>) {
+  var tally = single(first)
+  for signal in rest { tally = tally.plus(single(signal)) }
+
+  all = [first] + rest
+  expect tally.count == all.size and tally.sum == all.sum(signal => Int(signal))
+  expect tally.min == all.min() and tally.max == all.max()
+}
+
+test "a mean is weak only if it's below the threshold, however slightly" {
+  level = single(-101).plus(single(-99))
+  expect level.mean() == -100.0 and not level.is_weak(-100)
+  expect level.plus(single(-101)).is_weak(-100)
+}
+
+expect single(-32768).plus(single(32767)).spread() == 65535
