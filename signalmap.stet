@@ -1,9 +1,11 @@
 // A map of signal strength that fits in a fixed amount of memory.
 //
-// Each reading is counted in the square that covers the place where it was taken.
+// Each reading is counted in the square that covers the place where it was taken. When there
+// are too many squares, the neighbors that agree best are merged into their parent.
 
 pub module
 
+import ./coarsen
 import ./key { Coordinate }
 import ./store { Row, Store }
 import ./tally
@@ -48,6 +50,8 @@ pub type SignalMap {
   pub readonly reading_count: u32,
   smallest_level: key.Level,
   store: Store,
+  // A number for each row, which means nothing between calls.
+  scratch: List<u32>,
 }
 
 // Makes an empty map, and allocates all of its memory. New squares have sides of smallest_side.
@@ -58,10 +62,12 @@ pub fn SignalMap.new(capacity: Capacity, weak_below: Signal, smallest_side: Side
     reading_count: 0,
     smallest_level: smallest_side.trailing_zeros(),
     store: Store(capacity),
+    scratch: List.filled(capacity + 1, u32(0)),
   }
 }
 
-// Counts a reading in the square that covers (x, y), and adds that square if there's none.
+// Counts a reading in the square that covers (x, y), and adds that square if there's none. If that
+// makes too many squares, it merges some.
 pub fn SignalMap.record(edit self, x: Int, y: Int, signal: Int) fails Refusal {
   claim never allocates
   claim fails
@@ -80,7 +86,14 @@ pub fn SignalMap.record(edit self, x: Int, y: Int, signal: Int) fails Refusal {
     @store.add_to(row, reading)
   } else {
     @store.insert(Row { key: key.ancestor(point, @smallest_level), tally: reading })
+    if @store.size > @capacity { @make_room() }
   }
+}
+
+// Frees an eighth of the table. This visits every square, so it has to make room for many readings.
+fn SignalMap.make_room(edit self) {
+  wanted = 1 + @capacity / 8
+  @store.rewrite((edit rows) => coarsen.free_rows(edit rows, wanted, @weak_below, edit @scratch))
 }
 
 // Returns the square that covers a point, if there is one.

@@ -49,3 +49,62 @@ test "each_square stops at its closure's first failure" {
 
   expect visits == 2
 }
+
+// Records readings of (x, y, signal), where weak means below -100.
+fn map_of(capacity: Capacity, readings: [(Int, Int, Int)]) -> SignalMap {
+  var map = SignalMap(capacity, weak_below: -100)
+  for (x, y, signal) in readings { map.record(x, y, signal) }
+  map
+}
+
+fn outlines(map: SignalMap) -> List<(Int, Int, Int)> {
+  map.squares().map(square => (square.x, square.y, square.side))
+}
+
+test "nothing is merged while there's room" {
+  map = map_of(2, [(0, 0, -80), (1, 0, -80), (1, 0, -80)])
+  expect outlines(map) == [(0, 0, 1), (1, 0, 1)]
+}
+
+test "the neighbors that agree best are merged, and their totals are kept" {
+  map = map_of(3, [(0, 0, -80), (1, 0, -70), (4, 0, -81), (7, 2, -83)])
+  expect outlines(map) == [(0, 0, 1), (1, 0, 1), (4, 0, 4)]
+  readings = map.at(5, 3)?.readings else panic("no square")
+  expect (readings.count, readings.sum, readings.min, readings.max) == (2, -164, -83, -81)
+}
+
+test "of two merges that agree equally, the smaller is made" {
+  map = map_of(3, [(0, 0, -80), (3, 0, -80), (4, 0, -70), (5, 0, -70)])
+  expect outlines(map) == [(0, 0, 1), (3, 0, 1), (4, 0, 2)]
+}
+
+test "the worst merge on one side comes before the best across the threshold" {
+  map = map_of(3, [(0, 0, -100), (1, 0, -101), (4, 0, -100), (5, 0, 32767)])
+  expect outlines(map) == [(0, 0, 1), (1, 0, 1), (4, 0, 2)]
+}
+
+test "a weak reading that overflows the table isn't swallowed by its good neighbors" {
+  map = map_of(4, [(0, 0, -80), (1, 0, -80), (4, 0, -60), (5, 0, -90), (0, 1, -120)])
+  expect outlines(map) == [(0, 0, 1), (1, 0, 1), (4, 0, 2), (0, 1, 1)]
+}
+
+test "the threshold is crossed when there's no other way, by the pair that agrees best" {
+  map = map_of(3, [(0, 0, -80), (1, 0, -120), (4, 0, -99), (5, 0, -102)])
+  expect outlines(map) == [(0, 0, 1), (1, 0, 1), (4, 0, 2)]
+}
+
+test "a table of one square grows it to the whole map" {
+  map = map_of(1, [(0, 0, -32768), (map_side - 1, map_side - 1, 32767), (9, 9, 0)])
+  expect outlines(map) == [(0, 0, map_side)] and map.at(5, 5)?.readings.count == 3
+}
+
+test "when every merge is alike, no more are made than are needed" {
+  var map = SignalMap(255, weak_below: -100), is_checkered = each(false, true)
+  for y in 0..16 {
+    for x in 0..16 {
+      map.record(x, y, if is_checkered and (x + y) % 2 == 0 { -110 } else { -80 })
+    }
+  }
+
+  expect map.square_count() == 256 - 33  // It wants 32 rows, and each merge frees 3.
+}

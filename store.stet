@@ -5,6 +5,7 @@
 // usually shows that a key is absent. That's the common case, since finding a point means trying
 // each size of square.
 
+import sorted
 import ./key { Key, Level }
 import ./tally { Tally }
 
@@ -65,6 +66,16 @@ pub fn Store.insert(edit self, row: Row) {
   @rows[@size] = row
   @index(@size)
   @size += 1
+}
+
+// Lends out the rows in Z order. `merge` returns how many to keep, and leaves those at the front.
+pub fn Store.rewrite(edit self, merge: fn(edit [Row]) -> Size) {
+  sorted.sort_unstable(edit @rows[..@size], (a, b) => a.key < b.key)
+  @size = merge(edit @rows[..@size])
+
+  @tags.fill(0)
+  @levels = 0
+  for row in 0..@size { @index(row) }
 }
 
 inline fn Store.find(self, square: Key) -> Size? {
