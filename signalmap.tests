@@ -93,6 +93,11 @@ test "the threshold is crossed when there's no other way, by the pair that agree
   expect outlines(map) == [(0, 0, 1), (1, 0, 1), (4, 0, 2)]
 }
 
+test "a merged square takes later readings from either side, and is never split" {
+  map = map_of(2, [(0, 1, -101), (1, 1, -101), (8, 0, -80), (0, 0, -60)])
+  expect outlines(map) == [(0, 0, 2), (8, 0, 1)] and map.at(0, 0)?.readings.max == -60
+}
+
 test "a table of one square grows it to the whole map" {
   map = map_of(1, [(0, 0, -32768), (map_side - 1, map_side - 1, 32767), (9, 9, 0)])
   expect outlines(map) == [(0, 0, map_side)] and map.at(5, 5)?.readings.count == 3

@@ -1,0 +1,79 @@
+// A slow, plain map, written from the spec's words. It keeps every reading, makes one merge at a
+// time, and shares no code with the package.
+
+pub data Reading { x: Int, y: Int, signal: Int }
+pub data Patch { x: Int, y: Int, side: Int, signals: List<Int> }
+pub data Model { capacity: Int, weak_below: Int, smallest_side: Int, patches: List<Patch> = [] }
+
+pub fn Patch.holds(self, x: Int, y: Int) -> Bool { @x <= x < @x + @side and @y <= y < @y + @side }
+pub fn Patch.lowest(self) -> Int { @signals.min() else panic("no readings") }
+pub fn Patch.highest(self) -> Int { @signals.max() else panic("no readings") }
+
+pub fn Model.is_weak(self, patch: Patch) -> Bool {
+  F64(patch.signals.sum()) / F64(patch.signals.size) < F64(@weak_below)
+}
+
+pub fn Model.record(edit self, reading: Reading) {
+  if edit @patches.first_where(patch => patch.holds(reading.x, reading.y)) is some(patch) {
+    patch.signals.push(reading.signal)
+    return
+  }
+
+  @patches.push(Patch {
+    ..empty_patch(reading.x, reading.y, @smallest_side),
+    signals: [reading.signal],
+  })
+
+  if @patches.size <= @capacity { return }
+  while @patches.size > @capacity - @capacity / 8 { @make_best_merge() }
+}
+
+data Merge { parent: Patch, crosses_threshold: Bool }
+
+fn Model.make_best_merge(edit self) {
+  merges = @patches.filter_map(patch => @merge_for(patch))
+  best = merges.min_by(
+    merge => (
+      merge.crosses_threshold,
+      merge.parent.highest() - merge.parent.lowest(),
+      merge.parent.side,
+      z_order(merge.parent),
+    )
+  ) else panic("no merge is available")
+
+  @patches.retain(patch => not best.parent.holds(patch.x, patch.y))
+  @patches.push(best.parent)
+}
+
+// Returns the merge of a patch with its nearest neighbors, unless some of those have to be merged
+// with each other first.
+fn Model.merge_for(self, patch: Patch) -> Merge? {
+  var parent = empty_patch(patch.x, patch.y, patch.side)
+  while @patches.count(other => parent.holds(other.x, other.y)) == 1 {
+    parent = empty_patch(patch.x, patch.y, parent.side * 2)
+  }
+
+  inside = @patches.filter(other => parent.holds(other.x, other.y))
+  half = parent.side / 2
+  quarters = inside.map(other => (other.x / half, other.y / half))
+  if quarters.any(quarter => quarters.count(other => other == quarter) > 1) { return none }
+
+  Merge {
+    parent: Patch { ..parent, signals: inside.flat_map(other => other.signals) },
+    crosses_threshold: inside.any(other => @is_weak(other) != @is_weak(patch)),
+  }
+}
+
+fn empty_patch(x: Int, y: Int, side: Int) -> Patch {
+  Patch { x: x - x % side, y: y - y % side, side, signals: [] }
+}
+
+// The spec leaves the last ties open, and the package breaks them in this order.
+fn z_order(patch: Patch) -> Int {
+  var order = 0
+  for bit in reverse 0..31 {
+    order = order * 4 + ((patch.y >> bit) % 2) * 2 + (patch.x >> bit) % 2
+  }
+
+  order
+}
