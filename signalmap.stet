@@ -29,6 +29,12 @@ pub type Side = Int where 1 <= it <= map_side and it.is_power_of_two()
 // A square covers x..x + side and y..y + side, and both x and y are multiples of its side.
 pub data Square { x: Int, y: Int, side: Int, readings: Tally }
 
+// A square that deserves another drive.
+pub data Revisit { square: Square, reason: Doubt }
+
+// A square is mixed if it has readings on both sides of the threshold, however many it has.
+pub type Doubt = mixed | few_readings
+
 // Why a reading wasn't accepted.
 pub type Refusal = off_map | signal_out_of_range | too_many_readings
 
@@ -114,6 +120,31 @@ pub fn SignalMap.each_square<E>(self, visit: fn(Square) fails E) fails E {
 // Lists every square, in order of y and then x.
 pub fn SignalMap.squares(self) -> List<Square> {
   @store.in_use().map(square_of).sorted_by(square => (square.y, square.x))
+}
+
+// Visits the squares that are mixed or have fewer than min_readings, in no particular order.
+pub fn SignalMap.each_revisit<E>(self, min_readings: Size, visit: fn(Revisit) fails E) fails E {
+  for row in @store.in_use() {
+    reason = doubt_about(row.tally, @weak_below, min_readings) else continue
+    visit(Revisit { square: square_of(row), reason })
+  }
+}
+
+// Lists the same squares, starting with the one that has the worst reading.
+pub fn SignalMap.revisits(self, min_readings: Size) -> List<Revisit> {
+  var found = List<Revisit>()
+  @each_revisit(min_readings, revisit => found.push(revisit))
+  found.sort_by(revisit => (revisit.square.readings.min, revisit.square.y, revisit.square.x))
+  found
+}
+
+fn doubt_about(readings: Tally, weak_below: Signal, min_readings: Size) -> Doubt? {
+  // A weak reading can't hide behind a good mean.
+  claim if readings.min < weak_below { readings.is_weak(weak_below) or result == :mixed }
+
+  if readings.min < weak_below <= readings.max { return :mixed }
+  if readings.count < min_readings { return :few_readings }
+  none
 }
 
 fn point_key(x: Int, y: Int) -> key.Key? {

@@ -113,3 +113,29 @@ test "when every merge is alike, no more are made than are needed" {
 
   expect map.square_count() == 256 - 33  // It wants 32 rows, and each merge frees 3.
 }
+
+test "mixed and thinly driven squares deserve another drive, worst reading first" {
+  map = map_of(8, [
+    (0, 0, -100),
+    (0, 0, -80),
+    (1, 0, -101),
+    (1, 0, -100),
+    (2, 0, -70),
+    (3, 0, -120),
+    (3, 0, -101),
+    (4, 0, -115),
+  ])
+
+  expect doubts(map, 0) == [(1, :mixed)]
+  expect doubts(map, 2) == [(4, :few_readings), (1, :mixed), (2, :few_readings)]
+  expect doubts(map, 3).size == 5 and doubts(map, 3).has((1, :mixed))
+}
+
+test "a weak square that had to be merged with a good one deserves another drive" {
+  map = map_of(1, [(0, 0, -101), (1, 0, -60)])
+  expect doubts(map, 1) == [(0, :mixed)]
+}
+
+fn doubts(map: SignalMap, min_readings: Size) -> List<(Int, Doubt)> {
+  map.revisits(min_readings).map(revisit => (revisit.square.x, revisit.reason))
+}
