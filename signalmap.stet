@@ -9,6 +9,7 @@ import ./coarsen
 import ./key { Coordinate }
 import ./store { Row, Store }
 import ./tally
+import ./weak_groups
 
 // A signal strength, in dBm or any other whole unit in which more is better.
 pub type Signal = tally.Signal
@@ -28,6 +29,18 @@ pub type Side = Int where 1 <= it <= map_side and it.is_power_of_two()
 
 // A square covers x..x + side and y..y + side, and both x and y are multiples of its side.
 pub data Square { x: Int, y: Int, side: Int, readings: Tally }
+
+// A run of weak squares that touch at edges or corners. It lies within x..x + width and
+// y..y + height, of which its squares cover `area`.
+pub data Stretch {
+  x: Int,
+  y: Int,
+  width: Int,
+  height: Int,
+  area: Int,
+  square_count: Size,
+  readings: Tally,
+}
 
 // A square that deserves another drive.
 pub data Revisit { square: Square, reason: Doubt }
@@ -122,6 +135,20 @@ pub fn SignalMap.squares(self) -> List<Square> {
   @store.in_use().map(square_of).sorted_by(square => (square.y, square.x))
 }
 
+// Visits every weak stretch, in no particular order. It edits only the map's scratch space, which
+// saves it from allocating.
+pub fn SignalMap.each_weak_stretch<E>(edit self, visit: fn(Stretch) fails E) fails E {
+  each_stretch(@store, @weak_below, edit @scratch, visit)
+}
+
+// Lists the weak stretches, starting with the largest area.
+pub fn SignalMap.weak_stretches(self) -> List<Stretch> {
+  var found = List<Stretch>(), scratch = List.filled(@store.size, u32(0))
+  each_stretch(@store, @weak_below, edit scratch, stretch => found.push(stretch))
+  found.sort_by(stretch => (-stretch.area, stretch.y, stretch.x))
+  found
+}
+
 // Visits the squares that are mixed or have fewer than min_readings, in no particular order.
 pub fn SignalMap.each_revisit<E>(self, min_readings: Size, visit: fn(Revisit) fails E) fails E {
   for row in @store.in_use() {
@@ -136,6 +163,35 @@ pub fn SignalMap.revisits(self, min_readings: Size) -> List<Revisit> {
   @each_revisit(min_readings, revisit => found.push(revisit))
   found.sort_by(revisit => (revisit.square.readings.min, revisit.square.y, revisit.square.x))
   found
+}
+
+fn each_stretch<E>(
+  store: Store,
+  weak_below: Signal,
+  edit scratch: [u32],
+  visit: fn(Stretch) fails E,
+) fails E {
+  rows = store.in_use()
+  weak_groups.each_group(store, weak_below, edit scratch, (first, others) => {
+    var stretch = stretch_of(square_of(rows[first]))
+    for row in others { stretch.extend(square_of(rows[row])) }
+    visit(stretch)
+  })
+}
+
+fn stretch_of(square: Square) -> Stretch {
+  Square { x, y, side, readings } = square
+  Stretch { x, y, width: side, height: side, area: side * side, square_count: 1, readings }
+}
+
+fn Stretch.extend(edit self, square: Square) {
+  end_x = max(@x + @width, square.x + square.side)
+  end_y = max(@y + @height, square.y + square.side)
+  (@x, @y) = (min(@x, square.x), min(@y, square.y))
+  (@width, @height) = (end_x - @x, end_y - @y)
+  @area += square.side * square.side
+  @square_count += 1
+  @readings = @readings.plus(square.readings)
 }
 
 fn doubt_about(readings: Tally, weak_below: Signal, min_readings: Size) -> Doubt? {

@@ -139,3 +139,34 @@ test "a weak square that had to be merged with a good one deserves another drive
 fn doubts(map: SignalMap, min_readings: Size) -> List<(Int, Doubt)> {
   map.revisits(min_readings).map(revisit => (revisit.square.x, revisit.reason))
 }
+
+test "weak squares that touch are one stretch, and a good square or a gap ends it" {
+  map = map_of(8, [
+    (0, 0, -110),
+    (1, 1, -120),
+    (2, 1, -101),
+    (3, 1, -100),
+    (4, 1, -105),
+    (6, 1, -105),
+  ])
+  stretches = map.weak_stretches()
+  expect stretches.map(each => (each.x, each.y, each.width, each.height, each.area))
+    == [(0, 0, 3, 2, 3), (4, 1, 1, 1, 1), (6, 1, 1, 1, 1)]
+  expect stretches[0].readings.sum == -331 and stretches[0].square_count == 3
+}
+
+test "a small square joins a large one partway along its edge" {
+  map = map_of(2, [(4, 4, -110), (7, 7, -110), (each(3, 8), 5, -120)])
+  expect map.weak_stretches().map(each => (each.square_count, each.area)) == [(2, 17)]
+}
+
+test "a stretch doesn't wrap around the map, and can be all of it" {
+  edges = [(0, 0, -110), (map_side - 1, 0, -110)]
+  expect map_of(2, edges).weak_stretches().size == 2
+  expect map_of(1, edges).weak_stretches().map(each => each.area) == [map_side * map_side]
+}
+
+test "an empty map has nothing to report" {
+  map = map_of(1, [])
+  expect map.weak_stretches().is_empty() and map.revisits(5).is_empty()
+}

@@ -1,7 +1,7 @@
 // Random drives, on which the package has to keep the spec's rules and agree with the model.
 
 import random
-import signalmap { SignalMap, Square, map_side }
+import signalmap { SignalMap, Square, Stretch, map_side }
 import ./model { Model, Patch, Reading }
 
 const weak_below = -100
@@ -55,6 +55,41 @@ test "after every reading, the map has the model's squares" (seed: u64) {
     for patch in model.patches {
       expect map.at(patch.x + patch.side - 1, patch.y) is some(square) and is_same(square, patch)
     }
+  }
+}
+
+fn describes(stretch: Stretch, group: [Patch]) -> Bool {
+  signals = group.flat_map(patch => patch.signals)
+  stretch.square_count == group.size
+    and stretch.area == group.sum(patch => patch.side * patch.side)
+    and stretch.x == group.map(patch => patch.x).min()
+    and stretch.y == group.map(patch => patch.y).min()
+    and stretch.x + stretch.width == group.map(patch => patch.x + patch.side).max()
+    and stretch.y + stretch.height == group.map(patch => patch.y + patch.side).max()
+    and stretch.readings.count == signals.size
+    and stretch.readings.sum == signals.sum()
+    and stretch.readings.min == signals.min()
+    and stretch.readings.max == signals.max()
+}
+
+test "the weak stretches are the model's, and asking doesn't disturb the drive" (seed: u64) {
+  var rng = random.new(seed)
+  var model = random_model(edit rng)
+  var map = map_like(model)
+  for at, reading in random_drive(edit rng, 80) {
+    map.record(reading.x, reading.y, reading.signal)
+    model.record(reading)
+    if at % 8 != 7 { continue }
+
+    stretches = map.weak_stretches()
+    groups = model.weak_groups()
+    expect stretches.size == groups.size
+    expect groups.all(group => stretches.any(stretch => describes(stretch, group)))
+    expect stretches.map(stretch => -stretch.area).is_sorted()
+
+    var visited = List<Stretch>()
+    map.each_weak_stretch(stretch => visited.push(stretch))
+    expect visited.size == stretches.size and stretches.all(stretch => visited.has(stretch))
   }
 }
 

@@ -28,6 +28,25 @@ pub fn Model.record(edit self, reading: Reading) {
   while @patches.size > @capacity - @capacity / 8 { @make_best_merge() }
 }
 
+// Returns the groups of weak patches, by flooding outward from each.
+pub fn Model.weak_groups(self) -> List<List<Patch>> {
+  var left = @patches.filter(patch => @is_weak(patch)), groups = List<List<Patch>>()
+  while left.pop() is some(first) {
+    var group: List<Patch> = [first]
+    while left.find_where(patch => group.any(member => touch(patch, member))) is some(at) {
+      group.push(left.remove(at))
+    }
+
+    groups.push(group)
+  }
+
+  groups
+}
+
+fn touch(a: Patch, b: Patch) -> Bool {
+  a.x <= b.x + b.side and b.x <= a.x + a.side and a.y <= b.y + b.side and b.y <= a.y + a.side
+}
+
 data Merge { parent: Patch, crosses_threshold: Bool }
 
 fn Model.make_best_merge(edit self) {
