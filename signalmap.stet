@@ -101,7 +101,7 @@ pub fn SignalMap.record(edit self, x: Int, y: Int, signal: Int) fails Refusal {
   if @reading_count == tally.max_readings { fail :too_many_readings }
   @reading_count += 1
 
-  if @store.find_cover(point) is some(row) {
+  if @store.find_cover_nearby(point) is some(row) {
     @store.add_to(row, reading)
   } else {
     @store.insert(Row { key: key.ancestor(point, @smallest_level), tally: reading })

@@ -30,6 +30,8 @@ pub type Store {
   row_numbers: List<u32>,
   // Bit n is set if any square has level n.
   levels: u32,
+  // The row that last took a reading. It's only a guess, so it may be stale.
+  latest: Size,
 }
 
 pub fn Store.new(capacity: Capacity) -> Store {
@@ -40,6 +42,7 @@ pub fn Store.new(capacity: Capacity) -> Store {
     tags: List.filled(groups, u64(0)),
     row_numbers: List.filled(groups * slots_per_group, u32(0)),
     levels: 0,
+    latest: 0,
   }
 }
 
@@ -56,15 +59,23 @@ pub fn Store.find_cover(self, square: Key) -> Size? {
   none
 }
 
+// Returns the same row as find_cover. A car's next reading is usually in the square of its last.
+pub fn Store.find_cover_nearby(self, square: Key) -> Size? {
+  if @latest < @size and key.covers(@rows[@latest].key, square) { return @latest }
+  @find_cover(square)
+}
+
 // Adds readings to a square that's already in the table.
 pub fn Store.add_to(edit self, row: Size, readings: Tally) {
   @rows[row].tally = @rows[row].tally.plus(readings)
+  @latest = row
 }
 
 // Adds a square, which mustn't overlap any that's in the table.
 pub fn Store.insert(edit self, row: Row) {
   @rows[@size] = row
   @index(@size)
+  @latest = @size
   @size += 1
 }
 
