@@ -80,7 +80,8 @@ pub fn SignalMap.new(capacity: Capacity, weak_below: Signal, smallest_side: Side
     weak_below,
     reading_count: 0,
     smallest_level: smallest_side.trailing_zeros(),
-    store: Store(capacity),
+    // The last merge of a batch can free two rows more than were wanted.
+    store: Store(capacity, usual_batch: batch_size(capacity) + 2),
     scratch: List.filled(capacity + 1, u32(0)),
   }
 }
@@ -109,9 +110,11 @@ pub fn SignalMap.record(edit self, x: Int, y: Int, signal: Int) fails Refusal {
   }
 }
 
-// Frees an eighth of the table. This visits every square, so it has to make room for many readings.
+// Merging visits every square, so it frees an eighth of the table as well as the overflow.
+fn batch_size(capacity: Capacity) -> Size { 1 + capacity / 8 }
+
 fn SignalMap.make_room(edit self) {
-  wanted = 1 + @capacity / 8
+  wanted = batch_size(@capacity)
   @store.rewrite((edit rows) => coarsen.free_rows(edit rows, wanted, @weak_below, edit @scratch))
 }
 

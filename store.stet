@@ -24,6 +24,9 @@ pub type Store {
   // it has a say in which merges are best.
   rows: List<Row>,
   pub readonly size: Size,
+  // How many rows the last rewrite left in Z order, and room to sort the newer ones into them.
+  sorted_size: Size,
+  spare_rows: List<Row>,
   // A byte for each slot, filled from the lowest. It's 0 if the slot is empty, or has its top bit
   // set.
   tags: List<u64>,
@@ -34,11 +37,15 @@ pub type Store {
   latest: Size,
 }
 
-pub fn Store.new(capacity: Capacity) -> Store {
+// A rewrite is fastest if at most `usual_batch` rows have been added since the one before.
+pub fn Store.new(capacity: Capacity, usual_batch: Size) -> Store {
+  unused = Row { key: 0, tally: tally.single(0) }
   groups = (capacity + 1).ceil_div(rows_per_group)
   Store {
-    rows: List.filled(capacity + 1, Row { key: 0, tally: tally.single(0) }),
+    rows: List.filled(capacity + 1, unused),
     size: 0,
+    sorted_size: 0,
+    spare_rows: List.filled(usual_batch, unused),
     tags: List.filled(groups, u64(0)),
     row_numbers: List.filled(groups * slots_per_group, u32(0)),
     levels: 0,
@@ -79,14 +86,38 @@ pub fn Store.insert(edit self, row: Row) {
   @size += 1
 }
 
-// Lends out the rows in Z order. `merge` returns how many to keep, and leaves those at the front.
+// Lends out the rows in Z order. `merge` returns how many to keep, and leaves those at the front,
+// still in order.
 pub fn Store.rewrite(edit self, merge: fn(edit [Row]) -> Size) {
-  sorted.sort_unstable(edit @rows[..@size], (a, b) => a.key < b.key)
+  sort_rows(edit @rows[..@size], @sorted_size, edit @spare_rows)
   @size = merge(edit @rows[..@size])
+  @sorted_size = @size
 
   @tags.fill(0)
   @levels = 0
   for row in 0..@size { @index(row) }
+}
+
+fn sort_rows(edit rows: [Row], sorted_size: Size, edit spare: [Row]) {
+  if rows.size - sorted_size > spare.size {
+    sorted.sort_unstable(edit rows, (a, b) => a.key < b.key)
+    return
+  }
+
+  edit added = spare[..rows.size - sorted_size]
+  added.copy_from(rows[sorted_size..])
+  sorted.sort_unstable(edit added, (a, b) => a.key < b.key)
+
+  // Working from the end, the older rows move up to let each new one in.
+  var older = sorted_size
+  for at, row in reverse added {
+    while older > 0 and rows[older - 1].key > row.key {
+      rows[older + at] = rows[older - 1]
+      older -= 1
+    }
+
+    rows[older + at] = row
+  }
 }
 
 inline fn Store.find(self, square: Key) -> Size? {

@@ -5,7 +5,7 @@ fn row_at(x: Int, y: Int, level: Level) -> Row {
 }
 
 test "a point is found in a square of any size, but a square isn't found in a smaller one" {
-  var store = Store(3)
+  var store = Store(3, usual_batch: 1)
   store.insert(row_at(0, 0, 3))
   store.insert(row_at(8, 0, 0))
   store.insert(row_at(1 << 30, 0, 30))
@@ -21,11 +21,22 @@ test "a full table finds each of its squares, and no other" (seed: u32) {
   var rng = random.new(seed)
   capacity = [1, 4, 9, 14, 300][rng.below(5)]
   ys = List.filled_by(capacity + 1, _ => rng.below(1 << 20))
-  var store = Store(capacity)
+  var store = Store(capacity, usual_batch: 1)
   for x, y in ys { store.insert(row_at(x, y, 0)) }
 
   for x, y in ys {
     expect store.find_cover(key.of_point(x, y)) == x
     expect store.find_cover(key.of_point(x, y + 1)) is none
   }
+}
+
+test "rows are sorted whether or not the new ones fit in the spare rows" (
+  older: List<u8>,
+  newer: List<u8>,
+  spare_size: u8,
+) {
+  var rows = (older.sorted() + newer).map(x => row_at(x, 0, 0))
+  var spare = List.filled(spare_size, row_at(0, 0, 0))
+  sort_rows(edit rows, older.size, edit spare)
+  expect rows == (older + newer).sorted().map(x => row_at(x, 0, 0))
 }
