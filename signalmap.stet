@@ -66,7 +66,7 @@ pub type SignalMap {
   // A square is weak if its mean is below this.
   pub readonly weak_below: Signal,
   // How many readings have been accepted.
-  pub readonly reading_count: u32,
+  pub readonly reading_count: Size,
   smallest_level: key.Level,
   store: Store,
   // A number for each row, which means nothing between calls.
@@ -99,7 +99,7 @@ pub fn SignalMap.record(edit self, x: Int, y: Int, signal: Int) fails Refusal {
 
   point = point_key(x, y) else fail :off_map
   reading = tally.single(i16.of(signal) else fail :signal_out_of_range)
-  if @reading_count == tally.max_readings { fail :too_many_readings }
+  if @reading_count >= tally.max_readings { fail :too_many_readings }
   @reading_count += 1
 
   if @store.find_cover_nearby(point) is some(row) {
