@@ -33,6 +33,7 @@ data Parent { branch: Branch, quarters: u32, weak_quarters: u32 }
 // the front, and still in Z order. The rows have to be in Z order, and mustn't overlap.
 pub fn free_rows(edit rows: [Row], wanted: Size, weak_below: Signal, edit scratch: [u32]) -> Size {
   require 1 <= wanted < rows.size <= scratch.size
+  claim result <= rows.size and same_totals(rows[..result], old rows)
 
   edit plan = scratch[..rows.size]
   rank_parents(rows, weak_below, edit plan)
@@ -132,14 +133,22 @@ fn merge_up_to(
   last_rank: Cost,
   still_wanted: Int,
 ) -> Size {
+  claim result <= rows.size and same_totals(rows[..result], old rows)
+
   var kept = 0, short_by = still_wanted
   for at in 0..rows.size {
+    invariant kept <= at and rows[at..] == (old rows)[at..]
+    invariant same_totals(rows[..kept], (old rows)[..at])
+
     rows[kept] = rows[at]
     plan[kept] = plan[at]
     kept += 1
 
     // The newest row may complete a parent, which may then complete its own.
     while plan[kept - 1] != 0 {
+      invariant 1 <= kept <= at + 1 and rows[at + 1..] == (old rows)[at + 1..]
+      invariant same_totals(rows[..kept], (old rows)[..at + 1])
+
       rank = plan[kept - 1] >> 2
       if rank > last_rank or (rank == last_rank and short_by <= 0) { break }
 
@@ -149,12 +158,38 @@ fn merge_up_to(
 
       freed = Int(plan[kept - 1] & 3)
       kept -= freed
-      var total = rows[kept - 1].tally
-      for quarter in rows[kept..kept + freed] { total = total.plus(quarter.tally) }
-      rows[kept - 1] = Row { key: parent, tally: total }
+      rows[kept - 1] = Row { key: parent, tally: total_of(rows[kept - 1..kept + freed]) }
       if rank == last_rank { short_by -= freed }
     }
   }
 
   kept
+}
+
+fn total_of(rows: [Row]) -> Tally {
+  claim result.count == count_in(rows) and result.sum == sum_in(rows)
+  claim has_extremes_of(result, rows)
+
+  var total = rows[0].tally
+  for at in 1..rows.size {
+    invariant total.count == count_in(rows[..at]) and total.sum == sum_in(rows[..at])
+    invariant has_extremes_of(total, rows[..at])
+
+    total = total.plus(rows[at].tally)
+  }
+
+  total
+}
+
+spec fn count_in(rows: [Row]) -> Int { rows.sum(row => row.tally.count) }
+spec fn sum_in(rows: [Row]) -> Int { rows.sum(row => row.tally.sum) }
+
+spec fn has_extremes_of(total: Tally, rows: [Row]) -> Bool {
+  (every row in rows { total.min <= row.tally.min and row.tally.max <= total.max })
+    and (any row in rows { row.tally.min == total.min })
+    and (any row in rows { row.tally.max == total.max })
+}
+
+spec fn same_totals(a: [Row], b: [Row]) -> Bool {
+  count_in(a) == count_in(b) and sum_in(a) == sum_in(b)
 }
