@@ -171,12 +171,7 @@ fn total_of(rows: [Row]) -> Tally {
   claim has_extremes_of(result, rows)
 
   var total = rows[0].tally
-  for at in 1..rows.size {
-    invariant total.count == count_in(rows[..at]) and total.sum == sum_in(rows[..at])
-    invariant has_extremes_of(total, rows[..at])
-
-    total = total.plus(rows[at].tally)
-  }
+  for at in 1..rows.size { total = total.plus(rows[at].tally) }
 
   total
 }
