@@ -105,6 +105,21 @@ fn Parent.cost(self, level: Level) -> Cost {
   (u32(crosses_threshold) << 21) | (u32(@branch.tally.spread()) << 5) | u32(level)
 }
 
+// However badly the squares on one side agree, merging them costs less than crossing the threshold.
+// Otherwise the squares that agree better cost less, whatever their size.
+pub proof fn costs_are_in_order(a: Parent, a_level: Level, b: Parent, b_level: Level) {
+  claim if not a.has_both_sides() and b.has_both_sides() { a.cost(a_level) < b.cost(b_level) }
+  claim if a.has_both_sides() == b.has_both_sides() and a.agrees_better_than(b) {
+    a.cost(a_level) < b.cost(b_level)
+  }
+}
+
+spec fn Parent.has_both_sides(self) -> Bool { @weak_quarters != 0 and @weak_quarters != @quarters }
+
+spec fn Parent.agrees_better_than(self, other: Parent) -> Bool {
+  @branch.tally.max - @branch.tally.min < other.branch.tally.max - other.branch.tally.min
+}
+
 fn lowest_rank_that_frees(plan: [PlanEntry], wanted: Size) -> Cost {
   var low: Cost = 0, high = max_cost
   while low < high {
