@@ -155,8 +155,9 @@ test "weak squares that touch are one stretch, and a good square or a gap ends i
   expect stretches[0].readings.sum == -331 and stretches[0].square_count == 3
 }
 
-test "a small square joins a large one partway along its edge" {
-  map = map_of(2, [(4, 4, -110), (7, 7, -110), (each(3, 8), 5, -120)])
+test "a small square joins a large one partway along any edge, or at any corner" {
+  (x, y) = each((3, 5), (8, 5), (5, 3), (5, 8), (3, 3), (8, 3), (3, 8), (8, 8))
+  map = map_of(2, [(4, 4, -110), (7, 7, -110), (x, y, -120)])
   expect map.weak_stretches().map(each => (each.square_count, each.area)) == [(2, 17)]
 }
 
