@@ -12,6 +12,12 @@
 2. Squares never overlap.
 3. Merging loses nothing from the count, the sum, the minimum or the maximum.
 4. A weak square is merged with a good one only when no other merge is available.
-5. Nothing is merged while there's room, and then the squares that agree best go first.
+5. Merging starts only when the table overflows, and then the squares that agree best go first.
 6. The logger's memory never grows, and no reading is turned away for lack of room.
 7. Every weak square is listed in exactly one weak stretch.
+
+## Other rules
+- Merges that tie on both agreement and size are made in Z order, starting at (0, 0).
+- `squares` is in order of y and then x, which also breaks ties in the other two lists.
+- A square that's both mixed and thinly driven is listed once, as mixed.
+- A point query outside the map returns none, and doesn't fail.
