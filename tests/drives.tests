@@ -1,103 +1,53 @@
 // Random drives, on which the package has to keep the spec's rules and agree with the model.
 
 import random
-import signalmap { SignalMap, Square, Stretch, map_side }
-import ./model { Model, Patch, Reading }
+import signalmap { SignalMap, Square, map_side }
+import ./model { Patch, Reading }
+import ./trial { Trial, is_same }
 
-const weak_below = -100
+fn random_threshold(edit rng: random.Rng) -> i16 {
+  i16([-100, 0, 1, -32768, -32767, 32767, rng.between(-32768, 32767)][rng.below(7)])
+}
 
-// The car mostly creeps and sometimes jumps. Narrow ranges give ties, and wide ones give extremes.
-fn random_drive(edit rng: random.Rng, length: Size) -> List<Reading> {
+fn random_drive(edit rng: random.Rng, length: Size, weak_below: Int) -> List<Reading> {
   extent = [8, 32, 256, map_side][rng.below(4)]
-  origin = [0, (map_side - extent) / 2, map_side - extent][rng.below(3)]
-  (low, high) = [(-101, -99), (-115, -70), (-90, -85), (-32768, 32767)][rng.below(4)]
-  var x = 0, y = 0, readings = List<Reading>()
-  for _ in 0..length {
-    if rng.chance(0.2) { (x, y) = (rng.below(extent), rng.below(extent)) }
-    x = (x + rng.between(-1, 2)).floor_mod(extent)
-    y = (y + rng.between(-1, 1)).floor_mod(extent)
-    readings.push(Reading { x: origin + x, y: origin + y, signal: rng.between(low, high) })
-  }
-
-  readings
+  trial.drive(edit rng, length, extent, trial.signal_ranges(weak_below)[rng.below(5)])
 }
 
-fn random_model(edit rng: random.Rng) -> Model {
-  Model { capacity: rng.between(1, 33), weak_below, smallest_side: [1, 1, 4][rng.below(3)] }
-}
-
-fn map_like(model: Model) -> SignalMap {
-  SignalMap(model.capacity, weak_below, model.smallest_side)
-}
-
-fn is_same(square: Square, patch: Patch) -> Bool {
-  readings = square.readings
-  (square.x, square.y, square.side) == (patch.x, patch.y, patch.side)
-    and readings.count == patch.signals.size
-    and readings.sum == patch.signals.sum()
-    and readings.min == patch.lowest()
-    and readings.max == patch.highest()
+fn random_trial(edit rng: random.Rng, weak_below: i16) -> Trial {
+  Trial(rng.between(1, 33), weak_below, smallest_side: [1, 1, 4][rng.below(3)])
 }
 
 fn holds(square: Square, x: Int, y: Int) -> Bool {
   square.x <= x < square.x + square.side and square.y <= y < square.y + square.side
 }
 
-test "after every reading, the map has the model's squares" (seed: u64) {
+test "after every reading, the map has the model's squares and places to drive again" (seed: u64) {
   var rng = random.new(seed)
-  var model = random_model(edit rng)
-  var map = map_like(model)
-  for reading in random_drive(edit rng, 80) {
-    map.record(reading.x, reading.y, reading.signal)
-    model.record(reading)
-
-    expect map.square_count() == model.patches.size
-    for patch in model.patches {
-      expect map.at(patch.x + patch.side - 1, patch.y) is some(square) and is_same(square, patch)
-    }
+  weak_below = random_threshold(edit rng)
+  var both = random_trial(edit rng, weak_below)
+  for reading in random_drive(edit rng, 80, weak_below) {
+    both.record(reading)
+    expect both.has_same_squares()
+    expect both.has_same_revisits(min_readings: [0, 1, 2, 3, 10, 1 << 32][rng.below(6)])
   }
-}
-
-fn describes(stretch: Stretch, group: [Patch]) -> Bool {
-  signals = group.flat_map(patch => patch.signals)
-  stretch.square_count == group.size
-    and stretch.area == group.sum(patch => patch.side * patch.side)
-    and stretch.x == group.map(patch => patch.x).min()
-    and stretch.y == group.map(patch => patch.y).min()
-    and stretch.x + stretch.width == group.map(patch => patch.x + patch.side).max()
-    and stretch.y + stretch.height == group.map(patch => patch.y + patch.side).max()
-    and stretch.readings.count == signals.size
-    and stretch.readings.sum == signals.sum()
-    and stretch.readings.min == signals.min()
-    and stretch.readings.max == signals.max()
 }
 
 test "the weak stretches are the model's, and asking doesn't disturb the drive" (seed: u64) {
   var rng = random.new(seed)
-  var model = random_model(edit rng)
-  var map = map_like(model)
-  for at, reading in random_drive(edit rng, 80) {
-    map.record(reading.x, reading.y, reading.signal)
-    model.record(reading)
-    if at % 8 != 7 { continue }
-
-    stretches = map.weak_stretches()
-    groups = model.weak_groups()
-    expect stretches.size == groups.size
-    expect groups.all(group => stretches.any(stretch => describes(stretch, group)))
-    expect stretches.map(stretch => -stretch.area).is_sorted()
-
-    var visited = List<Stretch>()
-    map.each_weak_stretch(stretch => visited.push(stretch))
-    expect visited.size == stretches.size and stretches.all(stretch => visited.has(stretch))
+  weak_below = random_threshold(edit rng)
+  var both = random_trial(edit rng, weak_below)
+  for at, reading in random_drive(edit rng, 80, weak_below) {
+    both.record(reading)
+    if at % 8 == 7 { expect both.has_same_stretches() }
   }
 }
 
 // This needs no model, so it would catch a mistake that the model shared.
 test "each reading is counted in one square, and no squares overlap" (seed: u64) {
   var rng = random.new(seed)
-  var map = SignalMap(rng.between(1, 100), weak_below)
-  readings = random_drive(edit rng, 400)
+  var map = SignalMap(rng.between(1, 100), random_threshold(edit rng))
+  readings = random_drive(edit rng, 400, map.weak_below)
   for reading in readings {
     map.record(reading.x, reading.y, reading.signal)
     expect map.square_count() <= map.capacity
@@ -118,7 +68,7 @@ test "each reading is counted in one square, and no squares overlap" (seed: u64)
 
 test "a dead spot keeps its outline while the land around it is merged" (seed: u64) {
   var rng = random.new(seed)
-  var map = SignalMap(64, weak_below)
+  var map = SignalMap(64, weak_below: -100)
   (left, top) = (rng.below(30), rng.below(30))
   var places = List.filled_by(32 * 32, at => (at % 32, at / 32))
 

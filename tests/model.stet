@@ -43,6 +43,16 @@ pub fn Model.weak_groups(self) -> List<List<Patch>> {
   groups
 }
 
+pub fn Model.is_mixed(self, patch: Patch) -> Bool {
+  0 < patch.signals.count(signal => signal < @weak_below) < patch.signals.size
+}
+
+// Returns the patches that deserve another drive, starting with the worst reading.
+pub fn Model.doubtful(self, min_readings: Int) -> List<Patch> {
+  found = @patches.filter(patch => @is_mixed(patch) or patch.signals.size < min_readings)
+  found.sorted_by(patch => (patch.lowest(), patch.y, patch.x))
+}
+
 fn touch(a: Patch, b: Patch) -> Bool {
   a.x <= b.x + b.side and b.x <= a.x + a.side and a.y <= b.y + b.side and b.y <= a.y + a.side
 }

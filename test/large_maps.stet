@@ -1,0 +1,43 @@
+// Compares larger maps with the model, after every round of merging. It's a script because the
+// model is too slow for that unless it's optimized.
+
+import random
+import /tests/trial { Trial }
+
+const rounds = 6
+
+data Difference { capacity: Int, signals: (Int, Int), round: Int }
+data TooFewRounds { capacity: Int }
+
+fn compare(capacity: Int, weak_below: i16, extent: Int, signals: (Int, Int)) {
+  var rng = random.new(capacity + signals.1), round = 0
+  var both = Trial(capacity, weak_below, smallest_side: 1)
+  for reading in trial.drive(edit rng, 100 * capacity, extent, signals) {
+    count_before = both.square_count()
+    both.record(reading)
+    if both.square_count() >= count_before { continue }
+
+    round += 1
+    if not (both.has_same_squares() and both.has_same_revisits(2) and both.has_same_stretches()) {
+      fail Difference { capacity, signals, round }
+    }
+
+    if round == rounds { return }
+  }
+
+  fail TooFewRounds { capacity }
+}
+
+fn main() {
+  for (capacity, weak_below, extent) in [
+    (64, 0, 1 << 31),
+    (129, 7, 1 << 20),
+    (255, -32_000, 32),
+    (400, 31_000, 64),
+    (700, -100, 128),
+  ] {
+    for signals in trial.signal_ranges(weak_below) {
+      compare(capacity, i16(weak_below), extent, signals)
+    }
+  }
+}
