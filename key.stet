@@ -10,7 +10,7 @@ pub const map_side = 1 << top_level
 
 pub type Coordinate = Int where 0 <= it < map_side
 pub type Level = Int where 0 <= it <= top_level
-pub type Key = u64
+pub type Key = u64 where 0 < it < 1 << 63 and it.trailing_zeros() % 2 == 0
 
 // Returns the key of the 1 by 1 square at a point.
 pub fn of_point(x: Coordinate, y: Coordinate) -> Key {
@@ -23,26 +23,106 @@ pub fn level(key: Key) -> Level { key.trailing_zeros() / 2 }
 
 // Returns the lowest x and the lowest y that are in a square.
 pub fn corner(key: Key) -> (Int, Int) {
+  claim 0 <= result.0 <= map_side - side(key) and 0 <= result.1 <= map_side - side(key)
+
   position = key & (key -% 1)
   (Int(gather_bits(position >> 1)), Int(gather_bits(position >> 2)))
 }
 
+pub fn side(key: Key) -> Int {
+  claim 1 <= result <= map_side
+
+  1 << level(key)
+}
+
 // Returns the square of a given level that holds this one, which mustn't be larger.
 pub fn ancestor(key: Key, at_level: Level) -> Key {
+  claim level(result) == at_level
+  claim if level(key) <= at_level { holds(result, key) }
+
   mark = u64(1) << (2 * at_level)
   (key & ~(mark - 1)) | mark
 }
 
 // Whether a square holds another, or is the same one.
 pub fn covers(outer: Key, inner: Key) -> Bool {
+  claim result == holds(outer, inner)
+
   mark = outer & (0 -% outer)
   inner > outer -% mark and inner < outer +% mark
 }
 
 // Returns the level of the smallest square that holds two others, which mustn't overlap.
-pub fn common_level(a: Key, b: Key) -> Level { (a ^ b).bit_width() / 2 }
+pub fn common_level(a: Key, b: Key) -> Level {
+  claim if are_apart(a, b) { result > level(a) } by { cases level(a) }
+  claim if are_apart(a, b) { result > level(b) } by { cases level(b) }
+
+  (a ^ b).bit_width() / 2
+}
+
+// Returns that square.
+pub fn parent(a: Key, b: Key) -> Key {
+  claim level(result) == common_level(a, b)
+  claim if are_apart(a, b) { holds(result, a) and holds(result, b) } by { cases common_level(a, b) }
+
+  ancestor(b, common_level(a, b))
+}
+
+// In Z order, a square is one unbroken run of the map, from `start` to `end`. That lets the proofs
+// in other modules compare numbers, and never look at a key's bits.
+pub spec fn start(key: Key) -> Int {
+  opaque
+
+  claim 0 <= result < key
+
+  key - (key & (0 -% key))
+}
+
+pub spec fn end(key: Key) -> Int {
+  opaque
+
+  claim key < result <= 1 << 63 and result - key == key - start(key)
+
+  key + (key & (0 -% key))
+}
+
+pub spec fn holds(outer: Key, inner: Key) -> Bool {
+  start(outer) <= start(inner) and end(inner) <= end(outer)
+}
+
+pub spec fn is_before(a: Key, b: Key) -> Bool { end(a) <= start(b) }
+pub spec fn are_apart(a: Key, b: Key) -> Bool { is_before(a, b) or is_before(b, a) }
+
+// If two squares overlap at all, the larger holds the smaller.
+pub proof fn nested_or_apart(a: Key, b: Key) {
+  claim are_apart(a, b) or holds(a, b) == (level(a) >= level(b))
+  claim are_apart(a, b) or holds(b, a) == (level(b) >= level(a))
+}
+
+pub proof fn parent_is_smallest(a: Key, b: Key, outer: Key) {
+  claim if are_apart(a, b) and holds(outer, a) and holds(outer, b) { holds(outer, parent(a, b)) }
+
+  prove if holds(outer, a) and holds(outer, b) { common_level(a, b) <= level(outer) } by {
+    cases level(outer)
+  }
+
+  nested_or_apart(outer, parent(a, b))
+}
 
 // A square covers exactly the points that lie within its sides.
+pub proof fn holds_its_points(square: Key, point: Key) {
+  require level(point) == 0
+  claim holds(square, point) == has_point(square, corner(point).0, corner(point).1)
+
+  prove covers(square, point) == has_point(square, corner(point).0, corner(point).1) by bits
+}
+
+pub spec fn has_point(square: Key, x: Int, y: Int) -> Bool {
+  (left, top) = corner(square)
+  left <= x < left + side(square) and top <= y < top + side(square)
+}
+
+// The same, for the square that a reading starts.
 pub proof fn covers_its_points(
   x: Coordinate,
   y: Coordinate,
@@ -51,9 +131,24 @@ pub proof fn covers_its_points(
   point_y: Coordinate,
 ) {
   claim covers(ancestor(of_point(x, y), n), of_point(point_x, point_y))
-      == (x >> n == point_x >> n and y >> n == point_y >> n) by {
-    cases n
-  }
+    == (x >> n == point_x >> n and y >> n == point_y >> n)
+
+  square = ancestor(of_point(x, y), n)
+  holds_its_points(square, of_point(x, y))
+  holds_its_points(square, of_point(point_x, point_y))
+  corner_is_aligned(square)
+  share_high_bits(corner(square).0, x, point_x, n)
+  share_high_bits(corner(square).1, y, point_y, n)
+}
+
+pub proof fn corner_is_aligned(square: Key) {
+  claim corner(square).0 & (side(square) - 1) == 0 by bits
+  claim corner(square).1 & (side(square) - 1) == 0 by bits
+}
+
+proof fn share_high_bits(low: Coordinate, a: Coordinate, b: Coordinate, n: Level) {
+  require low & ((1 << n) - 1) == 0, low <= a < low + (1 << n)
+  claim (a >> n == b >> n) == (low <= b < low + (1 << n)) by bits
 }
 
 // Moves bit n of a 32-bit number to bit 2n.

@@ -39,7 +39,7 @@ pub type Store {
 
 // A rewrite is fastest if at most `usual_batch` rows have been added since the one before.
 pub fn Store.new(capacity: Capacity, usual_batch: Size) -> Store {
-  unused = Row { key: 0, tally: tally.single(0) }
+  unused = Row { key: key.of_point(0, 0), tally: tally.single(0) }
   groups = (capacity + 1).ceil_div(rows_per_group)
   Store {
     rows: List.filled(capacity + 1, unused),
