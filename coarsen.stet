@@ -10,7 +10,7 @@
 // 3. Merge every parent below that rank, and as many at that rank as it takes.
 
 import ./key { Level }
-import ./store { Row }
+import ./row { Row }
 import ./tally { Signal, Tally }
 
 // Lower is better. From the top bit down, it has whether the merge crosses the threshold (1 bit),

@@ -7,7 +7,8 @@ pub module
 
 import ./coarsen
 import ./key { Coordinate }
-import ./store { Row, Store }
+import ./row { Row }
+import ./store { Store }
 import ./tally
 import ./weak_groups
 
