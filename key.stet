@@ -109,6 +109,28 @@ pub proof fn parent_is_smallest(a: Key, b: Key, outer: Key) {
   nested_or_apart(outer, parent(a, b))
 }
 
+// Which quarter of its ancestor at this level a square is in.
+pub spec fn quarter(key: Key, at_level: Level) -> Int {
+  opaque
+
+  claim 0 <= result < 4
+
+  ((key <<% 1) >> (2 * at_level)) & 3
+}
+
+pub proof fn quarters_are_in_order(a: Key, b: Key, at_level: Level) {
+  require is_before(a, b)
+  claim if common_level(a, b) < at_level { quarter(a, at_level) == quarter(b, at_level) } by {
+    cases at_level
+  }
+
+  claim if common_level(a, b) == at_level { quarter(a, at_level) < quarter(b, at_level) }
+
+  prove if a < b and common_level(a, b) == at_level > 0 {
+    quarter(a, at_level) < quarter(b, at_level)
+  } by bits
+}
+
 // A square covers exactly the points that lie within its sides.
 pub proof fn holds_its_points(square: Key, point: Key) {
   require level(point) == 0

@@ -1,6 +1,95 @@
 // A row of the table, and the words that claims use for lists of rows.
 
 import ./key { Key }
-import ./tally { Tally }
+import ./tally { Signal, Tally }
 
 pub data Row { key: Key, tally: Tally }
+
+// In Z order, with no overlap.
+pub spec fn are_in_order(rows: [Row]) -> Bool {
+  every j in 0..rows.size {
+    every i in 0..j { key.is_before(rows[i].key, rows[j].key) }
+  }
+}
+
+pub spec fn inside(rows: [Row], square: Key) -> [Row] {
+  rows.filter(row => key.holds(square, row.key))
+}
+
+pub spec fn count_in(rows: [Row]) -> Int { rows.sum(row => row.tally.count) }
+pub spec fn sum_in(rows: [Row]) -> Int { rows.sum(row => row.tally.sum) }
+
+pub spec fn has_extremes_of(total: Tally, rows: [Row]) -> Bool {
+  (every row in rows { total.min <= row.tally.min and row.tally.max <= total.max })
+    and (any row in rows { row.tally.min == total.min })
+    and (any row in rows { row.tally.max == total.max })
+}
+
+pub spec fn is_total_of(total: Tally, rows: [Row]) -> Bool {
+  opaque
+
+  claim if result { total.count == count_in(rows) and total.sum == sum_in(rows) }
+
+  total.count == count_in(rows) and total.sum == sum_in(rows) and has_extremes_of(total, rows)
+}
+
+pub spec fn weak_rows_in(rows: [Row], weak_below: Signal) -> Int {
+  claim 0 <= result <= rows.size
+
+  rows.count(row => row.tally.is_weak(weak_below))
+}
+
+// It's more than any two signals can differ by.
+pub const across_threshold = 1 << 16
+
+// How bad it would be to merge these rows.
+pub spec fn disagreement(rows: [Row], weak_below: Signal) -> Int {
+  opaque
+
+  if 0 < weak_rows_in(rows, weak_below) < rows.size { return across_threshold }
+  highest_in(rows) - lowest_in(rows)
+}
+
+spec fn highest_in(rows: [Row]) -> Int {
+  claim every row in rows { row.tally.max <= result }
+  claim rows.is_empty() or any row in rows { row.tally.max == result }
+
+  last = rows.last() else return -32768
+  max(highest_in(rows[..rows.size - 1]), Int(last.tally.max))
+}
+
+spec fn lowest_in(rows: [Row]) -> Int {
+  claim every row in rows { row.tally.min >= result }
+  claim rows.is_empty() or any row in rows { row.tally.min == result }
+
+  last = rows.last() else return 32767
+  min(lowest_in(rows[..rows.size - 1]), Int(last.tally.min))
+}
+
+pub proof fn disagreement_from_total(total: Tally, rows: [Row], weak_below: Signal) {
+  require is_total_of(total, rows)
+  claim disagreement(rows, weak_below)
+    == if 0 < weak_rows_in(rows, weak_below) < rows.size {
+      across_threshold
+    } else {
+      total.spread()
+    }
+
+  unfold is_total_of(total, rows)
+  unfold disagreement(rows, weak_below)
+}
+
+pub proof fn total_of_one(rows: [Row], at: Int) {
+  require 0 <= at < rows.size
+  claim is_total_of(rows[at].tally, rows[at..at + 1])
+}
+
+pub proof fn totals_join(rows: [Row], from: Int, middle: Int, to: Int, left: Tally, right: Tally) {
+  require 0 <= from <= middle <= to <= rows.size, count_in(rows) <= tally.max_readings
+  require is_total_of(left, rows[from..middle]), is_total_of(right, rows[middle..to])
+  claim left.count + right.count <= tally.max_readings
+  claim is_total_of(left.plus(right), rows[from..to])
+
+  prove rows[from..to] == rows[from..middle] + rows[middle..to]
+  prove count_in(rows[from..to]) <= count_in(rows)
+}

@@ -15,6 +15,7 @@ pub type Tally {
   claim @count >= 1 and @min <= @max
   // The mean lies between the extremes.
   claim @count * @min <= @sum <= @count * @max
+  claim @count * -32768 <= @sum <= @count * 32767
 
 pub Tally is Equal
 
@@ -29,6 +30,8 @@ pub fn single(signal: Signal) -> Tally {
 // Returns the tally of both sets of readings. Together they can't have more than max_readings,
 // which always holds for different squares of one map.
 pub fn Tally.plus(self, other: Tally) -> Tally {
+  require @count <= max_readings - other.count
+  claim never panics
   claim result.count == @count + other.count and result.sum == @sum + other.sum
   claim result.min == min(@min, other.min) and result.max == max(@max, other.max)
 
