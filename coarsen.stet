@@ -4,94 +4,161 @@
 // quarter has at most one row, and then it frees all but one of them. There's no tree or priority
 // queue to keep up between readings. With the rows in Z order, it takes three sweeps:
 //
-// 1. Rank every parent by the costliest merge that it needs: its own, or one inside it. A parent's
-//    own cost doesn't depend on the order of the merges inside it, as tallies merge exactly.
+// 1. Rank every parent by the costliest merge that it needs.
 // 2. Find the lowest rank that frees enough rows.
 // 3. Merge every parent below that rank, and as many at that rank as it takes.
 
-import ./key
-import ./ranking { Cost, max_cost }
-import ./row { Row, count_in, has_extremes_of, sum_in }
-import ./tally { Signal, Tally }
+part proofs/coarsen
+
+import ./key { Key }
+import ./proofs/borders { parent_at, spans }
+import ./ranking { Cost, max_cost, ranks_rise_outward }
+import ./row {
+  Row, are_in_order, count_in, inside, is_covered, is_total_of, same_totals, summarizes,
+}
+import ./tally { Signal, Tally, max_readings }
 
 // Merges until at least `wanted` rows have been freed, and returns how many are left. Those are at
-// the front, and still in Z order. The rows have to be in Z order, and mustn't overlap.
+// the front.
 pub fn free_rows(edit rows: [Row], wanted: Size, weak_below: Signal, edit scratch: [u32]) -> Size {
   require 1 <= wanted < rows.size <= scratch.size
-  proved require row.are_in_order(rows) and count_in(rows) <= tally.max_readings
-  claim result <= rows.size and same_totals(rows[..result], old rows)
+  proved require are_in_order(rows) and count_in(rows) <= max_readings
+  claim never panics
+  claim terminates
 
+  // The last merge can free up to three rows.
+  claim 1 <= result and wanted <= rows.size - result <= wanted + 2
+  claim are_in_order(rows[..result])
+  claim same_totals(rows[..result], old rows) and summarizes(rows[..result], old rows)
+
+  prove rows.size <= count_in(rows)
   edit plan = scratch[..rows.size]
   ranking.rank_parents(rows, weak_below, edit plan)
+  prove every rank in plan[1..] { rank <= max_cost }
   last_rank = lowest_rank_that_frees(plan[1..], wanted)
   merge_up_to(edit rows, edit plan, last_rank, wanted - freed_below(plan[1..], last_rank))
 }
 
-fn lowest_rank_that_frees(plan: [Cost], wanted: Size) -> Cost {
+fn lowest_rank_that_frees(ranks: [Cost], wanted: Size) -> Cost {
+  proved require 1 <= wanted <= ranks.size <= max_readings
+  proved require every rank in ranks { rank <= max_cost }
+  claim never panics
+  claim terminates
+  claim count_below(ranks, result) < wanted <= count_below(ranks, result + 1)
+
   var low: Cost = 0, high = max_cost
   while low < high {
+    invariant low <= high <= max_cost
+    invariant count_below(ranks, low) < wanted <= count_below(ranks, high + 1)
+
     middle = (low + high) / 2
-    if freed_below(plan, middle + 1) >= wanted { high = middle } else { low = middle + 1 }
+    if freed_below(ranks, middle + 1) >= wanted { high = middle } else { low = middle + 1 }
   }
 
   low
 }
 
-// Returns how many rows would be freed by merging every parent that's ranked below this.
-simd fn freed_below(plan: [Cost], rank: Cost) -> Size {
-  // It can't wrap, since there are fewer than 2^32 rows.
+// Returns how many rows would be freed by merging every parent that's ranked below the limit.
+simd fn freed_below(ranks: [Cost], limit: Cost) -> Size {
+  claim if ranks.size <= max_readings { result == count_below(ranks, limit) }
+
   var freed: u32 = 0
-  for entry in plan { freed = freed +% u32(entry < rank) }
+  for at, rank in ranks {
+    invariant if ranks.size <= max_readings { freed == count_below(ranks[..at], limit) }
+
+    freed = freed +% u32(rank < limit)
+  }
 
   freed
 }
 
-// Parents at last_rank are merged only until they've freed `still_wanted` rows.
-fn merge_up_to(edit rows: [Row], edit plan: [Cost], last_rank: Cost, still_wanted: Int) -> Size {
-  claim result <= rows.size and same_totals(rows[..result], old rows)
+spec fn count_below(ranks: [Cost], limit: Int) -> Int { ranks.count(rank => rank < limit) }
 
-  var kept = 0, short_by = still_wanted
+// Parents at last_rank are merged only until they've freed `still_wanted` rows.
+fn merge_up_to(edit rows: [Row], edit plan: [Cost], last_rank: Cost, still_wanted: Size) -> Size {
+  spec wanted = count_below((old plan)[1..], last_rank) + still_wanted
+  proved require 0 < rows.size == plan.size and can_merge(rows, plan)
+  proved require wanted <= count_below(plan[1..], last_rank + 1)
+  claim never panics
+  claim terminates
+  claim 1 <= result <= rows.size and wanted <= rows.size - result <= wanted + 2
+  claim are_in_order(rows[..result])
+  claim same_totals(rows[..result], old rows) and summarizes(rows[..result], old rows)
+
+  var kept = 0, short_by: Int = still_wanted
+  spec var pass = Pass { rows, plan, last_rank, still_wanted, short_by }
+  proof pass_starts(pass)
   for at in 0..rows.size {
-    invariant kept <= at and rows[at..] == (old rows)[at..]
-    invariant same_totals(rows[..kept], (old rows)[..at])
+    invariant pass.is_of(old rows, old plan, last_rank, still_wanted) and pass.is_valid()
+    invariant pass.is_held_in(rows, plan, kept, at, short_by) and pass.all_due_reach(at)
 
     rows[kept] = rows[at]
     plan[kept] = plan[at]
     kept += 1
+    proof row_is_taken(pass)
+    spec pass = pass.with_next_row()
 
     // The newest row may complete a parent, which may then complete its own.
     while kept > 1 {
-      invariant 1 <= kept <= at + 1 and rows[at + 1..] == (old rows)[at + 1..]
-      invariant same_totals(rows[..kept], (old rows)[..at + 1])
+      invariant pass.is_of(old rows, old plan, last_rank, still_wanted) and pass.is_valid()
+      invariant pass.is_held_in(rows, plan, kept, at + 1, short_by) and pass.all_due_reach(at)
+      invariant kept >= 1
+      decreases kept
 
       rank = plan[kept - 1]
-      if rank > last_rank or (rank == last_rank and short_by <= 0) { break }
+      if not is_due(rank, last_rank, short_by) { break }
 
-      newest = rows[kept - 1].key
-      parent = key.ancestor(newest, key.common_level(rows[kept - 2].key, newest))
+      parent = key.parent(rows[kept - 2].key, rows[kept - 1].key)
       if at + 1 < rows.size and key.covers(parent, rows[at + 1].key) { break }
 
-      var freed = 1
-      while freed + 1 < kept and key.covers(parent, rows[kept - freed - 2].key) { freed += 1 }
-      kept -= freed
-      rows[kept - 1] = Row { key: parent, tally: total_of(rows[kept - 1..kept + freed]) }
-      if rank == last_rank { short_by -= freed }
+      first = first_inside(rows[..kept], parent)
+      prove pass.can_merge_from(first)
+      proof merge_fits(pass, first)
+      prove rows[first..kept] == pass.kept[first..]
+      merged = Row { key: parent, tally: total_of(rows[first..kept]) }
+      proof parent_is_merged(pass, first, merged)
+      spec pass = pass.with_merge(first, merged)
+      rows[first] = merged
+      if rank == last_rank { short_by -= kept - 1 - first }
+      kept = first + 1
     }
+
+    proof nothing_more_is_ready(pass)
   }
 
+  proof pass_ends(pass)
   kept
 }
 
-fn total_of(rows: [Row]) -> Tally {
-  claim result.count == count_in(rows) and result.sum == sum_in(rows)
-  claim has_extremes_of(result, rows)
-
-  var total = rows[0].tally
-  for at in 1..rows.size { total = total.plus(rows[at].tally) }
-
-  total
+fn is_due(rank: Cost, last_rank: Cost, short_by: Int) -> Bool {
+  rank < last_rank or (rank == last_rank and short_by > 0)
 }
 
-spec fn same_totals(a: [Row], b: [Row]) -> Bool {
-  count_in(a) == count_in(b) and sum_in(a) == sum_in(b)
+// Returns where a parent's rows begin, if they run to the end of the list.
+fn first_inside(rows: [Row], parent: Key) -> Size {
+  claim never panics
+  claim terminates
+  claim is_first_inside(result, rows, parent)
+
+  var first = rows.size
+  while first > 0 and key.covers(parent, rows[first - 1].key) { first -= 1 }
+
+  first
+}
+
+fn total_of(rows: [Row]) -> Tally {
+  proved require not rows.is_empty() and count_in(rows) <= max_readings
+  claim never panics
+  claim is_total_of(result, rows)
+
+  var total = rows[0].tally
+  proof row.total_of_one(rows, 0)
+  for at in 1..rows.size {
+    invariant is_total_of(total, rows[..at])
+
+    proof row.totals_join(rows, 0, at, at + 1, total, rows[at].tally)
+    total = total.plus(rows[at].tally)
+  }
+
+  total
 }

@@ -33,6 +33,26 @@ pub spec fn is_total_of(total: Tally, rows: [Row]) -> Bool {
   total.count == count_in(rows) and total.sum == sum_in(rows) and has_extremes_of(total, rows)
 }
 
+pub spec fn same_totals(a: [Row], b: [Row]) -> Bool {
+  count_in(a) == count_in(b)
+    and sum_in(a) == sum_in(b)
+    and lowest_in(a) == lowest_in(b)
+    and highest_in(a) == highest_in(b)
+}
+
+// Whether all of a square lies within one of the rows.
+pub spec fn is_covered(square: Key, rows: [Row]) -> Bool {
+  any row in rows { key.holds(row.key, square) }
+}
+
+// Each of the parts lies within a row, and each row has the totals of just the parts within it.
+pub spec fn summarizes(rows: [Row], parts: [Row]) -> Bool {
+  opaque
+
+  (every part in parts { is_covered(part.key, rows) })
+    and every row in rows { is_total_of(row.tally, inside(parts, row.key)) }
+}
+
 pub spec fn weak_rows_in(rows: [Row], weak_below: Signal) -> Int {
   claim 0 <= result <= rows.size
 
@@ -92,4 +112,32 @@ pub proof fn totals_join(rows: [Row], from: Int, middle: Int, to: Int, left: Tal
 
   prove rows[from..to] == rows[from..middle] + rows[middle..to]
   prove count_in(rows[from..to]) <= count_in(rows)
+}
+
+pub proof fn total_is_shared(total: Tally, a: [Row], b: [Row]) {
+  require is_total_of(total, a), not b.is_empty()
+  claim is_total_of(total, b) == same_totals(a, b)
+
+  unfold is_total_of(total, a)
+  unfold is_total_of(total, b)
+}
+
+pub proof fn same_totals_join(a: [Row], b: [Row], more_a: [Row], more_b: [Row]) {
+  require same_totals(a, b), same_totals(more_a, more_b)
+  claim same_totals(a + more_a, b + more_b)
+
+  extremes_join(a, more_a)
+  extremes_join(b, more_b)
+}
+
+proof fn extremes_join(a: [Row], b: [Row]) {
+  claim highest_in(a + b) == max(highest_in(a), highest_in(b))
+  claim lowest_in(a + b) == min(lowest_in(a), lowest_in(b))
+}
+
+pub proof fn order_from_neighbors(rows: [Row]) {
+  require every at in 1..rows.size { key.is_before(rows[at - 1].key, rows[at].key) }
+  claim are_in_order(rows)
+
+  if rows.size > 1 { order_from_neighbors(rows[..rows.size - 1]) }
 }

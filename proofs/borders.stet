@@ -142,3 +142,41 @@ proof fn stays_in_quarter(rows: [Row], first: Int, last: Int, level: key.Level) 
   unfold level_at(rows, last)
   key.quarters_are_in_order(rows[last - 1].key, rows[last].key, level)
 }
+
+pub proof fn at_most_four_quarters(rows: [Row], first: Int, level: Int) {
+  require are_in_order(rows), 0 <= first
+  require every border in first + 1..rows.size { level_at(rows, border) == level }
+  claim rows.size - first <= 4
+
+  if rows.size - first <= 4 { return }
+  border_facts(rows, first + 1)
+  quarters_rise(rows, first + 1, first + 2)
+  quarters_rise(rows, first + 2, first + 3)
+  quarters_rise(rows, first + 3, first + 4)
+}
+
+// Two squares that each stop at a border have the border's parent.
+pub proof fn spans_meet(left: Key, right: Key, rows: [Row], border: Int) {
+  require 0 < border < rows.size
+  require key.holds(left, rows[border - 1].key), key.is_before(left, rows[border].key)
+  require key.holds(right, rows[border].key), key.is_before(rows[border - 1].key, right)
+  claim key.is_before(left, right) and key.parent(left, right) == parent_at(rows, border)
+
+  parent = parent_at(rows, border)
+  unfold parent_at(rows, border)
+  prove key.is_before(left, right) by { key.nested_or_apart(left, right) }
+  prove key.holds(parent, left) by { key.nested_or_apart(parent, left) }
+  prove key.holds(parent, right) by { key.nested_or_apart(parent, right) }
+  key.parent_is_smallest(left, right, parent)
+  key.parent_is_smallest(rows[border - 1].key, rows[border].key, key.parent(left, right))
+}
+
+pub proof fn holds_later_border(rows: [Row], border: Int, later: Int, last: Int) {
+  require are_in_order(rows), 0 < border <= later <= last < rows.size
+  require key.holds(parent_at(rows, border), rows[last].key)
+  claim key.holds(parent_at(rows, border), parent_at(rows, later))
+
+  border_facts(rows, border)
+  unfold parent_at(rows, later)
+  key.parent_is_smallest(rows[later - 1].key, rows[later].key, parent_at(rows, border))
+}
