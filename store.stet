@@ -2,10 +2,10 @@
 //
 // The squares are packed in one flat array of rows, and an index finds a row by its key.
 
-import sorted
 import ./index { Index }
 import ./key { Key, Level }
 import ./row { Row }
+import ./sorting { sort_rows }
 import ./tally { Tally }
 
 // Rows are numbered by u32s, and there's one more of them than the capacity.
@@ -93,25 +93,3 @@ pub fn Store.rewrite(edit self, merge: fn(edit [Row]) -> Size) {
 }
 
 fn with_level(levels: u32, level: Level) -> u32 { levels | (u32(1) << level) }
-
-fn sort_rows(edit rows: [Row], sorted_size: Size, edit spare: [Row]) {
-  if rows.size - sorted_size > spare.size {
-    sorted.sort_unstable(edit rows, (a, b) => a.key < b.key)
-    return
-  }
-
-  edit added = spare[..rows.size - sorted_size]
-  added.copy_from(rows[sorted_size..])
-  sorted.sort_unstable(edit added, (a, b) => a.key < b.key)
-
-  // Working from the end, the older rows move up to let each new one in.
-  var older = sorted_size
-  for at, row in reverse added {
-    while older > 0 and rows[older - 1].key > row.key {
-      rows[older + at] = rows[older - 1]
-      older -= 1
-    }
-
-    rows[older + at] = row
-  }
-}
