@@ -8,6 +8,9 @@ part proofs/ranking
 
 import ./proofs/borders { level_at, parent_at, quarter_at }
 import ./key { Level }
+import ./level_set {
+  Levels, added_level, has_level, lowest, lowest_level, with_level, without_lowest,
+}
 import ./row {
   Row, across_threshold, are_in_order, count_in, disagreement, inside, is_total_of, weak_rows_in,
 }
@@ -63,7 +66,7 @@ pub fn rank_parents(rows: [Row], weak_below: Signal, edit plan: [Cost]) {
   proof nothing_is_ranked(rows, plan, weak_below)
 
   // At most one parent of each level is unfinished, and `open` has a bit for each that is.
-  var parents = [start_parent(leaf(rows, 0), 1, weak_below); key.top_level + 1], open: u64 = 0
+  var parents = [start_parent(leaf(rows, 0), 1, weak_below); key.top_level + 1], open: Levels = 0
   proof sweep_starts(rows, plan, parents, weak_below)
   for at in 0..rows.size {
     invariant at < rows.size and is_right_so_far(rows, plan, weak_below)
@@ -108,10 +111,6 @@ pub fn rank_parents(rows: [Row], weak_below: Signal, edit plan: [Cost]) {
     }
   }
 }
-
-fn lowest(levels: u64) -> Int { levels.trailing_zeros() }
-fn without_lowest(levels: u64) -> u64 { levels & (levels -% 1) }
-fn with_level(levels: u64, level: Level) -> u64 { levels | (u64(1) << level) }
 
 fn leaf(rows: [Row], at: Size) -> Branch {
   Branch { first_row: at, tally: rows[at].tally, rank: 0 }

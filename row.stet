@@ -5,11 +5,22 @@ import ./tally { Signal, Tally }
 
 pub data Row { key: Key, tally: Tally }
 
+// No two overlap.
+pub spec fn are_apart(rows: [Row]) -> Bool {
+  every j in 0..rows.size {
+    every i in 0..j { key.are_apart(rows[i].key, rows[j].key) }
+  }
+}
+
 // In Z order, with no overlap.
 pub spec fn are_in_order(rows: [Row]) -> Bool {
   every j in 0..rows.size {
     every i in 0..j { key.is_before(rows[i].key, rows[j].key) }
   }
+}
+
+pub spec fn have_level_at_least(rows: [Row], level: Int) -> Bool {
+  every row in rows { key.level(row.key) >= level }
 }
 
 pub spec fn inside(rows: [Row], square: Key) -> [Row] {
@@ -140,4 +151,11 @@ pub proof fn order_from_neighbors(rows: [Row]) {
   claim are_in_order(rows)
 
   if rows.size > 1 { order_from_neighbors(rows[..rows.size - 1]) }
+}
+
+pub proof fn totals_ignore_order(a: [Row], b: [Row]) {
+  require is_permutation(a, b)
+  claim same_totals(a, b)
+
+  permutation_has_same_items(a, b)
 }

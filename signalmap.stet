@@ -5,9 +5,9 @@
 
 pub module
 
-import ./coarsen
 import ./key { Coordinate }
-import ./row { Row }
+import ./proofs/summaries
+import ./row { Row, count_in, summarizes }
 import ./store { Store }
 import ./tally
 import ./weak_groups
@@ -72,10 +72,26 @@ pub type SignalMap {
   store: Store,
   // A number for each row, which means nothing between calls.
   scratch: List<u32>,
+  // Every reading that was accepted, as a 1 by 1 square. It takes no memory.
+  history: ProofOnly<List<Row>>,
 }
+  // Each reading is in a square, and each square has the count, sum and extremes of just the
+  // readings that were taken within it. The store claims that no two squares overlap.
+  claim summarizes(@store.in_use(), @history)
+  claim @reading_count == @history.size == count_in(@store.in_use())
+  // The squares always fit, with a row to spare for the next reading.
+  claim @store.size <= @capacity and @store.room() == @scratch.size == @capacity + 1
+  claim row.have_level_at_least(@store.in_use(), @smallest_level)
 
 // Makes an empty map, and allocates all of its memory. New squares have sides of smallest_side.
 pub fn SignalMap.new(capacity: Capacity, weak_below: Signal, smallest_side: Side = 1) -> SignalMap {
+  claim never panics
+  claim result.history.is_empty()
+    and result.capacity == capacity
+    and result.weak_below == weak_below
+  claim 1 << result.smallest_level == smallest_side
+
+  proof summaries.nothing_is_summarized()
   SignalMap {
     capacity,
     weak_below,
@@ -84,6 +100,7 @@ pub fn SignalMap.new(capacity: Capacity, weak_below: Signal, smallest_side: Side
     // The last merge of a batch can free two rows more than were wanted.
     store: Store(capacity, usual_batch: batch_size(capacity) + 2),
     scratch: List.filled(capacity + 1, u32(0)),
+    history: proof_only([]),
   }
 }
 
@@ -91,33 +108,48 @@ pub fn SignalMap.new(capacity: Capacity, weak_below: Signal, smallest_side: Side
 // makes too many squares, it merges some.
 pub fn SignalMap.record(edit self, x: Int, y: Int, signal: Int) fails Refusal {
   claim never allocates
+  claim never panics
+  claim terminates
   claim fails
     == not (0 <= x < map_side
       and 0 <= y < map_side
       and -32768 <= signal <= 32767
       and old @reading_count < 0xffff_ffff)
   claim if succeeds { @reading_count == old @reading_count + 1 } else { identical(self, old self) }
+  claim if succeeds {
+    @history == old @history + [Row { key: key.of_point(x, y), tally: tally.single(i16(signal)) }]
+  }
+
+  claim @capacity == old @capacity and @weak_below == old @weak_below
 
   point = point_key(x, y) else fail :off_map
   reading = tally.single(i16.of(signal) else fail :signal_out_of_range)
   if @reading_count >= tally.max_readings { fail :too_many_readings }
   @reading_count += 1
 
+  spec taken = Row { key: point, tally: reading }
+  spec before = @store.in_use()
   if @store.find_cover_nearby(point) is some(row) {
     @store.add_to(row, reading)
+    proof summaries.reading_joins_row(before, @store.in_use(), row, @history, taken)
   } else {
-    @store.insert(Row { key: key.ancestor(point, @smallest_level), tally: reading })
-    if @store.size > @capacity { @make_room() }
+    added = Row { key: key.ancestor(point, @smallest_level), tally: reading }
+    proof summaries.new_square_is_apart(before, added.key, point)
+    proof summaries.reading_starts_row(before, added, @history, taken)
+    @store.insert(added)
+    if @store.size > @capacity {
+      spec full = @store.in_use()
+      @store.free_rows(batch_size(@capacity), @weak_below, edit @scratch)
+      proof summaries.summaries_chain(@store.in_use(), full, @history + [taken])
+      proof summaries.squares_only_grow(@store.in_use(), full, @smallest_level)
+    }
   }
+
+  @history = proof_only(@history + [taken])
 }
 
 // Merging visits every square, so it frees an eighth of the table as well as the overflow.
 fn batch_size(capacity: Capacity) -> Size { 1 + capacity / 8 }
-
-fn SignalMap.make_room(edit self) {
-  wanted = batch_size(@capacity)
-  @store.rewrite((edit rows) => coarsen.free_rows(edit rows, wanted, @weak_below, edit @scratch))
-}
 
 // Returns the square that covers a point, if there is one.
 pub fn SignalMap.at(self, x: Int, y: Int) -> Square? {

@@ -1,6 +1,8 @@
 // Puts the table's rows in Z order, without allocating.
+//
+// It's a merge sort of our own, since `sorted.sort_unstable` doesn't claim to leave its items in
+// order, and the proofs about merging squares need that.
 
-import sorted
 import ./row { Row }
 
 pub spec fn are_sorted(rows: [Row], from: Int, to: Int) -> Bool {
@@ -9,38 +11,86 @@ pub spec fn are_sorted(rows: [Row], from: Int, to: Int) -> Bool {
   }
 }
 
-// It's fastest if the rows after the first `sorted_size` fit in `spare`.
+const short_run = 32
+
+// Sorts the newer rows into the first `sorted_size`, in batches that fit in `spare`.
 pub fn sort_rows(edit rows: [Row], sorted_size: Size, edit spare: [Row]) {
   proved require are_sorted(rows, 0, sorted_size)
   claim never panics
   claim terminates
   claim are_sorted(rows, 0, rows.size) and is_permutation(rows, old rows)
 
-  if rows.size - sorted_size > spare.size {
-    sort_all(edit rows)
+  if spare.is_empty() {
+    insertion_sort(edit rows)
     return
   }
 
-  edit added = spare[..rows.size - sorted_size]
-  added.copy_from(rows[sorted_size..])
-  sort_all(edit added)
-  prove is_permutation(rows[..sorted_size] + added, rows)
-  merge_in(edit rows, added)
+  var done = sorted_size
+  while done < rows.size {
+    invariant are_sorted(rows, 0, done) and is_permutation(rows, old rows)
+
+    end = min(done + spare.size, rows.size)
+    spec unsorted = rows
+    sort_batch(edit rows[done..end], edit spare)
+    proof part_is_reordered(rows, unsorted, done, end, old rows)
+    spec unmerged = rows
+    merge_runs(edit rows[..end], done, edit spare)
+    proof part_is_reordered(rows, unmerged, 0, end, old rows)
+    done = end
+  }
 }
 
-fn sort_all(edit rows: [Row]) {
+// The sorted runs so far are on a stack, and the last two are merged whenever the last has caught
+// up with the one before.
+fn sort_batch(edit rows: [Row], edit spare: [Row]) {
+  proved require rows.size <= spare.size
   claim never panics
   claim terminates
   claim are_sorted(rows, 0, rows.size) and is_permutation(rows, old rows)
 
-  sorted.sort_unstable(edit rows, (a, b) => a.key < b.key)
-  spec between = rows
-  insertion_sort(edit rows)
-  proof permutation_transitive(rows, between, old rows)
+  var bounds = [0; 64], runs = 0
+  while runs > 1 or bounds[runs] < rows.size {
+    invariant 0 <= runs < bounds.size and bounds[0] == 0 and bounds[runs] <= rows.size
+    invariant every j in 0..runs + 1 {
+      every i in 0..j { bounds[i] <= bounds[j] }
+    }
+
+    invariant every run in 0..runs { are_sorted(rows, bounds[run], bounds[run + 1]) }
+    invariant is_permutation(rows, old rows)
+    decreases (rows.size - bounds[runs], runs)
+
+    spec before = rows
+    end = bounds[runs]
+    can_add = end < rows.size and runs + 1 < bounds.size
+    if runs < 2 or (can_add and end - bounds[runs - 1] < bounds[runs - 1] - bounds[runs - 2]) {
+      next_end = min(end + short_run, rows.size)
+      insertion_sort(edit rows[end..next_end])
+      proof part_is_reordered(rows, before, end, next_end, old rows)
+      runs += 1
+      bounds[runs] = next_end
+    } else {
+      start = bounds[runs - 2]
+      merge_runs(edit rows[start..end], bounds[runs - 1] - start, edit spare)
+      proof part_is_reordered(rows, before, start, end, old rows)
+      runs -= 1
+      bounds[runs] = end
+    }
+  }
 }
 
-// `sort_unstable` doesn't claim to leave its items in order, so the proof rests on this. It finds
-// nothing to move, and takes one comparison for each row.
+fn merge_runs(edit rows: [Row], middle: Size, edit spare: [Row]) {
+  proved require are_sorted(rows, 0, middle) and are_sorted(rows, middle, rows.size)
+  proved require rows.size - middle <= spare.size
+  claim never panics
+  claim terminates
+  claim are_sorted(rows, 0, rows.size) and is_permutation(rows, old rows)
+
+  edit added = spare[..rows.size - middle]
+  added.copy_from(rows[middle..])
+  prove rows[..middle] + added == rows
+  merge_in(edit rows, added)
+}
+
 fn insertion_sort(edit rows: [Row]) {
   claim never panics
   claim terminates
@@ -107,4 +157,15 @@ fn merge_in(edit rows: [Row], added: [Row]) {
 proof fn one_is_placed(below: [Row], row: Row, above: [Row], waiting: [Row], all: [Row]) {
   require is_permutation(below + above + (waiting + [row]), all)
   claim is_permutation(below + ([row] + above) + waiting, all)
+}
+
+proof fn part_is_reordered(after: [Row], before: [Row], from: Int, to: Int, all: [Row]) {
+  require 0 <= from <= to <= after.size == before.size, is_permutation(before, all)
+  require after[..from] == before[..from], after[to..] == before[to..]
+  require is_permutation(after[from..to], before[from..to])
+  claim is_permutation(after, all)
+
+  prove after == after[..from] + after[from..to] + after[to..]
+  prove before == before[..from] + before[from..to] + before[to..]
+  prove is_permutation(after, before)
 }

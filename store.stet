@@ -2,11 +2,16 @@
 //
 // The squares are packed in one flat array of rows, and an index finds a row by its key.
 
+import ./coarsen
 import ./index { Index }
-import ./key { Key, Level }
-import ./row { Row }
-import ./sorting { sort_rows }
-import ./tally { Tally }
+import ./key { Key }
+import ./level_set {
+  Levels, added_level, from_level, has_level, lowest, lowest_level, with_level, without_lowest,
+}
+import ./proofs/summaries
+import ./row { Row, are_apart, count_in, is_covered, summarizes }
+import ./sorting { are_sorted, sort_rows }
+import ./tally { Signal, Tally, max_readings }
 
 // Rows are numbered by u32s, and there's one more of them than the capacity.
 pub type Capacity = Int where 1 <= it < 0xffff_ffff
@@ -20,14 +25,21 @@ pub type Store {
   sorted_size: Size,
   spare_rows: List<Row>,
   index: Index,
-  // Bit n is set if any square has level n.
-  levels: u32,
+  // Every level that some square has.
+  levels: Levels,
   // The row that last took a reading. It's only a guess, so it may be stale.
   latest: Size,
 }
+  claim @sorted_size <= @size <= @rows.size == @index.room
+  claim are_apart(@rows[..@size]) and are_sorted(@rows, 0, @sorted_size)
+  claim count_in(@rows[..@size]) <= max_readings
+  claim @index.is_for(@rows[..@size])
+  claim every at in 0..@size { has_level(@levels, key.level(@rows[at].key)) }
 
 // A rewrite is fastest if at most `usual_batch` rows have been added since the one before.
 pub fn Store.new(capacity: Capacity, usual_batch: Size) -> Store {
+  claim result.size == 0 and result.room() == capacity + 1
+
   unused = Row { key: key.of_point(0, 0), tally: tally.single(0) }
   Store {
     rows: List.filled(capacity + 1, unused),
@@ -42,15 +54,44 @@ pub fn Store.new(capacity: Capacity, usual_batch: Size) -> Store {
 
 pub fn Store.in_use(self) -> [Row] { @rows[..@size] }
 
+pub spec fn Store.room(self) -> Int { @rows.size }
+
+pub spec fn is_cover_of(square: Key, rows: [Row], found: Size?) -> Bool {
+  at = found else return not is_covered(square, rows)
+  at < rows.size and key.holds(rows[at].key, square)
+}
+
 // Returns the row of the square that covers another, or is the same one.
 pub fn Store.find_cover(self, square: Key) -> Size? {
-  var levels = @levels & (u32.max_value() <<% key.level(square))
+  claim never panics
+  claim terminates
+  claim is_cover_of(square, @in_use(), result)
+
+  var levels = from_level(@levels, key.level(square))
+  prove every row in @in_use() {
+    if key.holds(row.key, square) { key.level(row.key) >= key.level(square) }
+  } by {
+    key.nested_or_apart(row.key, square)
+  }
+
   while levels != 0 {
-    if @index.find(@in_use(), key.ancestor(square, levels.trailing_zeros())) is some(row) {
-      return row
+    invariant every level in 0..key.level(square) { not has_level(levels, level) }
+    invariant every row in @in_use() {
+      if key.holds(row.key, square) { has_level(levels, key.level(row.key)) }
     }
 
-    levels &= levels - 1
+    decreases levels
+
+    proof lowest_level(levels)
+    outer = key.ancestor(square, lowest(levels))
+    if @index.find(@in_use(), outer) is some(row) { return row }
+    prove every row in @in_use() {
+      if key.holds(row.key, square) { key.level(row.key) != lowest(levels) }
+    } by {
+      key.nested_or_apart(row.key, outer)
+    }
+
+    levels = without_lowest(levels)
   }
 
   none
@@ -58,38 +99,108 @@ pub fn Store.find_cover(self, square: Key) -> Size? {
 
 // Returns the same row as find_cover. A car's next reading is usually in the square of its last.
 pub fn Store.find_cover_nearby(self, square: Key) -> Size? {
+  claim is_cover_of(square, @in_use(), result)
+
   if @latest < @size and key.covers(@rows[@latest].key, square) { return @latest }
   @find_cover(square)
 }
 
 // Adds readings to a square that's already in the table.
 pub fn Store.add_to(edit self, row: Size, readings: Tally) {
+  spec before = (old self).in_use()
+  proved require row < @size and count_in(@in_use()) + readings.count <= max_readings
+  claim never panics
+  claim @room() == (old self).room() and count_in(@in_use()) == count_in(before) + readings.count
+  claim before[row].tally.count + readings.count <= max_readings
+  claim @in_use()
+    == before.with_item_at(row, Row { ..before[row], tally: before[row].tally.plus(readings) })
+
+  prove before[row].tally.count <= count_in(before)
   @rows[row].tally = @rows[row].tally.plus(readings)
   @latest = row
 }
 
 // Adds a square, which mustn't overlap any that's in the table.
 pub fn Store.insert(edit self, row: Row) {
+  proved require @size < @room() and count_in(@in_use()) + row.tally.count <= max_readings
+  proved require every other in @in_use() { key.are_apart(other.key, row.key) }
+  claim never panics
+  claim terminates
+  claim @room() == (old self).room() and @in_use() == (old self).in_use() + [row]
+
   @rows[@size] = row
   @index.add(@size, row.key)
+  proof added_level(@levels, key.level(row.key))
   @levels = with_level(@levels, key.level(row.key))
   @latest = @size
   @size += 1
 }
 
-// Lends out the rows in Z order. `merge` returns how many to keep, and leaves those at the front,
-// still in order.
-pub fn Store.rewrite(edit self, merge: fn(edit [Row]) -> Size) {
-  sort_rows(edit @rows[..@size], @sorted_size, edit @spare_rows)
-  @size = merge(edit @rows[..@size])
-  @sorted_size = @size
+// Merges squares until at least `wanted` rows have been freed.
+pub fn Store.free_rows(edit self, wanted: Size, weak_below: Signal, edit scratch: [u32]) {
+  spec before = (old self).in_use()
+  proved require 1 <= wanted < @size <= scratch.size
+  claim never panics
+  claim terminates
+  claim @room() == (old self).room() and wanted <= before.size - @size <= wanted + 2
+  claim summarizes(@in_use(), before) and count_in(@in_use()) == count_in(before)
 
-  @index.clear()
-  @levels = 0
-  for at, row in @rows[..@size] {
-    @index.add(at, row.key)
-    @levels = with_level(@levels, key.level(row.key))
-  }
+  @size = sort_and_merge(
+    edit @rows[..@size],
+    @sorted_size,
+    edit @spare_rows,
+    wanted,
+    weak_below,
+    edit scratch,
+  )
+  @sorted_size = @size
+  @levels = reindex(@rows[..@size], edit @index)
 }
 
-fn with_level(levels: u32, level: Level) -> u32 { levels | (u32(1) << level) }
+fn sort_and_merge(
+  edit rows: [Row],
+  sorted_size: Size,
+  edit spare: [Row],
+  wanted: Size,
+  weak_below: Signal,
+  edit scratch: [u32],
+) -> Size {
+  proved require 1 <= wanted < rows.size <= scratch.size
+  proved require are_apart(rows)
+    and are_sorted(rows, 0, sorted_size)
+    and count_in(rows) <= max_readings
+  claim never panics
+  claim terminates
+  claim wanted <= rows.size - result <= wanted + 2
+  claim are_apart(rows[..result]) and are_sorted(rows, 0, result)
+  claim summarizes(rows[..result], old rows) and count_in(rows[..result]) == count_in(old rows)
+
+  sort_rows(edit rows, sorted_size, edit spare)
+  spec sorted = rows
+  proof summaries.sorted_rows_are_in_order(sorted, old rows)
+  kept = coarsen.free_rows(edit rows, wanted, weak_below, edit scratch)
+  proof summaries.order_is_ignored(rows[..kept], sorted, old rows)
+  kept
+}
+
+// Returns the set of the rows' levels.
+fn reindex(rows: [Row], edit index: Index) -> Levels {
+  proved require rows.size <= index.room
+  claim never panics
+  claim terminates
+  claim index.is_for(rows) and index.room == (old index).room
+  claim every row in rows { has_level(result, key.level(row.key)) }
+
+  index.clear()
+  var levels: Levels = 0
+  for at, row in rows {
+    invariant index.is_for(rows[..at]) and index.room == (old index).room
+    invariant every done in 0..at { has_level(levels, key.level(rows[done].key)) }
+
+    index.add(at, row.key)
+    proof added_level(levels, key.level(row.key))
+    levels = with_level(levels, key.level(row.key))
+  }
+
+  levels
+}

@@ -1,6 +1,6 @@
 import random
 
-fn row_at(x: Int, y: Int, level: Level) -> Row {
+fn row_at(x: Int, y: Int, level: key.Level) -> Row {
   Row { key: key.ancestor(key.of_point(x, y), level), tally: tally.single(-90) }
 }
 
@@ -28,15 +28,4 @@ test "a full table finds each of its squares, and no other" (seed: u32) {
     expect store.find_cover(key.of_point(x, y)) == x
     expect store.find_cover(key.of_point(x, y + 1)) is none
   }
-}
-
-test "rows are sorted whether or not the new ones fit in the spare rows" (
-  older: List<u8>,
-  newer: List<u8>,
-  spare_size: u8,
-) {
-  var rows = (older.sorted() + newer).map(x => row_at(x, 0, 0))
-  var spare = List.filled(spare_size, row_at(0, 0, 0))
-  sort_rows(edit rows, older.size, edit spare)
-  expect rows == (older + newer).sorted().map(x => row_at(x, 0, 0))
 }

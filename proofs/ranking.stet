@@ -77,14 +77,6 @@ spec fn is_right_so_far(rows: [Row], plan: [Cost], weak_below: Signal) -> Bool {
   }
 }
 
-spec fn has_level(levels: u64, level: Int) -> Bool {
-  opaque
-
-  claim if result { 0 <= level <= key.top_level }
-
-  0 <= level <= key.top_level and (levels >> level) & 1 == 1
-}
-
 // Whether an unfinished parent has the right rows and borders, up to its latest border.
 spec fn is_parent(parent: Parent, level: Int, rows: [Row], weak_below: Signal) -> Bool {
   opaque
@@ -116,7 +108,7 @@ spec fn is_parent(parent: Parent, level: Int, rows: [Row], weak_below: Signal) -
 }
 
 // Whether some unfinished parent is waiting for the quarter that begins at a row.
-spec fn is_awaited(at: Int, rows: [Row], parents: [Parent; 32], open: u64) -> Bool {
+spec fn is_awaited(at: Int, rows: [Row], parents: [Parent; 32], open: Levels) -> Bool {
   at == 0 or (has_level(open, level_at(rows, at)) and parents[level_at(rows, at)].borders[0] == at)
 }
 
@@ -125,7 +117,7 @@ spec fn is_sweep(
   rows: [Row],
   plan: [Cost],
   parents: [Parent; 32],
-  open: u64,
+  open: Levels,
   from: Int,
   to: Int,
   weak_below: Signal,
@@ -152,24 +144,6 @@ spec fn is_sweep(
           or (has_level(open, level_at(rows, border))
             and parents[level_at(rows, border)].branch.first_row < border))
     }
-}
-
-proof fn lowest_level(levels: u64) {
-  claim every level in 0..32 {
-    if has_level(levels, level) { lowest(levels) <= level }
-  }
-
-  claim if lowest(levels) < 32 { has_level(levels, lowest(levels)) }
-  claim every level in 0..32 {
-    has_level(without_lowest(levels), level)
-      == (has_level(levels, level) and level != lowest(levels))
-  }
-}
-
-proof fn added_level(levels: u64, added: Level) {
-  claim every level in 0..32 {
-    has_level(with_level(levels, added), level) == (has_level(levels, level) or level == added)
-  }
 }
 
 proof fn nothing_is_ranked(rows: [Row], plan: [Cost], weak_below: Signal) {
@@ -242,7 +216,7 @@ proof fn lowest_is_next(
   rows: [Row],
   plan: [Cost],
   parents: [Parent; 32],
-  open: u64,
+  open: Levels,
   branch: Branch,
   to: Int,
   weak_below: Signal,
@@ -313,7 +287,7 @@ proof fn parent_ends(
   before: [Cost],
   after: [Cost],
   parents: [Parent; 32],
-  open: u64,
+  open: Levels,
   branch: Branch,
   whole: Branch,
   to: Int,
@@ -353,7 +327,7 @@ proof fn parent_grows(
   plan: [Cost],
   before: [Parent; 32],
   after: [Parent; 32],
-  open: u64,
+  open: Levels,
   branch: Branch,
   to: Size,
   weak_below: Signal,
@@ -387,7 +361,7 @@ proof fn parent_starts(
   plan: [Cost],
   before: [Parent; 32],
   after: [Parent; 32],
-  open: u64,
+  open: Levels,
   branch: Branch,
   to: Size,
   weak_below: Signal,
@@ -418,7 +392,7 @@ proof fn sweep_ends(
   rows: [Row],
   plan: [Cost],
   parents: [Parent; 32],
-  open: u64,
+  open: Levels,
   from: Int,
   weak_below: Signal,
 ) {

@@ -1,0 +1,236 @@
+// Why the table goes on summarizing its readings as it's added to, sorted and merged.
+
+import /key { Key }
+import /row {
+  Row, are_apart, are_in_order, count_in, inside, is_covered, is_total_of, sum_in, summarizes,
+}
+import /sorting { are_sorted }
+import /tally { Tally, max_readings }
+
+pub proof fn nothing_is_summarized() { claim summarizes([], []) }
+
+proof fn total_grows(total: Tally, parts: [Row], part: Row) {
+  require is_total_of(total, parts), total.count + part.tally.count <= max_readings
+  claim is_total_of(total.plus(part.tally), parts + [part])
+
+  unfold is_total_of(total, parts)
+  unfold is_total_of(total.plus(part.tally), parts + [part])
+}
+
+proof fn inside_grows(parts: [Row], part: Row, square: Key) {
+  claim inside(parts + [part], square)
+    == if key.holds(square, part.key) {
+      inside(parts, square) + [part]
+    } else {
+      inside(parts, square)
+    }
+}
+
+pub proof fn reading_joins_row(
+  before: [Row],
+  after: [Row],
+  at: Int,
+  readings: [Row],
+  reading: Row,
+) {
+  require summarizes(before, readings), are_apart(before)
+  require 0 <= at < before.size, key.holds(before[at].key, reading.key)
+  require before[at].tally.count + reading.tally.count <= max_readings
+  require after
+    == before.with_item_at(at, Row { ..before[at], tally: before[at].tally.plus(reading.tally) })
+  claim summarizes(after, readings + [reading])
+
+  unfold summarizes(before, readings)
+  total_grows(before[at].tally, inside(readings, before[at].key), reading)
+  prove every other, row in after {
+    is_total_of(row.tally, inside(readings + [reading], row.key))
+  } by {
+    inside_grows(readings, reading, row.key)
+    prove key.holds(row.key, reading.key) == (other == at)
+  }
+
+  prove every other, row in before { after[other].key == row.key }
+  prove every part in readings + [reading] { is_covered(part.key, after) }
+  unfold summarizes(after, readings + [reading])
+}
+
+// No square is smaller than a new one, so any that overlapped it would cover the point.
+pub proof fn new_square_is_apart(rows: [Row], square: Key, point: Key) {
+  require row.have_level_at_least(rows, key.level(square))
+  require key.holds(square, point), not is_covered(point, rows)
+  claim every row in rows { key.are_apart(row.key, square) } by {
+    key.nested_or_apart(row.key, square)
+  }
+}
+
+pub proof fn squares_only_grow(merged: [Row], rows: [Row], level: Int) {
+  require summarizes(merged, rows), row.have_level_at_least(rows, level)
+  claim row.have_level_at_least(merged, level)
+
+  unfold summarizes(merged, rows)
+  prove every outer in merged { key.level(outer.key) >= level } by {
+    prove not inside(rows, outer.key).is_empty()
+    key.nested_or_apart(outer.key, inside(rows, outer.key)[0].key)
+  }
+}
+
+pub proof fn reading_starts_row(rows: [Row], added: Row, readings: [Row], reading: Row) {
+  require summarizes(rows, readings), every row in rows { key.are_apart(row.key, added.key) }
+  require key.holds(added.key, reading.key), added.tally == reading.tally
+  claim summarizes(rows + [added], readings + [reading])
+
+  unfold summarizes(rows, readings)
+  prove every part in readings { not key.holds(added.key, part.key) }
+  prove inside(readings + [reading], added.key) == [reading]
+  prove is_total_of(added.tally, [reading])
+  prove every row in rows {
+    is_total_of(row.tally, inside(readings + [reading], row.key))
+  } by {
+    inside_grows(readings, reading, row.key)
+  }
+
+  prove every part in readings + [reading] { is_covered(part.key, rows + [added]) }
+  unfold summarizes(rows + [added], readings + [reading])
+}
+
+pub proof fn sorted_rows_are_in_order(sorted: [Row], rows: [Row]) {
+  require is_permutation(sorted, rows), are_apart(rows), are_sorted(sorted, 0, sorted.size)
+  claim are_in_order(sorted) and count_in(sorted) == count_in(rows)
+
+  permutation_all_pairs(sorted, rows, (a, b) => key.are_apart(a.key, b.key))
+  prove are_apart(sorted)
+}
+
+pub proof fn order_is_ignored(rows: [Row], sorted: [Row], parts: [Row]) {
+  require is_permutation(sorted, parts), summarizes(rows, sorted)
+  claim summarizes(rows, parts)
+
+  unfold summarizes(rows, sorted)
+  prove every row in rows { is_total_of(row.tally, inside(parts, row.key)) } by {
+    permutation_filter(sorted, parts, part => key.holds(row.key, part.key))
+    total_ignores_order(row.tally, inside(sorted, row.key), inside(parts, row.key))
+  }
+
+  prove every part in parts { is_covered(part.key, rows) }
+  unfold summarizes(rows, parts)
+}
+
+proof fn total_ignores_order(total: Tally, a: [Row], b: [Row]) {
+  require is_permutation(a, b), is_total_of(total, a)
+  claim is_total_of(total, b)
+
+  permutation_has_same_items(a, b)
+  unfold is_total_of(total, a)
+  unfold is_total_of(total, b)
+}
+
+// A summary of a summary is a summary of the readings themselves.
+pub proof fn summaries_chain(merged: [Row], rows: [Row], readings: [Row]) {
+  require are_apart(merged), are_apart(rows), summarizes(merged, rows), summarizes(rows, readings)
+  claim summarizes(merged, readings)
+
+  unfold summarizes(merged, rows)
+  prove every outer in merged { is_total_of(outer.tally, inside(readings, outer.key)) } by {
+    prove cuts_none(outer.key, rows)
+    totals_chain(outer, rows, readings)
+  }
+
+  prove every reading in readings { is_covered(reading.key, merged) } by {
+    unfold summarizes(rows, readings)
+  }
+
+  unfold summarizes(merged, readings)
+}
+
+spec fn cuts_none(square: Key, rows: [Row]) -> Bool {
+  every row in rows { key.holds(square, row.key) or key.are_apart(square, row.key) }
+}
+
+proof fn totals_chain(outer: Row, rows: [Row], readings: [Row]) {
+  require are_apart(rows), summarizes(rows, readings), cuts_none(outer.key, rows)
+  require is_total_of(outer.tally, inside(rows, outer.key))
+  claim is_total_of(outer.tally, inside(readings, outer.key))
+
+  unfold summarizes(rows, readings)
+  rows_add_up(outer.key, rows, readings)
+  prove every reading in readings {
+    is_reached(reading, outer.key, rows) == key.holds(outer.key, reading.key)
+  }
+
+  prove reached(readings, outer.key, rows) == inside(readings, outer.key)
+  row.total_is_shared(outer.tally, inside(rows, outer.key), inside(readings, outer.key))
+}
+
+// Whether a reading is in one of the rows that a square holds.
+spec fn is_reached(reading: Row, square: Key, rows: [Row]) -> Bool {
+  opaque
+
+  any row in rows {
+    key.holds(square, row.key) and key.holds(row.key, reading.key)
+  }
+}
+
+spec fn reached(readings: [Row], square: Key, rows: [Row]) -> [Row] {
+  readings.filter(reading => is_reached(reading, square, rows))
+}
+
+proof fn rows_add_up(square: Key, rows: [Row], readings: [Row]) {
+  require are_apart(rows), every row in rows { is_total_of(row.tally, inside(readings, row.key)) }
+  claim row.same_totals(inside(rows, square), reached(readings, square, rows))
+
+  if rows.is_empty() {
+    prove reached(readings, square, rows).is_empty()
+    return
+  }
+
+  (earlier, last) = (rows[..rows.size - 1], rows[rows.size - 1])
+  rows_add_up(square, earlier, readings)
+  prove rows == earlier + [last]
+  inside_grows(earlier, last, square)
+  prove every reading in readings {
+    Int(is_reached(reading, square, rows))
+      == Int(is_reached(reading, square, earlier))
+        + Int(key.holds(square, last.key) and key.holds(last.key, reading.key))
+  } by {
+    unfold is_reached(reading, square, rows)
+    unfold is_reached(reading, square, earlier)
+  }
+
+  if key.holds(square, last.key) {
+    prove is_total_of(last.tally, [last])
+    row.total_is_shared(last.tally, inside(readings, last.key), [last])
+    row.same_totals_join(
+      inside(earlier, square),
+      reached(readings, square, earlier),
+      [last],
+      inside(readings, last.key),
+    )
+    filter_splits(
+      readings,
+      reading => is_reached(reading, square, rows),
+      reading => is_reached(reading, square, earlier),
+      reading => key.holds(last.key, reading.key),
+    )
+    row.totals_ignore_order(
+      reached(readings, square, rows),
+      reached(readings, square, earlier) + inside(readings, last.key),
+    )
+  } else {
+    prove reached(readings, square, rows) == reached(readings, square, earlier)
+  }
+}
+
+proof fn filter_splits(
+  rows: [Row],
+  both: fn(Row) -> Bool,
+  left: fn(Row) -> Bool,
+  right: fn(Row) -> Bool,
+) {
+  require every row in rows { Int(both(row)) == Int(left(row)) + Int(right(row)) }
+  claim is_permutation(rows.filter(both), rows.filter(left) + rows.filter(right))
+
+  prove every row: Row {
+    rows.filter(both).count_of(row)
+      == rows.filter(left).count_of(row) + rows.filter(right).count_of(row)
+  }
+}
