@@ -11,6 +11,7 @@
 part proofs/coarsen
 
 import ./key { Key }
+import ./merge_order { merges_best_first }
 import ./proofs/borders { parent_at, spans }
 import ./ranking { Cost, max_cost, ranks_rise_outward }
 import ./row {
@@ -30,13 +31,16 @@ pub fn free_rows(edit rows: [Row], wanted: Size, weak_below: Signal, edit scratc
   claim 1 <= result and wanted <= rows.size - result <= wanted + 2
   claim are_in_order(rows[..result])
   claim same_totals(rows[..result], old rows) and summarizes(rows[..result], old rows)
+  claim merges_best_first(rows[..result], old rows, weak_below)
 
   prove rows.size <= count_in(rows)
   edit plan = scratch[..rows.size]
   ranking.rank_parents(rows, weak_below, edit plan)
   prove every rank in plan[1..] { rank <= max_cost }
   last_rank = lowest_rank_that_frees(plan[1..], wanted)
-  merge_up_to(edit rows, edit plan, last_rank, wanted - freed_below(plan[1..], last_rank))
+  kept = merge_up_to(edit rows, edit plan, last_rank, wanted - freed_below(plan[1..], last_rank))
+  proof merge_order.best_first_from_borders(rows[..kept], old rows, weak_below)
+  kept
 }
 
 fn lowest_rank_that_frees(ranks: [Cost], wanted: Size) -> Cost {
@@ -84,6 +88,7 @@ fn merge_up_to(edit rows: [Row], edit plan: [Cost], last_rank: Cost, still_wante
   claim 1 <= result <= rows.size and wanted <= rows.size - result <= wanted + 2
   claim are_in_order(rows[..result])
   claim same_totals(rows[..result], old rows) and summarizes(rows[..result], old rows)
+  claim is_merged_up_to(rows[..result], old rows, old plan, last_rank)
 
   var kept = 0, short_by: Int = still_wanted
   spec var pass = Pass { rows, plan, last_rank, still_wanted, short_by }
@@ -127,7 +132,18 @@ fn merge_up_to(edit rows: [Row], edit plan: [Cost], last_rank: Cost, still_wante
   }
 
   proof pass_ends(pass)
+  proof pass_follows_plan(pass)
   kept
+}
+
+spec fn is_merged_up_to(after: [Row], before: [Row], plan: [Cost], last_rank: Cost) -> Bool {
+  plan.size == before.size and every border in 1..before.size {
+    if is_covered(parent_at(before, border), after) {
+      plan[border] <= last_rank
+    } else {
+      plan[border] >= last_rank
+    }
+  }
 }
 
 fn is_due(rank: Cost, last_rank: Cost, short_by: Int) -> Bool {

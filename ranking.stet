@@ -6,13 +6,13 @@
 
 part proofs/ranking
 
-import ./proofs/borders { level_at, parent_at, quarter_at }
+import ./proofs/borders { disagreement_at, level_at, parent_at, quarter_at }
 import ./key { Level }
 import ./level_set {
   Levels, added_level, has_level, lowest, lowest_level, with_level, without_lowest,
 }
 import ./row {
-  Row, across_threshold, are_in_order, count_in, disagreement, inside, is_total_of, weak_rows_in,
+  Row, across_threshold, are_in_order, count_in, disagreement, is_total_of, weak_rows_in,
 }
 import ./tally { Signal, Tally }
 
@@ -36,14 +36,6 @@ pub spec fn ranks_rise_outward(rows: [Row], plan: [Cost]) -> Bool {
       if key.holds(parent_at(rows, outer), parent_at(rows, inner)) { plan[inner] <= plan[outer] }
     }
   }
-}
-
-pub spec fn disagreement_at(rows: [Row], border: Int, weak_below: Signal) -> Int {
-  opaque
-
-  require 0 < border < rows.size
-
-  disagreement(inside(rows, parent_at(rows, border)), weak_below)
 }
 
 pub spec fn is_rank_for(rank: Cost, disagreement: Int) -> Bool {

@@ -6,6 +6,7 @@
 pub module
 
 import ./key { Coordinate }
+import ./merge_order { crosses_last, merges_best_first }
 import ./proofs/summaries
 import ./row { Row, count_in, summarizes }
 import ./store { Store }
@@ -120,7 +121,12 @@ pub fn SignalMap.record(edit self, x: Int, y: Int, signal: Int) fails Refusal {
     @history == old @history + [Row { key: key.of_point(x, y), tally: tally.single(i16(signal)) }]
   }
 
+  claim if succeeds {
+    merges_by_the_rules(old self, @history[old @history.size], @store.in_use())
+  }
+
   claim @capacity == old @capacity and @weak_below == old @weak_below
+  claim @smallest_level == old @smallest_level
 
   point = point_key(x, y) else fail :off_map
   reading = tally.single(i16.of(signal) else fail :signal_out_of_range)
@@ -146,6 +152,21 @@ pub fn SignalMap.record(edit self, x: Int, y: Int, signal: Int) fails Refusal {
   }
 
   @history = proof_only(@history + [taken])
+}
+
+// Squares are merged only when a reading needs one more than the capacity. That frees an eighth of
+// the table and at most two squares more, starting with those that agree best.
+spec fn merges_by_the_rules(map: SignalMap, reading: Row, after: [Row]) -> Bool {
+  before = map.store.in_use()
+  if row.is_covered(reading.key, before) {
+    return after.size == before.size and every at, row in before { after[at].key == row.key }
+  }
+
+  grown = before + [Row { ..reading, key: key.ancestor(reading.key, map.smallest_level) }]
+  if grown.size <= map.capacity { return after == grown }
+  map.capacity / 8 <= map.capacity - after.size <= map.capacity / 8 + 2
+    and merges_best_first(after, grown, map.weak_below)
+    and crosses_last(after, grown, map.weak_below)
 }
 
 // Merging visits every square, so it frees an eighth of the table as well as the overflow.

@@ -8,6 +8,7 @@ import ./key { Key }
 import ./level_set {
   Levels, added_level, from_level, has_level, lowest, lowest_level, with_level, without_lowest,
 }
+import ./merge_order { crosses_last, merges_best_first }
 import ./proofs/summaries
 import ./row { Row, are_apart, count_in, is_covered, summarizes }
 import ./sorting { are_sorted, sort_rows }
@@ -144,6 +145,8 @@ pub fn Store.free_rows(edit self, wanted: Size, weak_below: Signal, edit scratch
   claim terminates
   claim @room() == (old self).room() and wanted <= before.size - @size <= wanted + 2
   claim summarizes(@in_use(), before) and count_in(@in_use()) == count_in(before)
+  claim merges_best_first(@in_use(), before, weak_below)
+  claim crosses_last(@in_use(), before, weak_below)
 
   @size = sort_and_merge(
     edit @rows[..@size],
@@ -174,12 +177,16 @@ fn sort_and_merge(
   claim wanted <= rows.size - result <= wanted + 2
   claim are_apart(rows[..result]) and are_sorted(rows, 0, result)
   claim summarizes(rows[..result], old rows) and count_in(rows[..result]) == count_in(old rows)
+  claim merges_best_first(rows[..result], old rows, weak_below)
+  claim crosses_last(rows[..result], old rows, weak_below)
 
   sort_rows(edit rows, sorted_size, edit spare)
   spec sorted = rows
   proof summaries.sorted_rows_are_in_order(sorted, old rows)
   kept = coarsen.free_rows(edit rows, wanted, weak_below, edit scratch)
   proof summaries.order_is_ignored(rows[..kept], sorted, old rows)
+  proof merge_order.order_is_ignored(rows[..kept], sorted, old rows, weak_below)
+  proof merge_order.best_first_crosses_last(rows[..kept], old rows, weak_below)
   kept
 }
 

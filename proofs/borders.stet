@@ -3,7 +3,8 @@
 // Border n lies between rows n - 1 and n, and belongs to the smallest square that holds both.
 
 import /key { Key }
-import /row { Row, are_in_order, inside }
+import /row { Row, are_in_order, disagreement, inside }
+import /tally { Signal }
 
 pub spec fn parent_at(rows: [Row], border: Int) -> Key {
   opaque
@@ -32,6 +33,14 @@ pub spec fn quarter_at(rows: [Row], border: Int) -> Int {
   claim result < 4
 
   key.quarter(rows[border].key, level_at(rows, border))
+}
+
+pub spec fn disagreement_at(rows: [Row], border: Int, weak_below: Signal) -> Int {
+  opaque
+
+  require 0 < border < rows.size
+
+  disagreement(inside(rows, parent_at(rows, border)), weak_below)
 }
 
 // Whether a square holds rows[from..to], and is clear of the others.
@@ -179,4 +188,28 @@ pub proof fn holds_later_border(rows: [Row], border: Int, later: Int, last: Int)
   border_facts(rows, border)
   unfold parent_at(rows, later)
   key.parent_is_smallest(rows[later - 1].key, rows[later].key, parent_at(rows, border))
+}
+
+pub proof fn pair_has_border(rows: [Row], first: Int, last: Int) {
+  require are_in_order(rows), 0 <= first < last < rows.size
+  decreases last
+  claim any border in 1..rows.size {
+    parent_at(rows, border) == key.parent(rows[first].key, rows[last].key)
+  }
+
+  unfold parent_at(rows, last)
+  if first + 1 == last { return }
+  pair_has_border(rows, first, last - 1)
+  parent_of_three(rows[first].key, rows[last - 1].key, rows[last].key)
+}
+
+proof fn parent_of_three(a: Key, b: Key, c: Key) {
+  require key.is_before(a, b), key.is_before(b, c)
+  claim key.parent(a, c) == key.parent(a, b) or key.parent(a, c) == key.parent(b, c)
+
+  key.nested_or_apart(key.parent(a, b), key.parent(b, c))
+  key.parent_is_smallest(a, b, key.parent(a, c))
+  key.parent_is_smallest(b, c, key.parent(a, c))
+  key.parent_is_smallest(a, c, key.parent(a, b))
+  key.parent_is_smallest(a, c, key.parent(b, c))
 }

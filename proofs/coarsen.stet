@@ -519,3 +519,39 @@ proof fn kept_summarize(pass: Pass) {
     borders.inside_a_span(kept.key, pass.rows, pass.starts[at], pass.starts[at + 1])
   }
 }
+
+proof fn pass_follows_plan(pass: Pass) {
+  require pass.is_valid(), pass.taken == pass.rows.size, pass.all_due_reach(pass.taken)
+  claim is_merged_up_to(pass.kept, pass.rows, pass.plan, pass.last_rank)
+
+  prove every border in 1..pass.rows.size {
+    if is_covered(parent_at(pass.rows, border), pass.kept) {
+      pass.plan[border] <= pass.last_rank
+    } else {
+      pass.plan[border] >= pass.last_rank
+    }
+  } by {
+    at = owner(pass.starts, border)
+    border_is_merged_or_kept(pass, border)
+    unfold pass.has_right_ranks()
+    unfold pass.all_due_reach(pass.taken)
+    prove pass.ranks[at] == pass.plan[pass.starts[at]]
+  }
+}
+
+proof fn border_is_merged_or_kept(pass: Pass, border: Int) {
+  spec at = owner(pass.starts, border)
+
+  require pass.has_right_rows(), 0 < border < pass.taken
+
+  claim is_covered(parent_at(pass.rows, border), pass.kept) == (border != pass.starts[at])
+
+  if border == pass.starts[at] {
+    border_is_kept(pass, at)
+    kept_are_in_order(pass)
+  } else {
+    unfold pass.has_right_rows()
+    unfold stands_for(pass.kept[at], pass.rows, pass.starts[at], pass.starts[at + 1])
+    borders.holds_inner_borders(pass.kept[at].key, pass.rows, pass.starts[at], pass.starts[at + 1])
+  }
+}
