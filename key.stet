@@ -109,6 +109,15 @@ pub proof fn parent_is_smallest(a: Key, b: Key, outer: Key) {
   nested_or_apart(outer, parent(a, b))
 }
 
+pub spec fn area(key: Key) -> Int { key - start(key) }
+
+pub proof fn area_is_side_squared(key: Key) {
+  claim area(key) == side(key) * side(key) by {
+    prove area(key) == 1 << (2 * level(key))
+    cases level(key)
+  }
+}
+
 // Which quarter of its ancestor at this level a square is in.
 pub spec fn quarter(key: Key, at_level: Level) -> Int {
   opaque

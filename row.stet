@@ -27,6 +27,7 @@ pub spec fn inside(rows: [Row], square: Key) -> [Row] {
   rows.filter(row => key.holds(square, row.key))
 }
 
+pub spec fn area_in(rows: [Row]) -> Int { rows.sum(row => key.area(row.key)) }
 pub spec fn count_in(rows: [Row]) -> Int { rows.sum(row => row.tally.count) }
 pub spec fn sum_in(rows: [Row]) -> Int { rows.sum(row => row.tally.sum) }
 

@@ -2,16 +2,20 @@
 //
 // Each reading is counted in the square that covers the place where it was taken. When there
 // are too many squares, the neighbors that agree best are merged into their parent.
+//
+// Each call has its own `claim never panics`. `must not panic` on the whole module would also bind
+// the closures that callers pass in, and their releases could then be rejected.
 
 pub module
 
 import ./key { Coordinate }
 import ./merge_order { crosses_last, merges_best_first }
+import ./proofs/areas
 import ./proofs/summaries
-import ./row { Row, count_in, summarizes }
+import ./row { Row, are_apart, area_in, count_in, summarizes }
 import ./store { Store }
 import ./tally
-import ./weak_groups
+import ./weak_groups { Members }
 
 // A signal strength, in dBm or any other whole unit in which more is better.
 pub type Signal = tally.Signal
@@ -175,6 +179,8 @@ fn batch_size(capacity: Capacity) -> Size { 1 + capacity / 8 }
 // Returns the square that covers a point, if there is one.
 pub fn SignalMap.at(self, x: Int, y: Int) -> Square? {
   claim never allocates
+  claim never panics
+  claim terminates
 
   row = try @store.find_cover(try point_key(x, y))
   square_of(@store.in_use()[row])
@@ -189,6 +195,9 @@ pub fn SignalMap.each_square<E>(self, visit: fn(Square) fails E) fails E {
 
 // Lists every square, in order of y and then x.
 pub fn SignalMap.squares(self) -> List<Square> {
+  claim never panics
+  claim terminates
+
   @store.in_use().map(square_of).sorted_by(square => (square.y, square.x))
 }
 
@@ -200,9 +209,14 @@ pub fn SignalMap.each_weak_stretch<E>(edit self, visit: fn(Stretch) fails E) fai
 
 // Lists the weak stretches, starting with the largest area.
 pub fn SignalMap.weak_stretches(self) -> List<Stretch> {
+  claim never panics
+  claim terminates
+
   var found = List<Stretch>(), scratch = List.filled(@store.size, u32(0))
   each_stretch(@store, @weak_below, edit scratch, stretch => found.push(stretch))
-  found.sort_by(stretch => (-stretch.area, stretch.y, stretch.x))
+
+  // Flipping the bits reverses the order, and can't overflow as negating could.
+  found.sort_by(stretch => (~stretch.area, stretch.y, stretch.x))
   found
 }
 
@@ -216,6 +230,9 @@ pub fn SignalMap.each_revisit<E>(self, min_readings: Size, visit: fn(Revisit) fa
 
 // Lists the same squares, starting with the one that has the worst reading.
 pub fn SignalMap.revisits(self, min_readings: Size) -> List<Revisit> {
+  claim never panics
+  claim terminates
+
   var found = List<Revisit>()
   @each_revisit(min_readings, revisit => found.push(revisit))
   found.sort_by(revisit => (revisit.square.readings.min, revisit.square.y, revisit.square.x))
@@ -230,10 +247,46 @@ fn each_stretch<E>(
 ) fails E {
   rows = store.in_use()
   weak_groups.each_group(store, weak_below, edit scratch, (first, others) => {
-    var stretch = stretch_of(square_of(rows[first]))
-    for row in others { stretch.extend(square_of(rows[row])) }
-    visit(stretch)
+    visit(stretch_of_group(rows, first, others))
   })
+}
+
+fn stretch_of_group(rows: [Row], first: Size, others: Members) -> Stretch {
+  proved require are_apart(rows) and count_in(rows) <= tally.max_readings
+  proved require first == others.root < rows.size and others.passed() == 0
+  claim never panics
+  claim terminates
+  claim result.is_on_map()
+
+  proof areas.fit_in_the_map(rows)
+  var stretch = stretch_of(square_of(rows[first]))
+  for row in others {
+    invariant _rest.root == first and _rest.passed() <= first and stretch.is_on_map()
+    invariant stretch.area <= key.area(rows[first].key) + area_in(rows[.._rest.passed()])
+    invariant stretch.readings.count <= rows[first].tally.count + count_in(rows[.._rest.passed()])
+    decreases first - _rest.passed()
+
+    prove key.area(rows[first].key) + area_in(rows[..row + 1]) <= area_in(rows)
+    prove rows[first].tally.count + count_in(rows[..row + 1]) <= count_in(rows)
+    prove stretch.area + key.area(rows[row].key)
+      <= key.area(rows[first].key) + area_in(rows[..row + 1])
+    prove stretch.readings.count + rows[row].tally.count
+      <= rows[first].tally.count + count_in(rows[..row + 1])
+    stretch.extend(square_of(rows[row]))
+  }
+
+  stretch
+}
+
+spec fn Square.is_on_map(self) -> Bool {
+  @side >= 1 and 0 <= @x <= map_side - @side and 0 <= @y <= map_side - @side
+}
+
+spec fn Stretch.is_on_map(self) -> Bool {
+  0 <= @x < @x + @width <= map_side
+    and 0 <= @y < @y + @height <= map_side
+    and @area >= 1
+    and @square_count <= @readings.count
 }
 
 fn stretch_of(square: Square) -> Stretch {
@@ -242,6 +295,13 @@ fn stretch_of(square: Square) -> Stretch {
 }
 
 fn Stretch.extend(edit self, square: Square) {
+  proved require @is_on_map() and square.is_on_map()
+  proved require @area + square.side * square.side <= map_side * map_side
+  proved require @readings.count + square.readings.count <= tally.max_readings
+  claim never panics
+  claim @is_on_map() and @area == old @area + square.side * square.side
+  claim @readings.count == old @readings.count + square.readings.count
+
   end_x = max(@x + @width, square.x + square.side)
   end_y = max(@y + @height, square.y + square.side)
   (@x, @y) = (min(@x, square.x), min(@y, square.y))
@@ -265,6 +325,9 @@ fn point_key(x: Int, y: Int) -> key.Key? {
 }
 
 fn square_of(row: Row) -> Square {
+  claim result.is_on_map() and result.readings == row.tally
+  claim result.side * result.side == key.area(row.key) by { key.area_is_side_squared(row.key) }
+
   (x, y) = key.corner(row.key)
-  Square { x, y, side: 1 << key.level(row.key), readings: row.tally }
+  Square { x, y, side: key.side(row.key), readings: row.tally }
 }

@@ -112,7 +112,6 @@ pub fn Store.add_to(edit self, row: Size, readings: Tally) {
   proved require row < @size and count_in(@in_use()) + readings.count <= max_readings
   claim never panics
   claim @room() == (old self).room() and count_in(@in_use()) == count_in(before) + readings.count
-  claim before[row].tally.count + readings.count <= max_readings
   claim @in_use()
     == before.with_item_at(row, Row { ..before[row], tally: before[row].tally.plus(readings) })
 

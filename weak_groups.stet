@@ -9,10 +9,20 @@ import ./store { Store }
 import ./tally { Signal }
 
 // The rows of a group, apart from its root.
-pub type Members { links: [u32], root: Size, row: Size }
+pub type Members { links: [u32], pub readonly root: Size, row: Size, roots: ProofOnly<List<u32>> }
+  claim are_rings(@links, @roots, 0) and @row < @links.size and @roots[@row] == @root
+
+// The members come in rising order, and all those so far are below this. So none comes twice.
+pub spec fn Members.passed(self) -> Int {
+  if @row == @root { 0 } else { @row + 1 }
+}
 
 pub Members is Iterator {
   fn next(edit self) -> Size? {
+    claim never panics
+    claim @root == old @root
+    claim if result is some(row) { (old self).passed() <= row < @root and @passed() == row + 1 }
+
     next_row = @links[@row]
     if next_row == @root { return none }
     @row = next_row
@@ -30,11 +40,11 @@ pub fn each_group<E>(
   rows = store.in_use()
   edit links = scratch[..rows.size]
   join_neighbors(store, weak_below, edit links)
-  make_rings(edit links)
+  roots = make_rings(edit links)
 
   for root, row in rows {
     if links[root] <= root and row.tally.is_weak(weak_below) {
-      visit(root, Members { links, root, row: root })
+      visit(root, Members { links, root, row: root, roots })
     }
   }
 }
@@ -43,12 +53,21 @@ const directions = [(-1, -1), (0, -1), (1, -1), (-1, 0), (1, 0), (-1, 1), (0, 1)
 
 // A square looks only for neighbors that are at least its own size, as the smaller ones find it.
 fn join_neighbors(store: Store, weak_below: Signal, edit links: [u32]) {
+  proved require links.size == store.size and links.size < 1 << 32
+  claim never panics
+  claim terminates
+  claim is_forest(links)
+
   rows = store.in_use()
   for at in 0..rows.size { links[at] = u32(at) }
 
   for at, row in rows {
+    invariant is_forest(links)
+
     if not row.tally.is_weak(weak_below) { continue }
     for (across, down) in directions {
+      invariant is_forest(links)
+
       beside = next_square(row.key, across, down) else continue
       neighbor = store.find_cover(beside) else continue
       if rows[neighbor].tally.is_weak(weak_below) { join(edit links, at, neighbor) }
@@ -58,14 +77,22 @@ fn join_neighbors(store: Store, weak_below: Signal, edit links: [u32]) {
 
 // Returns the square of the same size that's one step away, unless that's off the map.
 fn next_square(square: key.Key, across: Int, down: Int) -> key.Key? {
+  require -1 <= across <= 1 and -1 <= down <= 1
+  claim never panics
+
   (x, y) = key.corner(square)
   level = key.level(square)
-  side = 1 << level
+  side = key.side(square)
   point = key.of_point(try Coordinate.of(x + across * side), try Coordinate.of(y + down * side))
   key.ancestor(point, level)
 }
 
 fn join(edit links: [u32], a: Size, b: Size) {
+  proved require is_forest(links) and a < links.size and b < links.size
+  claim never panics
+  claim terminates
+  claim is_forest(links)
+
   root_a = find_root(edit links, a)
   root_b = find_root(edit links, b)
   links[min(root_a, root_b)] = u32(max(root_a, root_b))
@@ -73,8 +100,16 @@ fn join(edit links: [u32], a: Size, b: Size) {
 
 // It halves the path on the way, so that later searches are short.
 fn find_root(edit links: [u32], start: Size) -> Size {
+  proved require is_forest(links) and start < links.size
+  claim never panics
+  claim terminates
+  claim is_forest(links) and result < links.size
+
   var row = start
   while links[row] != row {
+    invariant is_forest(links) and row < links.size
+    decreases links.size - row
+
     links[row] = links[links[row]]
     row = links[row]
   }
@@ -82,14 +117,47 @@ fn find_root(edit links: [u32], start: Size) -> Size {
   row
 }
 
-fn make_rings(edit links: [u32]) {
+// Returns each row's root.
+fn make_rings(edit links: [u32]) -> ProofOnly<List<u32>> {
+  proved require is_forest(links)
+  claim never panics
+  claim are_rings(links, result, 0)
+
   // Links only lead to later rows, so this points each row straight at its root.
-  for row in reverse 0..links.size { links[row] = links[links[row]] }
+  for row in reverse 0..links.size {
+    invariant is_forest(links) and lead_to_roots(links, row)
+
+    links[row] = links[links[row]]
+  }
 
   // Each row then goes in just after its root. A root still links to itself when it's reached.
+  spec roots = links
   for row in reverse 0..links.size {
+    invariant are_rings(links, roots, row) and every at in 0..row { links[at] == roots[at] }
+
     root = links[row]
     links[row] = links[root]
     links[root] = u32(row)
   }
+
+  proof_only(roots)
+}
+
+spec fn is_forest(links: [u32]) -> Bool {
+  links.size < 1 << 32 and every row, link in links { row <= link < links.size }
+}
+
+spec fn lead_to_roots(links: [u32], from: Size) -> Bool {
+  every row in from..links.size { links[row] < links.size and links[links[row]] == links[row] }
+}
+
+spec fn are_rings(links: [u32], roots: [u32], from: Size) -> Bool {
+  links.size == roots.size
+    and is_forest(roots)
+    and lead_to_roots(roots, 0)
+    and every row in from..links.size {
+      from <= links[row] < links.size
+        and roots[links[row]] == roots[row]
+        and (roots[row] == row or links[row] > row)
+    }
 }

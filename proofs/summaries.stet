@@ -35,7 +35,7 @@ pub proof fn reading_joins_row(
 ) {
   require summarizes(before, readings), are_apart(before)
   require 0 <= at < before.size, key.holds(before[at].key, reading.key)
-  require before[at].tally.count + reading.tally.count <= max_readings
+  require count_in(before) + reading.tally.count <= max_readings
   require after
     == before.with_item_at(at, Row { ..before[at], tally: before[at].tally.plus(reading.tally) })
   claim summarizes(after, readings + [reading])
