@@ -8,6 +8,8 @@
 
 pub module
 
+part proofs/signalmap
+
 import ./key { Coordinate }
 import ./merge_order { crosses_last, merges_best_first }
 import ./proofs/areas
@@ -84,6 +86,7 @@ pub type SignalMap {
   // readings that were taken within it. The store claims that no two squares overlap.
   claim summarizes(@store.in_use(), @history)
   claim @reading_count == @history.size == count_in(@store.in_use())
+  claim every reading in @history { key.level(reading.key) == 0 }
   // The squares always fit, with a row to spare for the next reading.
   claim @store.size <= @capacity and @store.room() == @scratch.size == @capacity + 1
   claim row.have_level_at_least(@store.in_use(), @smallest_level)
@@ -181,8 +184,19 @@ pub fn SignalMap.at(self, x: Int, y: Int) -> Square? {
   claim never allocates
   claim never panics
   claim terminates
+  claim if result is some(square) { square.has_point((x, y)) and square.is_true_to(@history) }
+  claim (result is none) == @store.in_use().all(row => not outline(row).has_point((x, y)))
 
-  row = try @store.find_cover(try point_key(x, y))
+  prove every row in @store.in_use() { outline(row).is_on_map() }
+  point = try point_key(x, y)
+  prove every row in @store.in_use() {
+    key.holds(row.key, point) == outline(row).has_point((x, y))
+  } by {
+    key.holds_its_points(row.key, point)
+  }
+
+  proof squares_are_true(@store.in_use(), @history)
+  row = try @store.find_cover(point)
   square_of(@store.in_use()[row])
 }
 
@@ -197,13 +211,25 @@ pub fn SignalMap.each_square<E>(self, visit: fn(Square) fails E) fails E {
 pub fn SignalMap.squares(self) -> List<Square> {
   claim never panics
   claim terminates
+  claim result.size == @square_count() <= @capacity
 
-  @store.in_use().map(square_of).sorted_by(square => (square.y, square.x))
+  // Squares never overlap, and every accepted reading is counted in exactly one.
+  claim every point: (Int, Int) { squares_at(result, point) <= 1 }
+  claim every reading in @history { squares_at(result, key.corner(reading.key)) == 1 }
+  claim every square in result { square.is_true_to(@history) }
+
+  squares = @store.in_use().map(square_of)
+  prove squares == @store.in_use().map(outline)
+  proof squares_are_true(@store.in_use(), @history)
+  proof points_are_in_one_square(@store.in_use(), @history)
+  squares.sorted_by(square => (square.y, square.x))
 }
 
 // Visits every weak stretch, in no particular order. It edits only the map's scratch space, which
 // saves it from allocating.
 pub fn SignalMap.each_weak_stretch<E>(edit self, visit: fn(Stretch) fails E) fails E {
+  claim identical(self, SignalMap { ..old self, scratch: @scratch })
+
   each_stretch(@store, @weak_below, edit @scratch, visit)
 }
 
@@ -278,6 +304,19 @@ fn stretch_of_group(rows: [Row], first: Size, others: Members) -> Stretch {
   stretch
 }
 
+spec fn Square.has_point(self, point: (Int, Int)) -> Bool {
+  @x <= point.0 < @x + @side and @y <= point.1 < @y + @side
+}
+
+// Whether it has the count, sum and extremes of just the readings that were taken within its sides.
+spec fn Square.is_true_to(self, history: [Row]) -> Bool {
+  row.is_total_of(@readings, history.filter(reading => @has_point(key.corner(reading.key))))
+}
+
+spec fn squares_at(squares: [Square], point: (Int, Int)) -> Int {
+  squares.count(square => square.has_point(point))
+}
+
 spec fn Square.is_on_map(self) -> Bool {
   @side >= 1 and 0 <= @x <= map_side - @side and 0 <= @y <= map_side - @side
 }
@@ -325,6 +364,7 @@ fn point_key(x: Int, y: Int) -> key.Key? {
 }
 
 fn square_of(row: Row) -> Square {
+  claim result == outline(row)
   claim result.is_on_map() and result.readings == row.tally
   claim result.side * result.side == key.area(row.key) by { key.area_is_side_squared(row.key) }
 
