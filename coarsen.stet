@@ -33,10 +33,8 @@ pub fn free_rows(edit rows: [Row], wanted: Size, weak_below: Signal, edit scratc
   claim same_totals(rows[..result], old rows) and summarizes(rows[..result], old rows)
   claim merges_best_first(rows[..result], old rows, weak_below)
 
-  prove rows.size <= count_in(rows)
   edit plan = scratch[..rows.size]
   ranking.rank_parents(rows, weak_below, edit plan)
-  prove every rank in plan[1..] { rank <= max_cost }
   last_rank = lowest_rank_that_frees(plan[1..], wanted)
   kept = merge_up_to(edit rows, edit plan, last_rank, wanted - freed_below(plan[1..], last_rank))
   proof merge_order.best_first_from_borders(rows[..kept], old rows, weak_below)
@@ -52,9 +50,6 @@ fn lowest_rank_that_frees(ranks: [Cost], wanted: Size) -> Cost {
 
   var low: Cost = 0, high = max_cost
   while low < high {
-    invariant low <= high <= max_cost
-    invariant count_below(ranks, low) < wanted <= count_below(ranks, high + 1)
-
     middle = (low + high) / 2
     if freed_below(ranks, middle + 1) >= wanted { high = middle } else { low = middle + 1 }
   }
@@ -67,11 +62,7 @@ simd fn freed_below(ranks: [Cost], limit: Cost) -> Size {
   claim if ranks.size <= max_readings { result == count_below(ranks, limit) }
 
   var freed: u32 = 0
-  for at, rank in ranks {
-    invariant if ranks.size <= max_readings { freed == count_below(ranks[..at], limit) }
-
-    freed = freed +% u32(rank < limit)
-  }
+  for rank in ranks { freed = freed +% u32(rank < limit) }
 
   freed
 }
@@ -92,8 +83,8 @@ fn merge_up_to(edit rows: [Row], edit plan: [Cost], last_rank: Cost, still_wante
 
   var kept = 0, short_by: Int = still_wanted
   spec var pass = Pass { rows, plan, last_rank, still_wanted, short_by }
-  proof pass_starts(pass)
   for at in 0..rows.size {
+    // The kept rows stand for those taken so far, with every complete parent that's due merged.
     invariant pass.is_of(old rows, old plan, last_rank, still_wanted) and pass.is_valid()
     invariant pass.is_held_in(rows, plan, kept, at, short_by) and pass.all_due_reach(at)
 
@@ -168,11 +159,9 @@ fn total_of(rows: [Row]) -> Tally {
   claim is_total_of(result, rows)
 
   var total = rows[0].tally
-  proof row.total_of_one(rows, 0)
   for at in 1..rows.size {
     invariant is_total_of(total, rows[..at])
 
-    proof row.totals_join(rows, 0, at, at + 1, total, rows[at].tally)
     total = total.plus(rows[at].tally)
   }
 

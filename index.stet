@@ -49,7 +49,6 @@ pub fn Index.new(room: Room) -> Index {
   claim result.room == room and result.keys.is_empty()
 
   groups = room.ceil_div(rows_per_group)
-  proof empty_group()
   Index {
     tags: List.filled(groups, u64(0)),
     row_numbers: List.filled(groups, [u32(0); slots_per_group]),
@@ -67,7 +66,6 @@ pub spec fn Index.is_for(self, rows: [Row]) -> Bool {
 pub fn Index.clear(edit self) {
   claim @room == old @room and @keys.is_empty()
 
-  proof empty_group()
   @tags.fill(0)
   (@keys, @places) = (proof_only([]), proof_only([]))
 }
@@ -84,7 +82,6 @@ pub inline fn Index.find(self, rows: [Row], square: Key) -> Size? {
   spec open_group = group_with_room(@tags)
   var group = home(square, @tags.size)
   loop {
-    invariant 0 <= group < @tags.size
     invariant every row, place in @places {
       if @keys[row] == square { is_full_between(@tags, group, place.group) }
     }
@@ -94,7 +91,6 @@ pub inline fn Index.find(self, rows: [Row], square: Key) -> Size? {
     word = @tags[group]
     var marks = mark_matches(word, tag_of(square))
     while marks != 0 {
-      invariant are_marks_of(marks, word)
       invariant every row, place in @places {
         if @keys[row] == square and place.group == group { is_marked(marks, place.slot) }
       }
@@ -234,8 +230,6 @@ spec fn are_marks_of(marks: u64, word: u64) -> Bool {
 
   marks & word & high_bits == marks
 }
-
-proof fn empty_group() { claim is_packed(0) and used(0) == 0 }
 
 proof fn first_mark_is_used(marks: u64, word: u64) {
   require marks != 0, are_marks_of(marks, word)

@@ -55,7 +55,7 @@ pub fn covers(outer: Key, inner: Key) -> Bool {
 // Returns the level of the smallest square that holds two others, which mustn't overlap.
 pub fn common_level(a: Key, b: Key) -> Level {
   claim if are_apart(a, b) { result > level(a) } by { cases level(a) }
-  claim if are_apart(a, b) { result > level(b) } by { cases level(b) }
+  claim if are_apart(a, b) { result > level(b) }
 
   (a ^ b).bit_width() / 2
 }
@@ -63,7 +63,7 @@ pub fn common_level(a: Key, b: Key) -> Level {
 // Returns that square.
 pub fn parent(a: Key, b: Key) -> Key {
   claim level(result) == common_level(a, b)
-  claim if are_apart(a, b) { holds(result, a) and holds(result, b) } by { cases common_level(a, b) }
+  claim if are_apart(a, b) { holds(result, a) and holds(result, b) }
 
   ancestor(b, common_level(a, b))
 }
@@ -111,12 +111,7 @@ pub proof fn parent_is_smallest(a: Key, b: Key, outer: Key) {
 
 pub spec fn area(key: Key) -> Int { key - start(key) }
 
-pub proof fn area_is_side_squared(key: Key) {
-  claim area(key) == side(key) * side(key) by {
-    prove area(key) == 1 << (2 * level(key))
-    cases level(key)
-  }
-}
+pub proof fn area_is_side_squared(key: Key) { claim area(key) == side(key) * side(key) }
 
 // Which quarter of its ancestor at this level a square is in.
 pub spec fn quarter(key: Key, at_level: Level) -> Int {
@@ -129,9 +124,7 @@ pub spec fn quarter(key: Key, at_level: Level) -> Int {
 
 pub proof fn quarters_are_in_order(a: Key, b: Key, at_level: Level) {
   require is_before(a, b)
-  claim if common_level(a, b) < at_level { quarter(a, at_level) == quarter(b, at_level) } by {
-    cases at_level
-  }
+  claim if common_level(a, b) < at_level { quarter(a, at_level) == quarter(b, at_level) }
 
   claim if common_level(a, b) == at_level { quarter(a, at_level) < quarter(b, at_level) }
 

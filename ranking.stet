@@ -55,11 +55,9 @@ pub fn rank_parents(rows: [Row], weak_below: Signal, edit plan: [Cost]) {
   }
 
   plan.fill(0)
-  proof nothing_is_ranked(rows, plan, weak_below)
 
   // At most one parent of each level is unfinished, and `open` has a bit for each that is.
   var parents = [start_parent(leaf(rows, 0), 1, weak_below); key.top_level + 1], open: Levels = 0
-  proof sweep_starts(rows, plan, parents, weak_below)
   for at in 0..rows.size {
     invariant at < rows.size and is_right_so_far(rows, plan, weak_below)
     invariant is_sweep(rows, plan, parents, open, at, at + 1, weak_below)
@@ -70,10 +68,9 @@ pub fn rank_parents(rows: [Row], weak_below: Signal, edit plan: [Cost]) {
 
     // The parents that are too small to hold the next row end here.
     while lowest(open) < shared {
-      invariant is_right_so_far(rows, plan, weak_below)
+      // The branch has the latest rows, and the unfinished parents have all those before it.
       invariant is_branch(branch, rows, at + 1, weak_below)
-      invariant is_sweep(rows, plan, parents, open, branch.first_row, at + 1, weak_below)
-      invariant is_highest(branch, plan, at + 1)
+        and is_sweep(rows, plan, parents, open, branch.first_row, at + 1, weak_below)
       decreases open
 
       level = lowest(open)

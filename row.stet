@@ -106,9 +106,6 @@ pub proof fn disagreement_from_total(total: Tally, rows: [Row], weak_below: Sign
     } else {
       total.spread()
     }
-
-  unfold is_total_of(total, rows)
-  unfold disagreement(rows, weak_below)
 }
 
 pub proof fn total_of_one(rows: [Row], at: Int) {
@@ -123,15 +120,11 @@ pub proof fn totals_join(rows: [Row], from: Int, middle: Int, to: Int, left: Tal
   claim is_total_of(left.plus(right), rows[from..to])
 
   prove rows[from..to] == rows[from..middle] + rows[middle..to]
-  prove count_in(rows[from..to]) <= count_in(rows)
 }
 
 pub proof fn total_is_shared(total: Tally, a: [Row], b: [Row]) {
   require is_total_of(total, a), not b.is_empty()
   claim is_total_of(total, b) == same_totals(a, b)
-
-  unfold is_total_of(total, a)
-  unfold is_total_of(total, b)
 }
 
 pub proof fn same_totals_join(a: [Row], b: [Row], more_a: [Row], more_b: [Row]) {

@@ -99,7 +99,6 @@ pub fn SignalMap.new(capacity: Capacity, weak_below: Signal, smallest_side: Side
     and result.weak_below == weak_below
   claim 1 << result.smallest_level == smallest_side
 
-  proof summaries.nothing_is_summarized()
   SignalMap {
     capacity,
     weak_below,
@@ -187,7 +186,6 @@ pub fn SignalMap.at(self, x: Int, y: Int) -> Square? {
   claim if result is some(square) { square.has_point((x, y)) and square.is_true_to(@history) }
   claim (result is none) == @store.in_use().all(row => not outline(row).has_point((x, y)))
 
-  prove every row in @store.in_use() { outline(row).is_on_map() }
   point = try point_key(x, y)
   prove every row in @store.in_use() {
     key.holds(row.key, point) == outline(row).has_point((x, y))

@@ -33,9 +33,7 @@ pub fn sort_rows(edit rows: [Row], sorted_size: Size, edit spare: [Row]) {
     spec unsorted = rows
     sort_batch(edit rows[done..end], edit spare)
     proof part_is_reordered(rows, unsorted, done, end, old rows)
-    spec unmerged = rows
     merge_runs(edit rows[..end], done, edit spare)
-    proof part_is_reordered(rows, unmerged, 0, end, old rows)
     done = end
   }
 }
@@ -65,7 +63,6 @@ fn sort_batch(edit rows: [Row], edit spare: [Row]) {
     if runs < 2 or (can_add and end - bounds[runs - 1] < bounds[runs - 1] - bounds[runs - 2]) {
       next_end = min(end + short_run, rows.size)
       insertion_sort(edit rows[end..next_end])
-      proof part_is_reordered(rows, before, end, next_end, old rows)
       runs += 1
       bounds[runs] = next_end
     } else {
@@ -87,7 +84,6 @@ fn merge_runs(edit rows: [Row], middle: Size, edit spare: [Row]) {
 
   edit added = spare[..rows.size - middle]
   added.copy_from(rows[middle..])
-  prove rows[..middle] + added == rows
   merge_in(edit rows, added)
 }
 
@@ -97,8 +93,6 @@ fn insertion_sort(edit rows: [Row]) {
   claim are_sorted(rows, 0, rows.size) and is_permutation(rows, old rows)
 
   for next in 0..rows.size {
-    invariant are_sorted(rows, 0, next) and is_permutation(rows, old rows)
-
     var at = next
     while at > 0 and rows[at - 1].key > rows[at].key {
       invariant 0 <= at <= next and is_permutation(rows, old rows)
@@ -133,20 +127,12 @@ fn merge_in(edit rows: [Row], added: [Row]) {
 
     spec placed = rows[..older] + rows[older + at + 1..]
     while older > 0 and rows[older - 1].key > row.key {
-      invariant are_sorted(rows, 0, older) and are_sorted(rows, older + at + 1, rows.size)
-      invariant every j in older + at + 1..rows.size {
-        (older == 0 or rows[older - 1].key <= rows[j].key) and row.key <= rows[j].key
-      }
-
-      invariant rows[..older] + rows[older + at + 1..] == placed
-
       rows[older + at] = rows[older - 1]
       older -= 1
     }
 
     rows[older + at] = row
     prove rows[older + at..] == [row] + rows[older + at + 1..]
-    prove added[..at + 1] == added[..at] + [row]
     prove rows[..older] + rows[older + at + 1..] == placed
     proof one_is_placed(rows[..older], row, rows[older + at + 1..], added[..at], all)
   }
@@ -164,8 +150,4 @@ proof fn part_is_reordered(after: [Row], before: [Row], from: Int, to: Int, all:
   require after[..from] == before[..from], after[to..] == before[to..]
   require is_permutation(after[from..to], before[from..to])
   claim is_permutation(after, all)
-
-  prove after == after[..from] + after[from..to] + after[to..]
-  prove before == before[..from] + before[from..to] + before[to..]
-  prove is_permutation(after, before)
 }

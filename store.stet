@@ -115,7 +115,6 @@ pub fn Store.add_to(edit self, row: Size, readings: Tally) {
   claim @in_use()
     == before.with_item_at(row, Row { ..before[row], tally: before[row].tally.plus(readings) })
 
-  prove before[row].tally.count <= count_in(before)
   @rows[row].tally = @rows[row].tally.plus(readings)
   @latest = row
 }
@@ -130,7 +129,6 @@ pub fn Store.insert(edit self, row: Row) {
 
   @rows[@size] = row
   @index.add(@size, row.key)
-  proof added_level(@levels, key.level(row.key))
   @levels = with_level(@levels, key.level(row.key))
   @latest = @size
   @size += 1
@@ -181,6 +179,8 @@ fn sort_and_merge(
 
   sort_rows(edit rows, sorted_size, edit spare)
   spec sorted = rows
+
+  // Squares that don't overlap are in Z order once their keys are sorted.
   proof summaries.sorted_rows_are_in_order(sorted, old rows)
   kept = coarsen.free_rows(edit rows, wanted, weak_below, edit scratch)
   proof summaries.order_is_ignored(rows[..kept], sorted, old rows)
@@ -200,9 +200,6 @@ fn reindex(rows: [Row], edit index: Index) -> Levels {
   index.clear()
   var levels: Levels = 0
   for at, row in rows {
-    invariant index.is_for(rows[..at]) and index.room == (old index).room
-    invariant every done in 0..at { has_level(levels, key.level(rows[done].key)) }
-
     index.add(at, row.key)
     proof added_level(levels, key.level(row.key))
     levels = with_level(levels, key.level(row.key))

@@ -62,12 +62,8 @@ fn join_neighbors(store: Store, weak_below: Signal, edit links: [u32]) {
   for at in 0..rows.size { links[at] = u32(at) }
 
   for at, row in rows {
-    invariant is_forest(links)
-
     if not row.tally.is_weak(weak_below) { continue }
     for (across, down) in directions {
-      invariant is_forest(links)
-
       beside = next_square(row.key, across, down) else continue
       neighbor = store.find_cover(beside) else continue
       if rows[neighbor].tally.is_weak(weak_below) { join(edit links, at, neighbor) }
@@ -107,7 +103,6 @@ fn find_root(edit links: [u32], start: Size) -> Size {
 
   var row = start
   while links[row] != row {
-    invariant is_forest(links) and row < links.size
     decreases links.size - row
 
     links[row] = links[links[row]]
@@ -124,11 +119,7 @@ fn make_rings(edit links: [u32]) -> ProofOnly<List<u32>> {
   claim are_rings(links, result, 0)
 
   // Links only lead to later rows, so this points each row straight at its root.
-  for row in reverse 0..links.size {
-    invariant is_forest(links) and lead_to_roots(links, row)
-
-    links[row] = links[links[row]]
-  }
+  for row in reverse 0..links.size { links[row] = links[links[row]] }
 
   // Each row then goes in just after its root. A root still links to itself when it's reached.
   spec roots = links

@@ -8,7 +8,6 @@ pub proof fn fit_in_the_map(rows: [Row]) {
   claim area_in(rows) <= key.map_side * key.map_side
 
   fit_in_a_run(rows, 0, 1 << 63)
-  prove area_within(rows, 0, 1 << 63) == area_in(rows)
 }
 
 spec fn area_within(rows: [Row], from: Int, to: Int) -> Int {

@@ -74,7 +74,6 @@ pub proof fn crosses_or_stops(rows: [Row], border: Int, square: Key) {
     key.is_before(square, rows[border].key) or key.is_before(rows[border - 1].key, square)
   }
 
-  border_facts(rows, border)
   key.nested_or_apart(square, parent_at(rows, border))
   key.nested_or_apart(square, rows[border - 1].key)
   key.nested_or_apart(square, rows[border].key)
@@ -86,7 +85,6 @@ pub proof fn holds_inner_borders(square: Key, rows: [Row], from: Int, to: Int) {
   claim every border in 1..rows.size {
     key.holds(square, parent_at(rows, border)) == (from < border < to)
   } by {
-    border_facts(rows, border)
     if from < border < to { crosses_or_stops(rows, border, square) }
   }
 }
@@ -95,9 +93,7 @@ pub proof fn inside_a_span(square: Key, rows: [Row], from: Int, to: Int) {
   require spans(square, rows, from, to)
   claim inside(rows, square) == rows[from..to]
 
-  prove rows == rows[..from] + rows[from..to] + rows[to..]
   prove inside(rows[..from], square).is_empty() and inside(rows[to..], square).is_empty()
-  prove inside(rows[from..to], square) == rows[from..to]
 }
 
 // A parent reaches to the nearest higher border on each side.
@@ -185,8 +181,6 @@ pub proof fn holds_later_border(rows: [Row], border: Int, later: Int, last: Int)
   require key.holds(parent_at(rows, border), rows[last].key)
   claim key.holds(parent_at(rows, border), parent_at(rows, later))
 
-  border_facts(rows, border)
-  unfold parent_at(rows, later)
   key.parent_is_smallest(rows[later - 1].key, rows[later].key, parent_at(rows, border))
 }
 

@@ -178,42 +178,12 @@ spec fn Pass.with_merge(self, first: Int, merged: Row) -> Pass {
   }
 }
 
-proof fn pass_starts(pass: Pass) {
-  require can_merge(pass.rows, pass.plan), pass.has_sizes(), pass.taken == 0
-  require pass.short_by == pass.still_wanted >= 0
-  claim pass.is_valid() and pass.all_due_reach(0)
-
-  unfold can_merge(pass.rows, pass.plan)
-}
-
 proof fn row_is_taken(pass: Pass) {
   spec next = pass.with_next_row()
 
   require pass.is_valid(), pass.taken < pass.rows.size, pass.all_due_reach(pass.taken)
 
   claim next.is_valid() and next.all_due_reach(pass.taken)
-
-  at = pass.taken
-  prove next.has_right_rows() by {
-    unfold pass.has_right_rows()
-    row.total_of_one(pass.rows, at)
-    prove stands_for(pass.rows[at], pass.rows, at, at + 1)
-    unfold next.has_right_rows()
-  }
-
-  prove next.has_right_ranks() by {
-    unfold pass.has_right_ranks()
-    unfold next.has_right_ranks()
-  }
-
-  prove next.has_right_counts() by {
-    unfold pass.has_right_counts()
-    unfold next.has_right_counts()
-  }
-
-  if at > 0 { borders.border_facts(pass.rows, at) }
-  unfold pass.all_due_reach(at)
-  unfold next.all_due_reach(at)
 }
 
 // Merging doesn't change which parent a remaining border belongs to.
@@ -229,9 +199,6 @@ proof fn border_is_kept(pass: Pass, at: Int) {
   claim key.holds(left, pass.rows[border - 1].key) and key.holds(right, pass.rows[border].key)
 
   rows = pass.rows
-  unfold pass.has_right_rows()
-  unfold stands_for(pass.kept[at - 1], rows, pass.starts[at - 1], border)
-  unfold stands_for(pass.kept[at], rows, border, pass.starts[at + 1])
   borders.spans_meet(left, right, rows, border)
 }
 
@@ -247,15 +214,12 @@ proof fn kept_totals(pass: Pass, from: Int, to: Int) {
   (start, middle, end) = (pass.starts[from], pass.starts[to - 1], pass.starts[to])
   unfold stands_for(pass.kept[to - 1], pass.rows, middle, end)
   row.total_of_one(pass.kept, to - 1)
-  row.total_is_shared(pass.kept[to - 1].tally, pass.kept[to - 1..to], pass.rows[middle..end])
   row.same_totals_join(
     pass.kept[from..to - 1],
     pass.rows[start..middle],
     pass.kept[to - 1..to],
     pass.rows[middle..end],
   )
-  prove pass.kept[from..to] == pass.kept[from..to - 1] + pass.kept[to - 1..to]
-  prove pass.rows[start..end] == pass.rows[start..middle] + pass.rows[middle..end]
 }
 
 // Which kept row stands for a given row.
@@ -278,9 +242,6 @@ proof fn owner_holds(pass: Pass, row: Int) {
   require pass.has_right_rows(), 0 <= row < pass.taken
 
   claim key.holds(pass.kept[at].key, pass.rows[row].key)
-
-  unfold pass.has_right_rows()
-  unfold stands_for(pass.kept[at], pass.rows, pass.starts[at], pass.starts[at + 1])
 }
 
 proof fn kept_are_in_order(pass: Pass) {
@@ -309,15 +270,10 @@ proof fn due_holds_last_parent(pass: Pass, at: Int) {
   claim key.holds(parent_at(pass.rows, pass.starts[at]), pass.last_parent())
   claim pass.ranks[last] <= pass.ranks[at]
 
-  border_is_kept(pass, at)
   border_is_kept(pass, last)
   outer = parent_at(pass.rows, pass.starts[at])
-  prove pass.reaches(pass.starts[at], pass.taken - 1) by {
-    unfold pass.all_due_reach(pass.taken - 1)
-  }
 
   prove key.holds(outer, pass.last_parent()) by {
-    unfold pass.has_right_rows()
     borders.holds_later_border(pass.rows, pass.starts[at], pass.starts[last], pass.taken - 1)
   }
 
@@ -332,9 +288,6 @@ proof fn kept_ranks_rise(pass: Pass, inner: Int, outer: Int) {
     parent_at(pass.rows, pass.starts[inner]),
   )
   claim pass.ranks[inner] <= pass.ranks[outer]
-
-  unfold pass.has_right_ranks()
-  unfold can_merge(pass.rows, pass.plan)
 }
 
 proof fn nothing_more_is_ready(pass: Pass) {
@@ -359,8 +312,6 @@ proof fn border_is_the_parents(pass: Pass, first: Int, at: Int) {
   key.parent_is_smallest(pass.kept[at - 1].key, pass.kept[at].key, pass.last_parent())
   kept_ranks_rise(pass, at, pass.kept.size - 1)
   due_holds_last_parent(pass, at)
-  prove key.parent(pass.kept[at - 1].key, pass.kept[at].key) == pass.last_parent()
-  unfold borders.level_at(pass.kept, at)
 }
 
 proof fn merge_fits(pass: Pass, first: Int) {
@@ -401,11 +352,9 @@ proof fn parent_spans_its_rows(pass: Pass, first: Int) {
     }
   }
 
-  unfold pass.has_right_rows()
   prove 0 <= from < pass.taken
   prove every at in from..pass.taken { key.holds(parent, pass.rows[at].key) } by {
     owner_holds(pass, at)
-    prove owner(pass.starts, at) >= first
   }
 
   if pass.taken < pass.rows.size {
@@ -433,8 +382,6 @@ proof fn parent_is_merged(pass: Pass, first: Int, merged: Row) {
   }
 
   merge_keeps_ranks(pass, first, merged, pass.ranks[pass.kept.size - 1])
-  unfold pass.all_due_reach(pass.taken - 1)
-  unfold next.all_due_reach(pass.taken - 1)
 }
 
 proof fn merge_keeps_rows(pass: Pass, first: Int, merged: Row) {
@@ -447,11 +394,7 @@ proof fn merge_keeps_rows(pass: Pass, first: Int, merged: Row) {
     parent_spans_its_rows(pass, first)
     kept_totals(pass, first, pass.kept.size)
     row.total_is_shared(merged.tally, pass.kept[first..], pass.rows[from..pass.taken])
-    unfold stands_for(merged, pass.rows, from, pass.taken)
   }
-
-  unfold pass.has_right_rows()
-  unfold pass.with_merge(first, merged).has_right_rows()
 }
 
 proof fn merge_keeps_ranks(pass: Pass, first: Int, merged: Row, rank: Cost) {
@@ -485,8 +428,6 @@ proof fn count_without_run(ranks: [Cost], from: Int, rank: Cost, limit: Int) {
   require 0 <= from <= ranks.size, every at in from..ranks.size { ranks[at] == rank }
   claim count_below(ranks, limit) - count_below(ranks[..from], limit)
     == if rank < limit { ranks.size - from } else { 0 }
-
-  prove count_below(ranks[from..], limit) == if rank < limit { ranks.size - from } else { 0 }
 }
 
 proof fn pass_ends(pass: Pass) {
@@ -496,8 +437,7 @@ proof fn pass_ends(pass: Pass) {
   require wanted <= count_below(pass.plan[1..], pass.last_rank + 1)
 
   claim 1 <= pass.kept.size and wanted <= pass.rows.size - pass.kept.size <= wanted + 2 by {
-    unfold pass.all_due_reach(pass.taken)
-    prove pass.ranks[0] == pass.plan[0] by { unfold pass.has_right_ranks() }
+    prove pass.ranks[0] == pass.plan[0]
     prove count_below(pass.ranks[1..], pass.last_rank) == 0
     prove pass.short_by <= 0 or count_below(pass.ranks[1..], pass.last_rank + 1) == 0
     unfold pass.has_right_counts()
@@ -514,8 +454,6 @@ proof fn kept_summarize(pass: Pass) {
 
   prove every at, part in pass.rows { is_covered(part.key, pass.kept) } by { owner_holds(pass, at) }
   prove every at, kept in pass.kept { is_total_of(kept.tally, inside(pass.rows, kept.key)) } by {
-    unfold pass.has_right_rows()
-    unfold stands_for(kept, pass.rows, pass.starts[at], pass.starts[at + 1])
     borders.inside_a_span(kept.key, pass.rows, pass.starts[at], pass.starts[at + 1])
   }
 }
@@ -531,11 +469,7 @@ proof fn pass_follows_plan(pass: Pass) {
       pass.plan[border] >= pass.last_rank
     }
   } by {
-    at = owner(pass.starts, border)
     border_is_merged_or_kept(pass, border)
-    unfold pass.has_right_ranks()
-    unfold pass.all_due_reach(pass.taken)
-    prove pass.ranks[at] == pass.plan[pass.starts[at]]
   }
 }
 
@@ -550,8 +484,6 @@ proof fn border_is_merged_or_kept(pass: Pass, border: Int) {
     border_is_kept(pass, at)
     kept_are_in_order(pass)
   } else {
-    unfold pass.has_right_rows()
-    unfold stands_for(pass.kept[at], pass.rows, pass.starts[at], pass.starts[at + 1])
     borders.holds_inner_borders(pass.kept[at].key, pass.rows, pass.starts[at], pass.starts[at + 1])
   }
 }

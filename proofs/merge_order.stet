@@ -27,18 +27,13 @@ pub proof fn best_first_from_borders(after: [Row], before: [Row], weak_below: Si
   prove every border in 1..before.size {
     borders.disagreement_at(before, border, weak_below)
       == disagreement(inside(before, parent_at(before, border)), weak_below)
-  } by {
-    unfold borders.disagreement_at(before, border, weak_below)
   }
-
-  unfold merges_best_first(after, before, weak_below)
 }
 
 proof fn parent_has_border(square: Key, rows: [Row]) {
   require are_in_order(rows), is_parent(square, rows)
   claim any border in 1..rows.size { parent_at(rows, border) == square }
 
-  unfold is_parent(square, rows)
   prove every j in 0..rows.size {
     every i in 0..j {
       any border in 1..rows.size {
@@ -56,31 +51,20 @@ pub proof fn order_is_ignored(after: [Row], sorted: [Row], before: [Row], weak_b
 
   prove every square: Key {
     if is_parent(square, before) { is_parent(square, sorted) }
-  } by {
-    permutation_has_same_items(sorted, before)
-    unfold is_parent(square, before)
-    unfold is_parent(square, sorted)
   }
 
   prove every square: Key {
     disagreement(inside(sorted, square), weak_below)
       == disagreement(inside(before, square), weak_below)
   } by {
-    permutation_filter(sorted, before, row => key.holds(square, row.key))
     row.totals_ignore_order(inside(sorted, square), inside(before, square))
-    unfold disagreement(inside(sorted, square), weak_below)
-    unfold disagreement(inside(before, square), weak_below)
   }
-
-  unfold merges_best_first(after, sorted, weak_below)
-  unfold merges_best_first(after, before, weak_below)
 }
 
 pub proof fn best_first_crosses_last(after: [Row], before: [Row], weak_below: Signal) {
   require are_apart(before), merges_best_first(after, before, weak_below)
   claim crosses_last(after, before, weak_below)
 
-  unfold crosses_last(after, before, weak_below)
   if after.first_where(row => has_both_sides(inside(before, row.key), weak_below)) is some(mixed) {
     mixed_parent_exists(mixed.key, before, weak_below)
     prove every square: Key {
@@ -93,16 +77,11 @@ pub proof fn best_first_crosses_last(after: [Row], before: [Row], weak_below: Si
     } by {
       both_sides_disagree_most(inside(before, square), weak_below)
     }
-
-    unfold merges_best_first(after, before, weak_below)
   }
 }
 
 proof fn both_sides_disagree_most(rows: [Row], weak_below: Signal) {
   claim has_both_sides(rows, weak_below) == (disagreement(rows, weak_below) >= row.across_threshold)
-
-  unfold has_both_sides(rows, weak_below)
-  unfold disagreement(rows, weak_below)
 }
 
 proof fn mixed_parent_exists(outer: Key, rows: [Row], weak_below: Signal) {

@@ -146,18 +146,6 @@ spec fn is_sweep(
     }
 }
 
-proof fn nothing_is_ranked(rows: [Row], plan: [Cost], weak_below: Signal) {
-  require plan.size == rows.size, every rank in plan { rank == 0 }
-  claim is_right_so_far(rows, plan, weak_below)
-}
-
-proof fn sweep_starts(rows: [Row], plan: [Cost], parents: [Parent; 32], weak_below: Signal) {
-  require plan.size == rows.size > 0, every rank in plan { rank == 0 }
-  claim is_sweep(rows, plan, parents, 0, 0, 1, weak_below)
-
-  lowest_level(0)
-}
-
 proof fn leaf_is_branch(rows: [Row], at: Size, weak_below: Signal) {
   require at < rows.size
   claim is_branch(
@@ -166,8 +154,6 @@ proof fn leaf_is_branch(rows: [Row], at: Size, weak_below: Signal) {
     at + 1,
     weak_below,
   )
-
-  row.total_of_one(rows, at)
 }
 
 proof fn quarter_is_added(
@@ -185,12 +171,7 @@ proof fn quarter_is_added(
 
   from = parent.branch.first_row
   middle = quarter.first_row
-  unfold has_quarters(parent, rows, middle, weak_below)
-  unfold is_branch(quarter, rows, to, weak_below)
   row.totals_join(rows, from, middle, to, parent.branch.tally, quarter.tally)
-  prove weak_rows_in(rows[from..to], weak_below)
-    == weak_rows_in(rows[from..middle], weak_below) + weak_rows_in(rows[middle..to], weak_below)
-  unfold has_quarters(parent.with_quarter(quarter, weak_below), rows, to, weak_below)
 }
 
 proof fn rank_is_true(
@@ -207,8 +188,6 @@ proof fn rank_is_true(
   claim is_rank_for(whole.rank, disagreement(rows[whole.first_row..to], weak_below))
 
   unfold has_quarters(parent, rows, to, weak_below)
-  unfold is_branch(whole, rows, to, weak_below)
-  row.disagreement_from_total(whole.tally, rows[whole.first_row..to], weak_below)
 }
 
 // The smallest unfinished parent is the one that the current branch belongs to.
@@ -231,9 +210,6 @@ proof fn lowest_is_next(
   claim has_quarters(parent.with_quarter(branch, weak_below), rows, to, weak_below)
 
   lowest_level(open)
-  unfold is_sweep(rows, plan, parents, open, branch.first_row, to, weak_below)
-  prove is_parent(parent, lowest(open), rows, weak_below) and parent.borders[0] == branch.first_row
-  unfold is_parent(parent, lowest(open), rows, weak_below)
   quarter_is_added(parent, branch, rows, to, weak_below)
 }
 
@@ -275,11 +251,7 @@ proof fn parent_is_ranked(
     borders.parent_spans(rows, from, outer, to)
     borders.holds_inner_borders(parent_at(rows, outer), rows, from, to)
     borders.inside_a_span(parent_at(rows, outer), rows, from, to)
-    unfold disagreement_at(rows, outer, weak_below)
   }
-
-  unfold is_right_so_far(rows, before, weak_below)
-  unfold is_right_so_far(rows, after, weak_below)
 }
 
 proof fn parent_ends(
@@ -313,13 +285,7 @@ proof fn parent_ends(
   prove whole.rank >= max(max(parent.branch.rank, branch.rank), 1)
   lowest_level(open)
   unfold is_sweep(rows, before, parents, open, branch.first_row, to, weak_below)
-  unfold is_parent(parent, level, rows, weak_below)
   parent_is_ranked(rows, before, after, parent.borders, level, whole, to, weak_below)
-  prove every other in level + 1..parents.size {
-    if has_level(open, other) { parents[other].borders[0] <= whole.first_row }
-  }
-
-  unfold is_sweep(rows, after, parents, without_lowest(open), whole.first_row, to, weak_below)
 }
 
 proof fn parent_grows(
@@ -344,16 +310,11 @@ proof fn parent_grows(
   claim is_sweep(rows, plan, after, open, to, to + 1, weak_below)
 
   lowest_is_next(rows, plan, before, open, branch, to, weak_below)
-  prove has_quarters(after[level], rows, to, weak_below)
   lowest_level(open)
   unfold is_sweep(rows, plan, before, open, branch.first_row, to, weak_below)
   prove is_parent(after[level], level, rows, weak_below) by {
     borders.quarters_rise(rows, branch.first_row, to)
-    unfold is_parent(before[level], level, rows, weak_below)
-    unfold is_parent(after[level], level, rows, weak_below)
   }
-
-  unfold is_sweep(rows, plan, after, open, to, to + 1, weak_below)
 }
 
 proof fn parent_starts(
@@ -377,15 +338,8 @@ proof fn parent_starts(
   claim is_sweep(rows, plan, after, with_level(open, level), to, to + 1, weak_below)
 
   borders.border_facts(rows, to)
-  prove has_quarters(after[level], rows, to, weak_below)
   lowest_level(open)
   added_level(open, level)
-  unfold is_sweep(rows, plan, before, open, branch.first_row, to, weak_below)
-  prove is_parent(after[level], level, rows, weak_below) by {
-    unfold is_parent(after[level], level, rows, weak_below)
-  }
-
-  unfold is_sweep(rows, plan, after, with_level(open, level), to, to + 1, weak_below)
 }
 
 proof fn sweep_ends(
@@ -404,6 +358,4 @@ proof fn sweep_ends(
   }
 
   lowest_level(open)
-  unfold is_sweep(rows, plan, parents, open, from, rows.size, weak_below)
-  unfold is_right_so_far(rows, plan, weak_below)
 }

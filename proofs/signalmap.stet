@@ -16,9 +16,6 @@ proof fn squares_are_true(rows: [Row], history: [Row]) {
     } by {
       key.holds_its_points(each.key, reading.key)
     }
-
-    prove row.inside(history, each.key)
-      == history.filter(reading => outline(each).has_point(key.corner(reading.key)))
   }
 }
 
@@ -35,7 +32,6 @@ proof fn points_are_in_one_square(rows: [Row], history: [Row]) {
   prove every reading in history {
     squares_at(rows.map(outline), key.corner(reading.key)) >= 1
   } by {
-    unfold summarizes(rows, history)
     prove every row in rows {
       key.holds(row.key, reading.key) == outline(row).has_point(key.corner(reading.key))
     } by {
@@ -51,13 +47,10 @@ proof fn no_point_is_shared(rows: [Row], point: (Int, Int)) {
   if rows.is_empty() { return }
   (others, last) = (rows[..rows.size - 1], rows[rows.size - 1])
   no_point_is_shared(others, point)
-  prove rows.map(outline) == others.map(outline) + [outline(last)]
   if outline(last).has_point(point) {
     prove every row in others { not outline(row).has_point(point) } by {
       key.holds_its_points(row.key, key.of_point(point.0, point.1))
       key.holds_its_points(last.key, key.of_point(point.0, point.1))
     }
-
-    prove squares_at(others.map(outline), point) == 0
   }
 }

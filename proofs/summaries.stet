@@ -7,14 +7,9 @@ import /row {
 import /sorting { are_sorted }
 import /tally { Tally, max_readings }
 
-pub proof fn nothing_is_summarized() { claim summarizes([], []) }
-
 proof fn total_grows(total: Tally, parts: [Row], part: Row) {
   require is_total_of(total, parts), total.count + part.tally.count <= max_readings
   claim is_total_of(total.plus(part.tally), parts + [part])
-
-  unfold is_total_of(total, parts)
-  unfold is_total_of(total.plus(part.tally), parts + [part])
 }
 
 proof fn inside_grows(parts: [Row], part: Row, square: Key) {
@@ -40,18 +35,12 @@ pub proof fn reading_joins_row(
     == before.with_item_at(at, Row { ..before[at], tally: before[at].tally.plus(reading.tally) })
   claim summarizes(after, readings + [reading])
 
-  unfold summarizes(before, readings)
   total_grows(before[at].tally, inside(readings, before[at].key), reading)
   prove every other, row in after {
     is_total_of(row.tally, inside(readings + [reading], row.key))
   } by {
-    inside_grows(readings, reading, row.key)
     prove key.holds(row.key, reading.key) == (other == at)
   }
-
-  prove every other, row in before { after[other].key == row.key }
-  prove every part in readings + [reading] { is_covered(part.key, after) }
-  unfold summarizes(after, readings + [reading])
 }
 
 // No square is smaller than a new one, so any that overlapped it would cover the point.
@@ -67,9 +56,7 @@ pub proof fn squares_only_grow(merged: [Row], rows: [Row], level: Int) {
   require summarizes(merged, rows), row.have_level_at_least(rows, level)
   claim row.have_level_at_least(merged, level)
 
-  unfold summarizes(merged, rows)
   prove every outer in merged { key.level(outer.key) >= level } by {
-    prove not inside(rows, outer.key).is_empty()
     key.nested_or_apart(outer.key, inside(rows, outer.key)[0].key)
   }
 }
@@ -79,25 +66,15 @@ pub proof fn reading_starts_row(rows: [Row], added: Row, readings: [Row], readin
   require key.holds(added.key, reading.key), added.tally == reading.tally
   claim summarizes(rows + [added], readings + [reading])
 
-  unfold summarizes(rows, readings)
   prove every part in readings { not key.holds(added.key, part.key) }
   prove inside(readings + [reading], added.key) == [reading]
   prove is_total_of(added.tally, [reading])
-  prove every row in rows {
-    is_total_of(row.tally, inside(readings + [reading], row.key))
-  } by {
-    inside_grows(readings, reading, row.key)
-  }
-
-  prove every part in readings + [reading] { is_covered(part.key, rows + [added]) }
-  unfold summarizes(rows + [added], readings + [reading])
 }
 
 pub proof fn sorted_rows_are_in_order(sorted: [Row], rows: [Row]) {
   require is_permutation(sorted, rows), are_apart(rows), are_sorted(sorted, 0, sorted.size)
   claim are_in_order(sorted) and count_in(sorted) == count_in(rows)
 
-  permutation_all_pairs(sorted, rows, (a, b) => key.are_apart(a.key, b.key))
   prove are_apart(sorted)
 }
 
@@ -105,14 +82,9 @@ pub proof fn order_is_ignored(rows: [Row], sorted: [Row], parts: [Row]) {
   require is_permutation(sorted, parts), summarizes(rows, sorted)
   claim summarizes(rows, parts)
 
-  unfold summarizes(rows, sorted)
   prove every row in rows { is_total_of(row.tally, inside(parts, row.key)) } by {
-    permutation_filter(sorted, parts, part => key.holds(row.key, part.key))
     total_ignores_order(row.tally, inside(sorted, row.key), inside(parts, row.key))
   }
-
-  prove every part in parts { is_covered(part.key, rows) }
-  unfold summarizes(rows, parts)
 }
 
 proof fn total_ignores_order(total: Tally, a: [Row], b: [Row]) {
@@ -120,8 +92,6 @@ proof fn total_ignores_order(total: Tally, a: [Row], b: [Row]) {
   claim is_total_of(total, b)
 
   permutation_has_same_items(a, b)
-  unfold is_total_of(total, a)
-  unfold is_total_of(total, b)
 }
 
 // A summary of a summary is a summary of the readings themselves.
@@ -129,17 +99,10 @@ pub proof fn summaries_chain(merged: [Row], rows: [Row], readings: [Row]) {
   require are_apart(merged), are_apart(rows), summarizes(merged, rows), summarizes(rows, readings)
   claim summarizes(merged, readings)
 
-  unfold summarizes(merged, rows)
   prove every outer in merged { is_total_of(outer.tally, inside(readings, outer.key)) } by {
     prove cuts_none(outer.key, rows)
     totals_chain(outer, rows, readings)
   }
-
-  prove every reading in readings { is_covered(reading.key, merged) } by {
-    unfold summarizes(rows, readings)
-  }
-
-  unfold summarizes(merged, readings)
 }
 
 spec fn cuts_none(square: Key, rows: [Row]) -> Bool {
@@ -151,14 +114,10 @@ proof fn totals_chain(outer: Row, rows: [Row], readings: [Row]) {
   require is_total_of(outer.tally, inside(rows, outer.key))
   claim is_total_of(outer.tally, inside(readings, outer.key))
 
-  unfold summarizes(rows, readings)
   rows_add_up(outer.key, rows, readings)
   prove every reading in readings {
     is_reached(reading, outer.key, rows) == key.holds(outer.key, reading.key)
   }
-
-  prove reached(readings, outer.key, rows) == inside(readings, outer.key)
-  row.total_is_shared(outer.tally, inside(rows, outer.key), inside(readings, outer.key))
 }
 
 // Whether a reading is in one of the rows that a square holds.
@@ -185,7 +144,6 @@ proof fn rows_add_up(square: Key, rows: [Row], readings: [Row]) {
 
   (earlier, last) = (rows[..rows.size - 1], rows[rows.size - 1])
   rows_add_up(square, earlier, readings)
-  prove rows == earlier + [last]
   inside_grows(earlier, last, square)
   prove every reading in readings {
     Int(is_reached(reading, square, rows))
@@ -197,7 +155,6 @@ proof fn rows_add_up(square: Key, rows: [Row], readings: [Row]) {
   }
 
   if key.holds(square, last.key) {
-    prove is_total_of(last.tally, [last])
     row.total_is_shared(last.tally, inside(readings, last.key), [last])
     row.same_totals_join(
       inside(earlier, square),
