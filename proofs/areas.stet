@@ -1,7 +1,7 @@
 // Squares that don't overlap are together no larger than the map, so their area fits in an Int.
 
-import /key
-import /row { Row, are_apart, area_in }
+import ../key
+import ../row { Row, are_apart, area_in }
 
 pub proof fn fit_in_the_map(rows: [Row]) {
   require are_apart(rows)

@@ -2,9 +2,9 @@
 //
 // Border n lies between rows n - 1 and n, and belongs to the smallest square that holds both.
 
-import /key { Key }
-import /row { Row, are_in_order, disagreement, inside }
-import /tally { Signal }
+import ../key { Key }
+import ../row { Row, are_in_order, disagreement, inside }
+import ../tally { Signal }
 
 pub spec fn parent_at(rows: [Row], border: Int) -> Key {
   opaque

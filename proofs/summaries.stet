@@ -1,11 +1,11 @@
 // Why the table goes on summarizing its readings as it's added to, sorted and merged.
 
-import /key { Key }
-import /row {
+import ../key { Key }
+import ../row {
   Row, are_apart, are_in_order, count_in, inside, is_covered, is_total_of, sum_in, summarizes,
 }
-import /sorting { are_sorted }
-import /tally { Tally, max_readings }
+import ../sorting { are_sorted }
+import ../tally { Tally, max_readings }
 
 proof fn total_grows(total: Tally, parts: [Row], part: Row) {
   require is_total_of(total, parts), total.count + part.tally.count <= max_readings

@@ -2,7 +2,7 @@
 // model is too slow for that unless it's optimized.
 
 import random
-import /tests/trial { Trial }
+import ../tests/trial { Trial }
 
 const rounds = 6
 

@@ -1,0 +1,19 @@
+#!/bin/sh
+# Adds the package to a new project, and checks that the README's example prints what it shows.
+# Some mistakes, such as an import from the project's root, only show up in a user's project.
+set -eu
+
+package=$PWD
+work=$(mktemp -d)
+trap 'rm -rf "$work"' EXIT
+
+code_block() {
+  awk -v wanted="$1" '/^```/ { fences += 1; next } fences == 2 * wanted - 1' "$package/README.md"
+}
+
+stet new "$work/user" tool empty
+cd "$work/user"
+stet add "$package" local/signalmap
+code_block 1 > src/main.stet
+stet run src/main.stet > "$work/printed"
+code_block 2 | diff - "$work/printed"
