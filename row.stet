@@ -98,16 +98,6 @@ spec fn lowest_in(rows: [Row]) -> Int {
   min(lowest_in(rows[..rows.size - 1]), Int(last.tally.min))
 }
 
-pub proof fn disagreement_from_total(total: Tally, rows: [Row], weak_below: Signal) {
-  require is_total_of(total, rows)
-  claim disagreement(rows, weak_below)
-    == if 0 < weak_rows_in(rows, weak_below) < rows.size {
-      across_threshold
-    } else {
-      total.spread()
-    }
-}
-
 pub proof fn total_of_one(rows: [Row], at: Int) {
   require 0 <= at < rows.size
   claim is_total_of(rows[at].tally, rows[at..at + 1])
