@@ -1,6 +1,6 @@
 // Puts the table's rows in Z order, without allocating.
 //
-// It's a merge sort of our own, since `sorted.sort_unstable` doesn't claim to leave its items in
+// It has its own quicksort, since `sorted.sort_unstable` doesn't claim to leave its items in
 // order, and the proofs about merging squares need that.
 
 import ./row { Row }
@@ -11,80 +11,85 @@ pub spec fn are_sorted(rows: [Row], from: Int, to: Int) -> Bool {
   }
 }
 
-const short_run = 32
+const short_run = 16
 
-// Sorts the newer rows into the first `sorted_size`, in batches that fit in `spare`.
+// It's fastest if the rows after the first `sorted_size` fit in `spare`.
 pub fn sort_rows(edit rows: [Row], sorted_size: Size, edit spare: [Row]) {
   proved require are_sorted(rows, 0, sorted_size)
   claim never panics
   claim terminates
   claim are_sorted(rows, 0, rows.size) and is_permutation(rows, old rows)
 
-  if spare.is_empty() {
-    insertion_sort(edit rows)
+  if rows.size - sorted_size > spare.size {
+    sort_all(edit rows)
     return
   }
 
-  var done = sorted_size
-  while done < rows.size {
-    invariant are_sorted(rows, 0, done) and is_permutation(rows, old rows)
-
-    end = min(done + spare.size, rows.size)
-    spec unsorted = rows
-    sort_batch(edit rows[done..end], edit spare)
-    proof part_is_reordered(rows, unsorted, done, end, old rows)
-    merge_runs(edit rows[..end], done, edit spare)
-    done = end
-  }
-}
-
-// The sorted runs so far are on a stack, and the last two are merged whenever the last has caught
-// up with the one before.
-fn sort_batch(edit rows: [Row], edit spare: [Row]) {
-  proved require rows.size <= spare.size
-  claim never panics
-  claim terminates
-  claim are_sorted(rows, 0, rows.size) and is_permutation(rows, old rows)
-
-  var bounds = [0; 64], runs = 0
-  while runs > 1 or bounds[runs] < rows.size {
-    invariant 0 <= runs < bounds.size and bounds[0] == 0 and bounds[runs] <= rows.size
-    invariant every j in 0..runs + 1 {
-      every i in 0..j { bounds[i] <= bounds[j] }
-    }
-
-    invariant every run in 0..runs { are_sorted(rows, bounds[run], bounds[run + 1]) }
-    invariant is_permutation(rows, old rows)
-    decreases (rows.size - bounds[runs], runs)
-
-    spec before = rows
-    end = bounds[runs]
-    can_add = end < rows.size and runs + 1 < bounds.size
-    if runs < 2 or (can_add and end - bounds[runs - 1] < bounds[runs - 1] - bounds[runs - 2]) {
-      next_end = min(end + short_run, rows.size)
-      insertion_sort(edit rows[end..next_end])
-      runs += 1
-      bounds[runs] = next_end
-    } else {
-      start = bounds[runs - 2]
-      merge_runs(edit rows[start..end], bounds[runs - 1] - start, edit spare)
-      proof part_is_reordered(rows, before, start, end, old rows)
-      runs -= 1
-      bounds[runs] = end
-    }
-  }
-}
-
-fn merge_runs(edit rows: [Row], middle: Size, edit spare: [Row]) {
-  proved require are_sorted(rows, 0, middle) and are_sorted(rows, middle, rows.size)
-  proved require rows.size - middle <= spare.size
-  claim never panics
-  claim terminates
-  claim are_sorted(rows, 0, rows.size) and is_permutation(rows, old rows)
-
-  edit added = spare[..rows.size - middle]
-  added.copy_from(rows[middle..])
+  edit added = spare[..rows.size - sorted_size]
+  added.copy_from(rows[sorted_size..])
+  sort_all(edit added)
+  prove is_permutation(rows[..sorted_size] + added, rows)
   merge_in(edit rows, added)
+}
+
+// Splitting leaves each row close to its place. That only matters for speed, since the insertion
+// sort is proved to finish the job from any order.
+fn sort_all(edit rows: [Row]) {
+  claim never panics
+  claim terminates
+  claim are_sorted(rows, 0, rows.size) and is_permutation(rows, old rows)
+
+  // This stack has the end of each part that's left. A split halves the range of a part's 63-bit
+  // keys, so it's always deep enough.
+  var ends = [rows.size; 65], depth = 0, start = 0
+  while start < rows.size {
+    invariant -1 <= depth < ends.size and 0 <= start <= rows.size
+    invariant every at in 0..depth + 1 { start <= ends[at] <= rows.size }
+    invariant every j in 0..depth + 1 {
+      every i in 0..j { ends[j] < ends[i] }
+    }
+
+    invariant ends[0] == rows.size and (start == rows.size or (depth >= 0 and start < ends[depth]))
+    invariant is_permutation(rows, old rows)
+    decreases (rows.size - start, ends.size - depth)
+
+    end = ends[depth]
+    spec before = rows
+    middle = if end - start > short_run { start + split(edit rows[start..end]) } else { end }
+    proof part_is_reordered(rows, before, start, end, old rows)
+    if start < middle < end and depth + 1 < ends.size {
+      depth += 1
+      ends[depth] = middle
+    } else {
+      depth -= 1
+      start = end
+    }
+  }
+
+  insertion_sort(edit rows)
+}
+
+// Moves the rows in the lower half of the keys' range to the front, and returns how many they are.
+fn split(edit rows: [Row]) -> Size {
+  proved require not rows.is_empty()
+  claim never panics
+  claim result <= rows.size and is_permutation(rows, old rows)
+
+  var low = rows[0].key, high = rows[0].key
+  for row in rows { (low, high) = (min(low, row.key), max(high, row.key)) }
+
+  // It swaps every time, since a branch on the comparison would be unpredictable.
+  pivot = (u64(low) +% u64(high)) / 2
+  var front = 0
+  for at in 0..rows.size {
+    invariant 0 <= front <= at and is_permutation(rows, old rows)
+
+    is_low = rows[at].key <= pivot
+    rows.swap(front, at)
+    front += Int(is_low)
+  }
+
+  front
 }
 
 fn insertion_sort(edit rows: [Row]) {

@@ -15,8 +15,8 @@ test "rows are sorted whether or not the new ones fit in the spare rows" (
   expect rows == (older + newer).sorted().map(x => row_at(x))
 }
 
-// Generated lists are mostly too short to need more than one run.
-test "long lists are sorted, in one batch or in many" (seed: u64) {
+// Generated lists are mostly too short to be split.
+test "long lists are sorted, in place or in the spare rows" (seed: u64) {
   var rng = random.new(seed)
   expected = List.filled_by(rng.below(600), x => row_at(x))
   var rows = copy expected, spare = List.filled(rng.below(700), row_at(0))

@@ -68,8 +68,9 @@ pub fn Store.find_cover(self, square: Key) -> Size? {
   claim terminates
   claim is_cover_of(square, @in_use(), result)
 
+  rows = @in_use()
   var levels = from_level(@levels, key.level(square))
-  prove every row in @in_use() {
+  prove every row in rows {
     if key.holds(row.key, square) { key.level(row.key) >= key.level(square) }
   } by {
     key.nested_or_apart(row.key, square)
@@ -77,7 +78,7 @@ pub fn Store.find_cover(self, square: Key) -> Size? {
 
   while levels != 0 {
     invariant every level in 0..key.level(square) { not has_level(levels, level) }
-    invariant every row in @in_use() {
+    invariant every row in rows {
       if key.holds(row.key, square) { has_level(levels, key.level(row.key)) }
     }
 
@@ -85,8 +86,8 @@ pub fn Store.find_cover(self, square: Key) -> Size? {
 
     proof lowest_level(levels)
     outer = key.ancestor(square, lowest(levels))
-    if @index.find(@in_use(), outer) is some(row) { return row }
-    prove every row in @in_use() {
+    if @index.find(rows, outer) is some(row) { return row }
+    prove every row in rows {
       if key.holds(row.key, square) { key.level(row.key) != lowest(levels) }
     } by {
       key.nested_or_apart(row.key, outer)
