@@ -54,7 +54,7 @@ pub fn covers(outer: Key, inner: Key) -> Bool {
 
 // Returns the level of the smallest square that holds two others, which mustn't overlap.
 pub fn common_level(a: Key, b: Key) -> Level {
-  claim if are_apart(a, b) { result > level(a) } by { cases level(a) }
+  claim if are_apart(a, b) { result > level(a) }
   claim if are_apart(a, b) { result > level(b) }
 
   (a ^ b).bit_width() / 2

@@ -64,7 +64,6 @@ pub fn rank_parents(rows: [Row], weak_below: Signal, edit plan: [Cost]) {
 
     var branch = leaf(rows, at)
     shared = level_shared_with_next(rows, at)
-    proof leaf_is_branch(rows, at, weak_below)
 
     // The parents that are too small to hold the next row end here.
     while lowest(open) < shared {

@@ -82,8 +82,6 @@ fn split(edit rows: [Row]) -> Size {
   pivot = (u64(low) +% u64(high)) / 2
   var front = 0
   for at in 0..rows.size {
-    invariant 0 <= front <= at and is_permutation(rows, old rows)
-
     is_low = rows[at].key <= pivot
     rows.swap(front, at)
     front += Int(is_low)
@@ -100,7 +98,6 @@ fn insertion_sort(edit rows: [Row]) {
   for next in 0..rows.size {
     var at = next
     while at > 0 and rows[at - 1].key > rows[at].key {
-      invariant 0 <= at <= next and is_permutation(rows, old rows)
       invariant every j in 0..next + 1 {
         every i in 0..j { j == at or rows[i].key <= rows[j].key }
       }

@@ -202,7 +202,6 @@ fn reindex(rows: [Row], edit index: Index) -> Levels {
   var levels: Levels = 0
   for at, row in rows {
     index.add(at, row.key)
-    proof added_level(levels, key.level(row.key))
     levels = with_level(levels, key.level(row.key))
   }
 

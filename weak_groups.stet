@@ -124,6 +124,7 @@ fn make_rings(edit links: [u32]) -> ProofOnly<List<u32>> {
   // Each row then goes in just after its root. A root still links to itself when it's reached.
   spec roots = links
   for row in reverse 0..links.size {
+    // The later rows are already in their rings, and the others still point at their roots.
     invariant are_rings(links, roots, row) and every at in 0..row { links[at] == roots[at] }
 
     root = links[row]

@@ -146,16 +146,6 @@ spec fn is_sweep(
     }
 }
 
-proof fn leaf_is_branch(rows: [Row], at: Size, weak_below: Signal) {
-  require at < rows.size
-  claim is_branch(
-    Branch { first_row: at, tally: rows[at].tally, rank: 0 },
-    rows,
-    at + 1,
-    weak_below,
-  )
-}
-
 proof fn quarter_is_added(
   parent: Parent,
   quarter: Branch,
@@ -311,7 +301,6 @@ proof fn parent_grows(
 
   lowest_is_next(rows, plan, before, open, branch, to, weak_below)
   lowest_level(open)
-  unfold is_sweep(rows, plan, before, open, branch.first_row, to, weak_below)
   prove is_parent(after[level], level, rows, weak_below) by {
     borders.quarters_rise(rows, branch.first_row, to)
   }

@@ -12,15 +12,6 @@ proof fn total_grows(total: Tally, parts: [Row], part: Row) {
   claim is_total_of(total.plus(part.tally), parts + [part])
 }
 
-proof fn inside_grows(parts: [Row], part: Row, square: Key) {
-  claim inside(parts + [part], square)
-    == if key.holds(square, part.key) {
-      inside(parts, square) + [part]
-    } else {
-      inside(parts, square)
-    }
-}
-
 pub proof fn reading_joins_row(
   before: [Row],
   after: [Row],
@@ -74,8 +65,6 @@ pub proof fn reading_starts_row(rows: [Row], added: Row, readings: [Row], readin
 pub proof fn sorted_rows_are_in_order(sorted: [Row], rows: [Row]) {
   require is_permutation(sorted, rows), are_apart(rows), are_sorted(sorted, 0, sorted.size)
   claim are_in_order(sorted) and count_in(sorted) == count_in(rows)
-
-  prove are_apart(sorted)
 }
 
 pub proof fn order_is_ignored(rows: [Row], sorted: [Row], parts: [Row]) {
@@ -144,14 +133,10 @@ proof fn rows_add_up(square: Key, rows: [Row], readings: [Row]) {
 
   (earlier, last) = (rows[..rows.size - 1], rows[rows.size - 1])
   rows_add_up(square, earlier, readings)
-  inside_grows(earlier, last, square)
   prove every reading in readings {
     Int(is_reached(reading, square, rows))
       == Int(is_reached(reading, square, earlier))
         + Int(key.holds(square, last.key) and key.holds(last.key, reading.key))
-  } by {
-    unfold is_reached(reading, square, rows)
-    unfold is_reached(reading, square, earlier)
   }
 
   if key.holds(square, last.key) {
