@@ -63,21 +63,26 @@ test/long_drive.stet records six weeks of driving, which is 12 million readings,
 | 30,000 | 33 ns | 81 ns | 47 ns | 76 ns |
 | 1,000,000 | 71 ns | 359 ns | 43 ns | 339 ns |
 
-The reading that overflows the table frees an eighth of it, so that one call takes much longer: about 1 ms at a capacity of 30,000, and 40 to 80 ms at 1,000,000.
+The reading that overflows the table frees an eighth of it, so that one call takes much longer: about 1 ms at a capacity of 30,000, and 25 to 80 ms at 1,000,000.
 
 ## What's proved, and what's tested
-Proved, for calls that don't panic:
-- A reading is refused only if it's outside the limits above, and then it changes nothing.
-- Putting squares' readings together gives exactly their count, sum, minimum and maximum, and a round of merging keeps the total count and sum of the squares that it's given.
-- Weak squares together are weak, and good ones are good.
-- A merge across the threshold is scored worse than any merge on one side. Otherwise, squares that agree better are scored better. Finding the merges, telling which of them cross, and making them in that order are only tested.
-- A square's key covers exactly the points within its sides.
+These are proved, for every capacity, threshold and sequence of readings. Their claims are in signalmap.stet and merge_order.stet, and most of the lemmas are in proofs/.
+- **No reading is lost.** One is refused only if it's outside the limits above, and then it changes nothing. Every other is counted in exactly one square, which covers the place where it was taken.
+- **Squares never overlap,** and each has exactly the count, sum, minimum and maximum of the readings taken within its sides, however often it has been merged. That's proved of what `squares` and `at` return, and `at` returns none only if no square covers the point.
+- **The squares always fit.** Nothing is merged until a reading needs one square more than the capacity. That leaves an eighth of the capacity free, rounded down, and at most two squares more.
+- **The threshold is crossed last.** If a call of `record` merges a weak square with a good one, it also merges every parent whose squares were all on one side.
+- **The best agreement goes first.** If it merges a parent whose squares are on one side, it also merges every other such parent whose readings have a narrower range.
+- **The logger doesn't stop.** `record`, `at`, `squares`, `weak_stretches` and `revisits` never panic or loop forever.
 
 The compiler also checks that `record`, `at` and the three `each_` calls never allocate, unless your closure does.
 
-Only tested, by examples and by random drives against a plain model that keeps every reading:
-- Each reading is counted in exactly the one square that covers it, and squares never overlap.
-- Merging starts only when the table overflows, and then the best available merge is always the next.
-- The hash table's lookups and sorting, point queries, and the weak stretches.
+These are only tested:
+- The order among merges that cross the threshold, and of the merges that those make possible. That includes making such a merge, if it's on one side, before crossing again.
+- How ties are broken, and that a merged square is no larger than it has to be.
+- What's in the weak stretches and the places to drive again, the order of the three lists, and that the `each_` calls visit the same items.
 
-The list of places to drive again is tested by examples. Indexes and arithmetic that aren't proved safe are checked at run time, as are the arguments of `SignalMap(…)`, and a failed check panics.
+The tests compare random drives with a plain model that keeps every reading, at thresholds from −32,768 to 32,767. They compare the squares and the places to drive again after every reading at capacities up to 33, and after each of six overflows at five capacities from 64 to 700. The long drive checks totals at capacities up to 1,000,000. Times and memory are only measured.
+
+Some things are checked at run time, and panic if they're wrong: the arguments of `SignalMap(…)`, that `min_readings` is a valid size, and that tallies which you add yourself with `plus` have at most 2³² − 1 readings. The proofs don't cover your closures, or running out of memory while making a map or a list.
+
+`stet add` still reports some unproved guards and loops. Those are checks that stay in the compiled code, and the proofs above show that they can't fail in those five calls. Your first release may spend about 20 seconds on this package's proofs.
