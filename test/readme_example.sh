@@ -1,5 +1,5 @@
 #!/bin/sh
-# Adds the package to a new project, and checks that the README's example prints what it shows.
+# Releases the README's example from a new project, and checks that it prints what's shown.
 # Some mistakes, such as an import from the project's root, only show up in a user's project.
 set -eu
 
@@ -15,5 +15,6 @@ stet new "$work/user" tool empty
 cd "$work/user"
 stet add "$package" local/signalmap
 code_block 1 > src/main.stet
-stet run src/main.stet > "$work/printed"
+stet release
+out/main > "$work/printed"
 code_block 2 | diff - "$work/printed"
