@@ -1,0 +1,43 @@
+#!/bin/sh
+# Releases a program that makes every call, and relies on what the README says is proved of them.
+# A user's release repeats those proofs without proofs/found, so one that only just passes here can
+# stop it.
+set -eu
+
+package=$PWD
+work=$(mktemp -d)
+trap 'rm -rf "$work"' EXIT
+
+stet new "$work/user" tool empty
+cd "$work/user"
+stet add "$package" local/signalmap
+cat > src/main.stet <<'END'
+import local/signalmap { SignalMap }
+
+fn log_reading(edit map: SignalMap, x: Int, y: Int, signal: Int) -> Bool {
+  claim never allocates
+  claim never panics
+  claim terminates
+
+  var is_notable = map.at(x, y) is none
+  map.record(x, y, signal)
+  map.each_square(square => { is_notable = is_notable or square.side > 1000 })
+  map.each_weak_stretch(_ => { is_notable = true })
+  map.each_revisit(2, _ => { is_notable = true })
+  is_notable
+}
+
+fn count_all(map: SignalMap) -> [Size; 4] {
+  claim never panics
+  claim terminates
+
+  [map.square_count(), map.squares().size, map.weak_stretches().size, map.revisits(2).size]
+}
+
+fn main() {
+  var map = SignalMap(capacity: 3, weak_below: -100)
+  if log_reading(edit map, 5, 5, -110) { Console.print("{count_all(map)}") }
+  map.each_weak_stretch(stretch => Console.print("{stretch.area}"))
+}
+END
+stet release
