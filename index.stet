@@ -125,6 +125,12 @@ pub inline fn Index.add(edit self, row: Size, square: Key) {
   }
 
   slot = used(@tags[group])
+
+  // The slot is empty, so no earlier row is overwritten.
+  prove every place in @places { place.group != group or place.slot != slot } by {
+    next_slot_is_empty(@tags[group])
+  }
+
   @tags[group] = with_tag(@tags[group], tag_of(square))
   @row_numbers[group][slot] = u32(row)
   @keys = proof_only(@keys + [square])
@@ -229,6 +235,11 @@ spec fn are_marks_of(marks: u64, word: u64) -> Bool {
   opaque
 
   marks & word & high_bits == marks
+}
+
+proof fn next_slot_is_empty(word: u64) {
+  require is_packed(word), used(word) < slots_per_group
+  claim tag_at(word, used(word)) == 0
 }
 
 proof fn first_mark_is_used(marks: u64, word: u64) {

@@ -28,7 +28,7 @@ pub fn sort_rows(edit rows: [Row], sorted_size: Size, edit spare: [Row]) {
   edit added = spare[..rows.size - sorted_size]
   added.copy_from(rows[sorted_size..])
   sort_all(edit added)
-  prove is_permutation(rows[..sorted_size] + added, rows)
+  proof tail_is_reordered(rows, sorted_size, added)
   merge_in(edit rows, added)
 }
 
@@ -118,6 +118,7 @@ fn merge_in(edit rows: [Row], added: [Row]) {
   claim are_sorted(rows, 0, rows.size) and is_permutation(rows, all)
 
   var older = rows.size - added.size
+  prove rows[..older] + rows[older + added.size..] + added[..added.size] == all
   for at, row in reverse added {
     invariant are_sorted(rows, 0, older) and are_sorted(rows, older + at, rows.size)
     invariant every j in older + at..rows.size {
@@ -125,7 +126,7 @@ fn merge_in(edit rows: [Row], added: [Row]) {
         and (at == 0 or added[at - 1].key <= rows[j].key)
     }
 
-    invariant is_permutation(rows[..older] + rows[older + at..] + added[..at], all)
+    invariant make_up(rows[..older] + rows[older + at..], added[..at], all)
 
     spec placed = rows[..older] + rows[older + at + 1..]
     while older > 0 and rows[older - 1].key > row.key {
@@ -136,15 +137,39 @@ fn merge_in(edit rows: [Row], added: [Row]) {
     rows[older + at] = row
     prove rows[older + at..] == [row] + rows[older + at + 1..]
     prove rows[..older] + rows[older + at + 1..] == placed
+    prove added[..at + 1] == added[..at] + [row]
     proof one_is_placed(rows[..older], row, rows[older + at + 1..], added[..at], all)
   }
 
   prove rows[..older] + rows[older..] + added[..0] == rows
 }
 
+// The prover can find these facts unaided, but only near its search limit, and a user's release has
+// to repeat that search.
+proof fn tail_is_reordered(rows: [Row], from: Int, tail: [Row]) {
+  require 0 <= from <= rows.size, is_permutation(tail, rows[from..])
+  claim is_permutation(rows[..from] + tail, rows)
+
+  prove every row: Row { (rows[..from] + tail).count_of(row) == rows.count_of(row) } by {
+    permutation_count_of(tail, rows[from..], row)
+  }
+}
+
+spec fn make_up(placed: [Row], waiting: [Row], all: [Row]) -> Bool {
+  opaque
+
+  is_permutation(placed + waiting, all)
+}
+
 proof fn one_is_placed(below: [Row], row: Row, above: [Row], waiting: [Row], all: [Row]) {
-  require is_permutation(below + above + (waiting + [row]), all)
-  claim is_permutation(below + ([row] + above) + waiting, all)
+  require make_up(below + above, waiting + [row], all)
+  claim make_up(below + ([row] + above), waiting, all)
+
+  prove every each: Row {
+    (below + ([row] + above) + waiting).count_of(each) == all.count_of(each)
+  } by {
+    permutation_count_of(below + above + (waiting + [row]), all, each)
+  }
 }
 
 proof fn part_is_reordered(after: [Row], before: [Row], from: Int, to: Int, all: [Row]) {
