@@ -48,10 +48,13 @@ pub type Index {
 pub fn Index.new(room: Room) -> Index {
   claim result.room == room and result.keys.is_empty()
 
+  // A list that starts as zeros would only get its memory later, a page at a time.
   groups = room.ceil_div(rows_per_group)
+  var tags = List.filled(groups, u64(1))
+  tags.fill(0)
   Index {
-    tags: List.filled(groups, u64(0)),
-    row_numbers: List.filled(groups, [u32(0); slots_per_group]),
+    tags,
+    row_numbers: List.filled(groups, [u32(1); slots_per_group]),
     room: proof_only(room),
     keys: proof_only([]),
     places: proof_only([]),

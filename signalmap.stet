@@ -106,7 +106,8 @@ pub fn SignalMap.new(capacity: Capacity, weak_below: Signal, smallest_side: Side
     smallest_level: smallest_side.trailing_zeros(),
     // The last merge of a batch can free two rows more than were wanted.
     store: Store(capacity, usual_batch: batch_size(capacity) + 2),
-    scratch: List.filled(capacity + 1, u32(0)),
+    // A list that starts as zeros would only get its memory at the first overflow.
+    scratch: List.filled(capacity + 1, u32(1)),
     history: proof_only([]),
   }
 }
