@@ -50,6 +50,29 @@ test "each_square stops at its closure's first failure" {
   expect visits == 2
 }
 
+test "each_weak_stretch stops at its closure's first failure, and the map goes on working" {
+  var map = map_of(3, [(0, 0, -110), (2, 0, -110), (4, 0, -110)]), visits = 0
+  expect map.each_weak_stretch(_ => {
+    visits += 1
+    if visits == 2 { fail Refusal.off_map }
+  }) fails :off_map
+
+  expect visits == 2
+  map.record(5, 0, -110)
+  expect outlines(map) == [(0, 0, 1), (2, 0, 1), (4, 0, 2)]
+}
+
+test "each_revisit stops at its closure's first failure" {
+  map = map_of(3, [(0, 0, -90), (1, 0, -90), (2, 0, -90)])
+  var visits = 0
+  expect map.each_revisit(2, _ => {
+    visits += 1
+    if visits == 2 { fail Refusal.off_map }
+  }) fails :off_map
+
+  expect visits == 2
+}
+
 // Records readings of (x, y, signal), where weak means below -100.
 fn map_of(capacity: Capacity, readings: [(Int, Int, Int)]) -> SignalMap {
   var map = SignalMap(capacity, weak_below: -100)

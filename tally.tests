@@ -5,6 +5,7 @@ test "a tally has the count, sum and extremes of its readings" (first: Signal, r
   all = [first] + rest
   expect tally.count == all.size and tally.sum == all.sum(signal => Int(signal))
   expect tally.min == all.min() and tally.max == all.max()
+  expect tally.mean() == F64(all.sum(signal => Int(signal))) / F64(all.size)
 }
 
 test "a mean is weak only if it's below the threshold, however slightly" {
@@ -13,4 +14,5 @@ test "a mean is weak only if it's below the threshold, however slightly" {
   expect level.plus(single(-101)).is_weak(-100)
 }
 
+expect single(-101).plus(single(-100)).mean() == -100.5
 expect single(-32768).plus(single(32767)).spread() == 65535
