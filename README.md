@@ -72,6 +72,7 @@ These are proved, for every capacity, threshold and sequence of readings. Their 
 - **The squares always fit.** Nothing is merged until a reading needs one square more than the capacity. That leaves an eighth of the capacity free, rounded down, and at most two squares more.
 - **The threshold is crossed last.** If a call of `record` merges a weak square with a good one, it also merges every parent whose squares were all on one side.
 - **The best agreement goes first.** If it merges a parent whose squares are on one side, it also merges every other such parent whose readings have a narrower range.
+- **No doubtful square is left out.** `revisits` lists each square that's mixed or has too few readings once, with the right reason, and lists no other.
 - **The logger doesn't stop.** `record`, `at`, `squares`, `weak_stretches` and `revisits` never panic or loop forever.
 
 The compiler also checks that `record`, `at` and the three `each_` calls never allocate, unless your closure does.
@@ -79,7 +80,8 @@ The compiler also checks that `record`, `at` and the three `each_` calls never a
 These are only tested:
 - The order among merges that cross the threshold, and of the merges that those make possible. That includes making such a merge, if it's on one side, before crossing again.
 - How ties are broken, and that a merged square is no larger than it has to be.
-- What's in the weak stretches and the places to drive again, the order of the three lists, and that the `each_` calls visit the same items.
+- What's in the weak stretches, including that every weak square is in one.
+- The order of the three lists, that the `each_` calls visit the same items, and `mean()`.
 
 The tests compare random drives with a plain model that keeps every reading, at thresholds from −32,768 to 32,767. They compare the squares and the places to drive again after every reading at capacities up to 33, and after each of six overflows at five capacities from 64 to 700. The long drive checks totals at capacities up to 1,000,000. Times and memory are only measured.
 

@@ -258,6 +258,17 @@ pub fn SignalMap.revisits(self, min_readings: Size) -> List<Revisit> {
   claim never panics
   claim terminates
 
+  // It lists each doubtful square once, with the right reason, and nothing else.
+  claim result.size == doubtful_in(@store.in_use(), @weak_below, min_readings)
+  claim every row in @store.in_use() {
+    if is_mixed(row.tally, @weak_below) {
+      result.has(Revisit { square: outline(row), reason: :mixed })
+    } else {
+      row.tally.count >= min_readings
+        or result.has(Revisit { square: outline(row), reason: :few_readings })
+    }
+  }
+
   var found = List<Revisit>()
   @each_revisit(min_readings, revisit => found.push(revisit))
   found.sort_by(revisit => (revisit.square.readings.min, revisit.square.y, revisit.square.x))
@@ -312,6 +323,14 @@ spec fn Square.is_true_to(self, history: [Row]) -> Bool {
   row.is_total_of(@readings, history.filter(reading => @has_point(key.corner(reading.key))))
 }
 
+spec fn is_mixed(readings: Tally, weak_below: Signal) -> Bool {
+  (readings.min < weak_below) != (readings.max < weak_below)
+}
+
+spec fn doubtful_in(rows: [Row], weak_below: Signal, min_readings: Int) -> Int {
+  rows.count(row => is_mixed(row.tally, weak_below) or row.tally.count < min_readings)
+}
+
 spec fn squares_at(squares: [Square], point: (Int, Int)) -> Int {
   squares.count(square => square.has_point(point))
 }
@@ -352,6 +371,7 @@ fn Stretch.extend(edit self, square: Square) {
 fn doubt_about(readings: Tally, weak_below: Signal, min_readings: Size) -> Doubt? {
   // A weak reading can't hide behind a good mean.
   claim if readings.min < weak_below { readings.is_weak(weak_below) or result == :mixed }
+  claim (result is not none) == (is_mixed(readings, weak_below) or readings.count < min_readings)
 
   if readings.min < weak_below <= readings.max { return :mixed }
   if readings.count < min_readings { return :few_readings }
