@@ -259,18 +259,13 @@ pub fn SignalMap.revisits(self, min_readings: Size) -> List<Revisit> {
   claim terminates
 
   // It lists each doubtful square once, with the right reason, and nothing else.
-  claim result.size == doubtful_in(@store.in_use(), @weak_below, min_readings)
-  claim every row in @store.in_use() {
-    if is_mixed(row.tally, @weak_below) {
-      result.has(Revisit { square: outline(row), reason: :mixed })
-    } else {
-      row.tally.count >= min_readings
-        or result.has(Revisit { square: outline(row), reason: :few_readings })
-    }
-  }
+  spec doubtful = @store.in_use().filter(row => is_doubtful(row.tally, @weak_below, min_readings))
+  spec expected = doubtful.map(row => revisit_of(row, @weak_below))
+  claim is_permutation(result, expected)
 
   var found = List<Revisit>()
   @each_revisit(min_readings, revisit => found.push(revisit))
+  prove found == expected  // Sorting then only reorders them.
   found.sort_by(revisit => (revisit.square.readings.min, revisit.square.y, revisit.square.x))
   found
 }
@@ -327,8 +322,17 @@ spec fn is_mixed(readings: Tally, weak_below: Signal) -> Bool {
   (readings.min < weak_below) != (readings.max < weak_below)
 }
 
-spec fn doubtful_in(rows: [Row], weak_below: Signal, min_readings: Int) -> Int {
-  rows.count(row => is_mixed(row.tally, weak_below) or row.tally.count < min_readings)
+spec fn is_doubtful(readings: Tally, weak_below: Signal, min_readings: Int) -> Bool {
+  opaque
+
+  is_mixed(readings, weak_below) or readings.count < min_readings
+}
+
+spec fn revisit_of(row: Row, weak_below: Signal) -> Revisit {
+  Revisit {
+    square: outline(row),
+    reason: if is_mixed(row.tally, weak_below) { :mixed } else { :few_readings },
+  }
 }
 
 spec fn squares_at(squares: [Square], point: (Int, Int)) -> Int {
@@ -371,7 +375,8 @@ fn Stretch.extend(edit self, square: Square) {
 fn doubt_about(readings: Tally, weak_below: Signal, min_readings: Size) -> Doubt? {
   // A weak reading can't hide behind a good mean.
   claim if readings.min < weak_below { readings.is_weak(weak_below) or result == :mixed }
-  claim (result is not none) == (is_mixed(readings, weak_below) or readings.count < min_readings)
+  claim (result is not none) == is_doubtful(readings, weak_below, min_readings)
+  claim (result == :mixed) == is_mixed(readings, weak_below)
 
   if readings.min < weak_below <= readings.max { return :mixed }
   if readings.count < min_readings { return :few_readings }

@@ -144,12 +144,13 @@ fn merge_in(edit rows: [Row], added: [Row]) {
   prove rows[..older] + rows[older..] + added[..0] == rows
 }
 
-// The prover can find these facts unaided, but only near its search limit, and a user's release has
-// to repeat that search.
+// The prover can find this inside sort_rows, but only near its search limit, and a user's release
+// has to repeat that search.
 proof fn tail_is_reordered(rows: [Row], from: Int, tail: [Row]) {
   require 0 <= from <= rows.size, is_permutation(tail, rows[from..])
   claim is_permutation(rows[..from] + tail, rows)
 
+  // Each row is in the tail as often as it was.
   prove every row: Row { (rows[..from] + tail).count_of(row) == rows.count_of(row) } by {
     permutation_count_of(tail, rows[from..], row)
   }
@@ -165,6 +166,7 @@ proof fn one_is_placed(below: [Row], row: Row, above: [Row], waiting: [Row], all
   require make_up(below + above, waiting + [row], all)
   claim make_up(below + ([row] + above), waiting, all)
 
+  // Moving a row doesn't change how often any row appears.
   prove every each: Row {
     (below + ([row] + above) + waiting).count_of(each) == all.count_of(each)
   } by {
