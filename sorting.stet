@@ -151,9 +151,7 @@ proof fn tail_is_reordered(rows: [Row], from: Int, tail: [Row]) {
   claim is_permutation(rows[..from] + tail, rows)
 
   // Each row is in the tail as often as it was.
-  prove every row: Row { (rows[..from] + tail).count_of(row) == rows.count_of(row) } by {
-    permutation_count_of(tail, rows[from..], row)
-  }
+  prove every row: Row { (rows[..from] + tail).count_of(row) == rows.count_of(row) }
 }
 
 spec fn make_up(placed: [Row], waiting: [Row], all: [Row]) -> Bool {
@@ -169,8 +167,6 @@ proof fn one_is_placed(below: [Row], row: Row, above: [Row], waiting: [Row], all
   // Moving a row doesn't change how often any row appears.
   prove every each: Row {
     (below + ([row] + above) + waiting).count_of(each) == all.count_of(each)
-  } by {
-    permutation_count_of(below + above + (waiting + [row]), all, each)
   }
 }
 
