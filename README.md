@@ -48,11 +48,11 @@ The demo surveys a county and draws its map. Build it with `stet build demo/main
 | `squares()` | Lists every square |
 | `weak_stretches()` | Lists the runs of weak squares that touch at edges or corners, largest area first. A square is weak if its mean is below `weak_below` |
 | `revisits(min_readings)` | Lists the squares that have readings on both sides of the threshold, or too few readings, worst reading first |
-| `each_square`, `each_weak_stretch`, `each_revisit` | Pass the same items to a closure, in no particular order. Unlike the lists, they allocate nothing |
+| `each_square`, `each_weak_stretch`, `each_revisit` | Pass the same items to a closure, in no particular order. Unlike the lists, they allocate nothing. `each_weak_stretch` edits the map's scratch space, so its closure can't use the map |
 
 - Coordinates are whole numbers from 0 to 2³¹ − 1, in any unit, such as meters east and north of a corner of your area. Signals run from −32,768 to 32,767. A map takes up to 2³² − 1 readings.
 - Make `smallest_side` at least the distance between two readings, or the gaps will cut a weak road into many stretches.
-- A merged square is never split, and may cover land that nobody drove. If a dead spot turns up later inside a good square, `revisits` lists that square as mixed.
+- A merged square is never split, and may cover land that nobody drove. If a dead spot turns up later inside a good square, `revisits` lists that square as mixed, but it isn't a weak stretch while the mean stays good. There's no limit on a square's size, so a table that's too small for the drive can hide whole weak roads this way.
 
 ## Speed
 test/long_drive.stet records six weeks of driving, which is 12 million readings, and then 3 million readings at random places. These are its average times on one core:
@@ -75,7 +75,7 @@ These are proved, for every capacity, threshold and sequence of readings. Their 
 - **No doubtful square is left out.** `revisits` lists each square that's mixed or has too few readings once, with the right reason, and lists no other.
 - **The logger doesn't stop.** `record`, `at`, `squares`, `weak_stretches` and `revisits` never panic or loop forever.
 
-The compiler also checks that `record`, `at` and the three `each_` calls never allocate, unless your closure does.
+The compiler also checks that `record` and `at` never allocate. What the three `each_` calls do depends on your closure. For simple ones, test/users_claims.sh shows that they never allocate, panic or loop forever, and you can claim the same for yours.
 
 These are only tested:
 - The order among merges that cross the threshold, and of the merges that those make possible. That includes making such a merge, if it's on one side, before crossing again.
@@ -83,8 +83,8 @@ These are only tested:
 - What's in the weak stretches, including that every weak square is in one.
 - The order of the three lists, that the `each_` calls visit the same items, and `mean()`.
 
-The tests compare random drives with a plain model that keeps every reading, at thresholds from −32,768 to 32,767. They compare the squares and the places to drive again after every reading at capacities up to 33, and after each of six overflows at five capacities from 64 to 700. The long drive checks totals at capacities up to 1,000,000. Times and memory are only measured.
+The tests compare random drives with a plain model that keeps every reading, at thresholds from −32,768 to 32,767. They compare the squares and the places to drive again after every reading at capacities up to 33, and after each of six overflows at five capacities from 64 to 700. The long drive checks totals at capacities up to 1,000,000. Times and memory are only measured, and slow/resident_memory.stet checks that a map holds all of its memory from the start.
 
 Some things are checked at run time, and panic if they're wrong: the arguments of `SignalMap(…)`, that `min_readings` is a valid size, and that tallies which you add yourself with `plus` have at most 2³² − 1 readings. The proofs don't cover your closures, or running out of memory while making a map or a list.
 
-`stet add` still reports some unproved guards and loops. Those are checks that stay in the compiled code, and the proofs above show that they can't fail in those five calls. Your first release may spend about 20 seconds on this package's proofs.
+`stet add` still reports some unproved guards and loops. Those are checks that stay in the compiled code, and the proofs above show that they can't fail in those five calls. Even so, a module that says `must not panic` can't call `record`. Put `claim never panics` on your function instead. Your first release may spend about 30 seconds on this package's proofs.
