@@ -39,6 +39,19 @@ test "a reading is refused before a count can overflow" {
   expect map.at(0, 0)?.readings.count == 1
 }
 
+test "each refusal says what was wrong" {
+  var map = SignalMap(8, weak_below: -100)
+  expect refusal_text(edit map, -1, -80) == "a coordinate isn't between 0 and 2147483647"
+  expect refusal_text(edit map, 0, 40_000) == "the signal isn't between -32768 and 32767"
+  map.reading_count = 0xffff_ffff
+  expect refusal_text(edit map, 0, -80) == "the map already has 4294967295 readings"
+}
+
+fn refusal_text(edit map: SignalMap, x: Int, signal: Int) -> Text? {
+  map.record(x, 0, signal) catch refusal { return "{refusal}" }
+  none
+}
+
 test "each_square stops at its closure's first failure" {
   var map = SignalMap(8, weak_below: -100), visits = 0
   for x in 0..3 { map.record(x, 0, -90) }
