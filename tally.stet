@@ -19,6 +19,13 @@ pub type Tally {
 
 pub Tally is Equal
 
+// It prints as a `data` record would, to match the squares and stretches that hold it.
+pub Tally is Shown {
+  fn text(self) -> Text {
+    "Tally \{ count: {@count}, sum: {@sum}, min: {@min}, max: {@max} }"
+  }
+}
+
 // Returns the tally of a single reading.
 pub fn single(signal: Signal) -> Tally {
   claim result.count == 1 and result.sum == signal
