@@ -4,13 +4,17 @@
 // quarter has at most one row, and then it frees all but one of them. There's no tree or priority
 // queue to keep up between readings. With the rows in Z order, it takes three sweeps:
 //
-// 1. Rank every parent by the costliest merge that it needs.
+// 1. Rank every parent by the costliest merge that it needs, and rule out those above the limit.
 // 2. Find the lowest rank that frees enough rows.
 // 3. Merge every parent below that rank, and as many at that rank as it takes.
+//
+// The limit is the highest level that a merge may reach. If merging everything within it frees too
+// few rows, it rises and the sweeps start again. The old ranks won't do then, since they include
+// the costs of merges that have now been made.
 
 part proofs/coarsen
 
-import ./key { Key }
+import ./key { Key, Level }
 import ./merge_order { merges_best_first }
 import ./proofs/borders { parent_at, spans }
 import ./ranking { Cost, max_cost, ranks_rise_outward }
@@ -19,9 +23,18 @@ import ./row {
 }
 import ./tally { Signal, Tally, max_readings }
 
+// The rank of a parent that's above the limit.
+const unavailable: Cost = max_cost + 1
+
 // Merges until at least `wanted` rows have been freed, and returns how many are left. Those are at
-// the front.
-pub fn free_rows(edit rows: [Row], wanted: Size, weak_below: Signal, edit scratch: [u32]) -> Size {
+// the front. It raises the limit whenever no merge is left within it.
+pub fn free_rows(
+  edit rows: [Row],
+  wanted: Size,
+  edit limit: Level,
+  weak_below: Signal,
+  edit scratch: [u32],
+) -> Size {
   require 1 <= wanted < rows.size <= scratch.size
   proved require are_in_order(rows) and count_in(rows) <= max_readings
   claim never panics
@@ -33,12 +46,60 @@ pub fn free_rows(edit rows: [Row], wanted: Size, weak_below: Signal, edit scratc
   claim same_totals(rows[..result], old rows) and summarizes(rows[..result], old rows)
   claim merges_best_first(rows[..result], old rows, weak_below)
 
+  target = rows.size - wanted
+  var kept: Size = rows.size
+  while kept > target {
+    limit = limit_with_a_merge(rows[..kept], limit)
+    kept = merge_within(edit rows[..kept], kept - target, limit, weak_below, edit scratch)
+  }
+
+  kept
+}
+
+// Returns the lowest limit, from this one up, that has a parent within it.
+fn limit_with_a_merge(rows: [Row], limit: Level) -> Level {
+  var lowest: Level = key.top_level
+  for border in 1..rows.size {
+    level = key.common_level(rows[border - 1].key, rows[border].key)
+    if level <= limit { return limit }
+    lowest = min(lowest, level)
+  }
+
+  lowest
+}
+
+// Merges until `wanted` rows have been freed or no merge is available, and returns how many are
+// left.
+fn merge_within(
+  edit rows: [Row],
+  wanted: Size,
+  limit: Level,
+  weak_below: Signal,
+  edit scratch: [u32],
+) -> Size {
   edit plan = scratch[..rows.size]
   ranking.rank_parents(rows, weak_below, edit plan)
-  last_rank = lowest_rank_that_frees(plan[1..], wanted)
-  kept = merge_up_to(edit rows, edit plan, last_rank, wanted - freed_below(plan[1..], last_rank))
-  proof merge_order.best_first_from_borders(rows[..kept], old rows, weak_below)
-  kept
+
+  // No parent is above the top level, so a map with no limit skips this sweep.
+  available = if limit == key.top_level {
+    rows.size - 1
+  } else {
+    rule_out_above(rows, limit, edit plan)
+  }
+
+  to_free = min(wanted, available)
+  last_rank = lowest_rank_that_frees(plan[1..], to_free)
+  merge_up_to(edit rows, edit plan, last_rank, to_free - freed_below(plan[1..], last_rank))
+}
+
+// Marks the parents that are above the limit, and returns how many rows the others would free.
+fn rule_out_above(rows: [Row], limit: Level, edit plan: [Cost]) -> Size {
+  for border in 1..rows.size {
+    level = key.common_level(rows[border - 1].key, rows[border].key)
+    plan[border] = if level > limit { unavailable } else { plan[border] }
+  }
+
+  freed_below(plan[1..], unavailable)
 }
 
 fn lowest_rank_that_frees(ranks: [Cost], wanted: Size) -> Cost {

@@ -73,6 +73,8 @@ pub type SignalMap {
   pub readonly capacity: Capacity,
   // A square is weak if its mean is below this.
   pub readonly weak_below: Signal,
+  // No square is wider than this. It doubles when room is needed and no merge within it is left.
+  pub readonly side_limit: Side,
   // How many readings have been accepted.
   pub readonly reading_count: Size,
   smallest_level: key.Level,
@@ -91,17 +93,26 @@ pub type SignalMap {
   claim @store.size <= @capacity and @store.room() == @scratch.size == @capacity + 1
   claim row.have_level_at_least(@store.in_use(), @smallest_level)
 
-// Makes an empty map, and allocates all of its memory. New squares have sides of smallest_side.
-pub fn SignalMap.new(capacity: Capacity, weak_below: Signal, smallest_side: Side = 1) -> SignalMap {
+// Makes an empty map, and allocates all of its memory. New squares have sides of smallest_side,
+// and squares are neighbors only if their parent's side is at most side_limit.
+pub fn SignalMap.new(
+  capacity: Capacity,
+  weak_below: Signal,
+  smallest_side: Side = 1,
+  side_limit: Side = map_side,
+) -> SignalMap {
+  require smallest_side <= side_limit
   claim never panics
   claim result.history.is_empty()
     and result.capacity == capacity
     and result.weak_below == weak_below
+    and result.side_limit == side_limit
   claim 1 << result.smallest_level == smallest_side
 
   SignalMap {
     capacity,
     weak_below,
+    side_limit,
     reading_count: 0,
     smallest_level: smallest_side.trailing_zeros(),
     // The last merge of a batch can free two rows more than were wanted.
@@ -152,7 +163,9 @@ pub fn SignalMap.record(edit self, x: Int, y: Int, signal: Int) fails Refusal {
     @store.insert(added)
     if @store.size > @capacity {
       spec full = @store.in_use()
-      @store.free_rows(batch_size(@capacity), @weak_below, edit @scratch)
+      var limit: key.Level = @side_limit.trailing_zeros()
+      @store.free_rows(batch_size(@capacity), edit limit, @weak_below, edit @scratch)
+      @side_limit = 1 << limit
       proof summaries.summaries_chain(@store.in_use(), full, @history + [taken])
       proof summaries.squares_only_grow(@store.in_use(), full, @smallest_level)
     }

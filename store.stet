@@ -4,7 +4,7 @@
 
 import ./coarsen
 import ./index { Index }
-import ./key { Key }
+import ./key { Key, Level }
 import ./level_set {
   Levels, added_level, from_level, has_level, lowest, lowest_level, with_level, without_lowest,
 }
@@ -135,8 +135,15 @@ pub fn Store.insert(edit self, row: Row) {
   @size += 1
 }
 
-// Merges squares until at least `wanted` rows have been freed.
-pub fn Store.free_rows(edit self, wanted: Size, weak_below: Signal, edit scratch: [u32]) {
+// Merges squares until at least `wanted` rows have been freed. No merge goes above the level
+// `limit`, which is raised if it has to be.
+pub fn Store.free_rows(
+  edit self,
+  wanted: Size,
+  edit limit: Level,
+  weak_below: Signal,
+  edit scratch: [u32],
+) {
   spec before = (old self).in_use()
   proved require 1 <= wanted < @size <= scratch.size
   claim never panics
@@ -151,6 +158,7 @@ pub fn Store.free_rows(edit self, wanted: Size, weak_below: Signal, edit scratch
     @sorted_size,
     edit @spare_rows,
     wanted,
+    edit limit,
     weak_below,
     edit scratch,
   )
@@ -163,6 +171,7 @@ fn sort_and_merge(
   sorted_size: Size,
   edit spare: [Row],
   wanted: Size,
+  edit limit: Level,
   weak_below: Signal,
   edit scratch: [u32],
 ) -> Size {
@@ -183,7 +192,7 @@ fn sort_and_merge(
 
   // Squares that don't overlap are in Z order once their keys are sorted.
   proof summaries.sorted_rows_are_in_order(sorted, old rows)
-  kept = coarsen.free_rows(edit rows, wanted, weak_below, edit scratch)
+  kept = coarsen.free_rows(edit rows, wanted, edit limit, weak_below, edit scratch)
   proof summaries.order_is_ignored(rows[..kept], sorted, old rows)
   proof merge_order.order_is_ignored(rows[..kept], sorted, old rows, weak_below)
   proof merge_order.best_first_crosses_last(rows[..kept], old rows, weak_below)

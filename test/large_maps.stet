@@ -11,7 +11,7 @@ data TooFewRounds { capacity: Int }
 
 fn compare(capacity: Int, weak_below: i16, extent: Int, signals: (Int, Int)) {
   var rng = random.new(capacity + signals.1), round = 0
-  var both = Trial(capacity, weak_below, smallest_side: 1)
+  var both = Trial(capacity, weak_below, smallest_side: 1, side_limit: 1 << 31)
   for reading in trial.drive(edit rng, 100 * capacity, extent, signals) {
     count_before = both.square_count()
     both.record(reading)

@@ -1,7 +1,7 @@
 // Random drives, on which the package has to keep the spec's rules and agree with the model.
 
 import random
-import signalmap { SignalMap, Square, map_side }
+import signalmap { Side, SignalMap, Square, map_side }
 import ./model { Patch, Reading }
 import ./trial { Trial, is_same }
 
@@ -14,8 +14,14 @@ fn random_drive(edit rng: random.Rng, length: Size, weak_below: Int) -> List<Rea
   trial.drive(edit rng, length, extent, trial.signal_ranges(weak_below)[rng.below(5)])
 }
 
+// A test that calls this runs twice, without a limit and with one.
+fn each_side_limit(edit rng: random.Rng, smallest_side: Side) -> Side {
+  each(map_side, smallest_side << [0, 1, 2, 3, 5, 28][rng.below(6)])
+}
+
 fn random_trial(edit rng: random.Rng, weak_below: i16) -> Trial {
-  Trial(rng.between(1, 33), weak_below, smallest_side: [1, 1, 4][rng.below(3)])
+  smallest_side = [1, 1, 4][rng.below(3)]
+  Trial(rng.between(1, 33), weak_below, smallest_side, each_side_limit(edit rng, smallest_side))
 }
 
 fn holds(square: Square, x: Int, y: Int) -> Bool {
@@ -46,7 +52,8 @@ test "the weak stretches are the model's, and asking doesn't disturb the drive" 
 // This needs no model, so it would catch a mistake that the model shared.
 test "each reading is counted in one square, and no squares overlap" (seed: u64) {
   var rng = random.new(seed)
-  var map = SignalMap(rng.between(1, 100), random_threshold(edit rng))
+  side_limit = each_side_limit(edit rng, smallest_side: 1)
+  var map = SignalMap(rng.between(1, 100), random_threshold(edit rng), side_limit: side_limit)
   readings = random_drive(edit rng, 400, map.weak_below)
   for reading in readings {
     map.record(reading.x, reading.y, reading.signal)

@@ -3,7 +3,14 @@
 
 pub data Reading { x: Int, y: Int, signal: Int }
 pub data Patch { x: Int, y: Int, side: Int, signals: List<Int> }
-pub data Model { capacity: Int, weak_below: Int, smallest_side: Int, patches: List<Patch> = [] }
+
+pub data Model {
+  capacity: Int,
+  weak_below: Int,
+  smallest_side: Int,
+  side_limit: Int,
+  patches: List<Patch> = [],
+}
 
 pub fn Patch.holds(self, x: Int, y: Int) -> Bool { @x <= x < @x + @side and @y <= y < @y + @side }
 pub fn Patch.lowest(self) -> Int { @signals.min() else panic("no readings") }
@@ -25,7 +32,14 @@ pub fn Model.record(edit self, reading: Reading) {
   })
 
   if @patches.size <= @capacity { return }
-  while @patches.size > @capacity - @capacity / 8 { @make_best_merge() }
+  while @patches.size > @capacity - @capacity / 8 {
+    if @best_merge() is some(best) {
+      @patches.retain(patch => not best.parent.holds(patch.x, patch.y))
+      @patches.push(best.parent)
+    } else {
+      @side_limit *= 2
+    }
+  }
 }
 
 // Returns the groups of weak patches, by flooding outward from each.
@@ -59,28 +73,28 @@ fn touch(a: Patch, b: Patch) -> Bool {
 
 data Merge { parent: Patch, crosses_threshold: Bool }
 
-fn Model.make_best_merge(edit self) {
+// Returns none if no merge is available.
+fn Model.best_merge(self) -> Merge? {
   merges = @patches.filter_map(patch => @merge_for(patch))
-  best = merges.min_by(
+  merges.min_by(
     merge => (
       merge.crosses_threshold,
       merge.parent.highest() - merge.parent.lowest(),
       merge.parent.side,
       z_order(merge.parent),
     )
-  ) else panic("no merge is available")
-
-  @patches.retain(patch => not best.parent.holds(patch.x, patch.y))
-  @patches.push(best.parent)
+  )
 }
 
-// Returns the merge of a patch with its nearest neighbors, unless some of those have to be merged
-// with each other first.
+// Returns the merge of a patch with its nearest neighbors, unless they're beyond the side limit or
+// some of them have to be merged with each other first.
 fn Model.merge_for(self, patch: Patch) -> Merge? {
   var parent = empty_patch(patch.x, patch.y, patch.side)
   while @patches.count(other => parent.holds(other.x, other.y)) == 1 {
     parent = empty_patch(patch.x, patch.y, parent.side * 2)
   }
+
+  if parent.side > @side_limit { return none }
 
   inside = @patches.filter(other => parent.holds(other.x, other.y))
   half = parent.side / 2

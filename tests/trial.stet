@@ -34,10 +34,15 @@ pub fn drive(
 
 pub type Trial { map: SignalMap, model: Model }
 
-pub fn Trial.new(capacity: Capacity, weak_below: Signal, smallest_side: Side) -> Trial {
+pub fn Trial.new(
+  capacity: Capacity,
+  weak_below: Signal,
+  smallest_side: Side,
+  side_limit: Side,
+) -> Trial {
   Trial {
-    map: SignalMap(capacity, weak_below, smallest_side),
-    model: Model { capacity, weak_below, smallest_side },
+    map: SignalMap(capacity, weak_below, smallest_side, side_limit),
+    model: Model { capacity, weak_below, smallest_side, side_limit },
   }
 }
 
@@ -55,6 +60,7 @@ pub fn Trial.has_same_squares(self) -> Bool {
   @map.each_square(square => visited.push(square))
 
   @map.square_count() == patches.size
+    and @map.side_limit == @model.side_limit
     and squares.size == patches.size
     and (every at, patch in patches { is_same(squares[at], patch) })
     and squares.all(square => @map.at(square.x + square.side - 1, square.y) == square)
