@@ -22,7 +22,7 @@ fn resident_kb() -> Int {
 
 fn main() {
   at_start = resident_kb()
-  var map = SignalMap(capacity, weak_below: -100), rng = random.new(1)
+  var map = SignalMap(capacity, weak_below: -100, side_limit: 1), rng = random.new(1)
   when_made = resident_kb()
   for _ in 0..2 * capacity {
     map.record(rng.below(1 << 20), rng.below(1 << 20), rng.between(-110, -60))

@@ -6,12 +6,12 @@ import ../tests/trial { Trial }
 
 const rounds = 6
 
-data Difference { capacity: Int, signals: (Int, Int), round: Int }
+data Difference { capacity: Int, side_limit: Int, signals: (Int, Int), round: Int }
 data TooFewRounds { capacity: Int }
 
-fn compare(capacity: Int, weak_below: i16, extent: Int, signals: (Int, Int)) {
+fn compare(capacity: Int, side_limit: Int, weak_below: i16, extent: Int, signals: (Int, Int)) {
   var rng = random.new(capacity + signals.1), round = 0
-  var both = Trial(capacity, weak_below, smallest_side: 1, side_limit: 1 << 31)
+  var both = Trial(capacity, weak_below, smallest_side: 1, side_limit: side_limit)
   for reading in trial.drive(edit rng, 100 * capacity, extent, signals) {
     count_before = both.square_count()
     both.record(reading)
@@ -19,7 +19,7 @@ fn compare(capacity: Int, weak_below: i16, extent: Int, signals: (Int, Int)) {
 
     round += 1
     if not (both.has_same_squares() and both.has_same_revisits(2) and both.has_same_stretches()) {
-      fail Difference { capacity, signals, round }
+      fail Difference { capacity, side_limit, signals, round }
     }
 
     if round == rounds { return }
@@ -37,7 +37,9 @@ fn main() {
     (700, -100, 128),
   ] {
     for signals in trial.signal_ranges(weak_below) {
-      compare(capacity, i16(weak_below), extent, signals)
+      for side_limit in [1 << 31, 2] {
+        compare(capacity, side_limit, i16(weak_below), extent, signals)
+      }
     }
   }
 }

@@ -1,8 +1,8 @@
-// Runs six weeks of driving through small and large maps, checks their totals, and prints the
-// times.
+// Runs six weeks of driving through small and large maps, with a side limit and without. It checks
+// their totals and sides, and prints the times.
 
 import random
-import signalmap { Capacity, SignalMap }
+import signalmap { Capacity, Side, SignalMap, map_side }
 
 const reading_count = 6 * 7 * 8 * 3600 * 10  // Eight hours a day, at ten readings a second.
 const weak_below = -100
@@ -10,6 +10,7 @@ const weak_below = -100
 data Reading { x: u32, y: u32, signal: i16 }
 data Totals { count: Int = 0, sum: Int = 0, min: Int = 32767, max: Int = -32768 }
 data WrongTotals { what: Text }
+data TooWide { side: Int, side_limit: Int }
 
 fn Totals.add(edit self, other: Totals) {
   self = Totals {
@@ -77,8 +78,8 @@ fn count_mixed(map: SignalMap) -> Int {
   count
 }
 
-fn run(name: Str, readings: [Reading], capacity: Capacity) {
-  var map = SignalMap(capacity, weak_below, smallest_side: 4)
+fn run(name: Str, readings: [Reading], capacity: Capacity, side_limit: Side) {
+  var map = SignalMap(capacity, weak_below, smallest_side: 4, side_limit: side_limit)
   start = Clock.monotonic()
   for reading in readings { map.record(reading.x, reading.y, reading.signal) }
   recorded = Clock.monotonic()
@@ -98,8 +99,21 @@ fn run(name: Str, readings: [Reading], capacity: Capacity) {
 
   if not is_covered or all != expected { fail WrongTotals { what: "squares" } }
   if stretches != weak { fail WrongTotals { what: "weak stretches" } }
+  map.each_square(square => {
+    if square.side > map.side_limit {
+      fail TooWide { side: square.side, side_limit: map.side_limit }
+    }
+  })
+
+  limits = if side_limit == map_side {
+    "no limit"
+  } else {
+    "limit {side_limit} to {map.side_limit}"
+  }
+
   Console.print(
-    "{name}, capacity {capacity}: record {(recorded - start).micros() * 1000 / readings.size} ns, "
+    "{name}, capacity {capacity}, {limits}: "
+      + "record {(recorded - start).micros() * 1000 / readings.size} ns, "
       + "at {(queried - recorded).micros() * 1000 / readings.size} ns, "
       + "stretches {(surveyed - queried).ms()} ms, {count_mixed(map)} of {map.square_count()} mixed"
   )
@@ -108,8 +122,10 @@ fn run(name: Str, readings: [Reading], capacity: Capacity) {
 fn main() {
   driven = drive()
   scattered = scatter()
-  for capacity in [1000, 30_000, 1_000_000] {
-    run("drive", driven, capacity)
-    run("scatter", scattered, capacity)
+  for side_limit in [map_side, 4] {
+    for capacity in [1000, 30_000, 1_000_000] {
+      run("drive", driven, capacity, side_limit)
+      run("scatter", scattered, capacity, side_limit)
+    }
   }
 }

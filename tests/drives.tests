@@ -73,6 +73,26 @@ test "each reading is counted in one square, and no squares overlap" (seed: u64)
   }
 }
 
+// This needs no model either. A limit can only be too low if the roads can't be covered with
+// squares of that side, in the room that a round has to leave.
+test "no square is wider than the limit, which rises only as far as the roads need" (seed: u64) {
+  var rng = random.new(seed)
+  var map = SignalMap(rng.between(1, 40), random_threshold(edit rng), side_limit: 1 << rng.below(4))
+  readings = random_drive(edit rng, 150, map.weak_below)
+  for at, reading in readings {
+    limit_before = map.side_limit
+    was_full = map.square_count() == map.capacity
+    map.record(reading.x, reading.y, reading.signal)
+    expect map.squares().all(square => square.side <= map.side_limit)
+    if map.side_limit == limit_before { continue }
+
+    half = map.side_limit / 2
+    places = Set.of(readings[..at + 1].map(taken => (taken.x / half, taken.y / half)))
+    expect was_full and map.side_limit > limit_before
+    expect places.size > map.capacity - map.capacity / 8
+  }
+}
+
 test "a dead spot keeps its outline while the land around it is merged" (seed: u64) {
   var rng = random.new(seed)
   var map = SignalMap(64, weak_below: -100)

@@ -98,6 +98,23 @@ test "the lowest limit rises to the whole map before a reading is turned away" {
   expect map.at(0, 0)?.readings.count == 2
 }
 
+// The spot lies between two good roads. Before it's driven, a third road fills the table.
+fn finds_later_dead_spot(side_limit: Side) -> Bool {
+  var map = SignalMap(100, weak_below: -100, side_limit: side_limit)
+  for x in 0..64 by 4 {
+    for y in [0, 15] { map.record(x, y, -80) }
+  }
+
+  for x in 0..128 { map.record(x, 100, -80 - x % 4) }
+  for x in 20..23 { map.record(x, 7, -120) }
+  map.weak_stretches().map(stretch => stretch.readings.count) == [3]
+}
+
+test "a limit keeps good land from swallowing a dead spot that's driven later" {
+  expect finds_later_dead_spot(side_limit: 4)
+  expect not finds_later_dead_spot(side_limit: map_side)
+}
+
 fn is_rejected(smallest_side: Int, side_limit: Int) -> Bool {
   _ = tasks.isolated(() => SignalMap(3, -100, smallest_side, side_limit).side_limit) catch stop {
     return stop.reason is :panic
