@@ -12,19 +12,21 @@
 // few rows, it rises and the sweeps start again. The old ranks won't do then, since they include
 // the costs of merges that have now been made.
 
-part proofs/coarsen
+part proofs/coarsen, proofs/limit
 
 import ./key { Key, Level }
-import ./merge_order { merges_best_first }
+import ./merge_order { Round, merges_in_order }
 import ./proofs/borders { parent_at, spans }
-import ./ranking { Cost, max_cost, ranks_rise_outward }
+import ./proofs/summaries
+import ./ranking { Cost, is_rank_for, max_cost, ranks_rise_outward }
 import ./row {
-  Row, are_in_order, count_in, inside, is_covered, is_total_of, same_totals, summarizes,
+  Row, are_in_order, count_in, have_level_at_most, inside, is_covered, is_total_of, same_totals,
+  summarizes,
 }
 import ./tally { Signal, Tally, max_readings }
 
 // The rank of a parent that's above the limit.
-const unavailable: Cost = max_cost + 1
+const unavailable: Cost = u32.max_value()
 
 // Merges until at least `wanted` rows have been freed, and returns how many are left. Those are at
 // the front. It raises the limit whenever no merge is left within it.
@@ -35,22 +37,33 @@ pub fn free_rows(
   weak_below: Signal,
   edit scratch: [u32],
 ) -> Size {
+  spec round = Round { rows: old rows, limit: old limit, target: rows.size - wanted, weak_below }
   require 1 <= wanted < rows.size <= scratch.size
   proved require are_in_order(rows) and count_in(rows) <= max_readings
+  proved require have_level_at_most(rows, limit)
   claim never panics
   claim terminates
 
   // The last merge can free up to three rows.
   claim 1 <= result and wanted <= rows.size - result <= wanted + 2
-  claim are_in_order(rows[..result])
+  claim are_in_order(rows[..result]) and have_level_at_most(rows[..result], limit)
   claim same_totals(rows[..result], old rows) and summarizes(rows[..result], old rows)
-  claim merges_best_first(rows[..result], old rows, weak_below)
+  claim round.may_end_with(rows[..result], limit)
 
   target = rows.size - wanted
   var kept: Size = rows.size
   while kept > target {
+    invariant 1 <= kept <= rows.size and kept >= target - 2
+    invariant are_in_order(rows[..kept]) and have_level_at_most(rows[..kept], limit)
+    invariant same_totals(rows[..kept], old rows)
+    invariant has_got_to(round, rows[..kept], limit)
+    decreases kept
+
+    spec before = rows[..kept]
+    spec earlier_limit = limit
     limit = limit_with_a_merge(rows[..kept], limit)
     kept = merge_within(edit rows[..kept], kept - target, limit, weak_below, edit scratch)
+    proof round_goes_on(round, before, earlier_limit, rows[..kept], limit)
   }
 
   kept
@@ -58,14 +71,29 @@ pub fn free_rows(
 
 // Returns the lowest limit, from this one up, that has a parent within it.
 fn limit_with_a_merge(rows: [Row], limit: Level) -> Level {
-  var lowest: Level = key.top_level
-  for border in 1..rows.size {
-    level = key.common_level(rows[border - 1].key, rows[border].key)
-    if level <= limit { return limit }
-    lowest = min(lowest, level)
+  proved require rows.size > 1
+  claim never panics
+  claim not borders.are_above(rows, result)
+  claim result == limit or (result > limit and borders.are_above(rows, result - 1))
+
+  var lowest = parent_level(rows, 1)
+  for border in 2..rows.size {
+    invariant not borders.are_above(rows, lowest)
+    invariant every earlier in 1..border { key.level(parent_at(rows, earlier)) >= lowest }
+
+    if lowest <= limit { break }
+    lowest = min(lowest, parent_level(rows, border))
   }
 
-  lowest
+  max(lowest, limit)
+}
+
+// Returns the level of the parent of a row and the one before it.
+fn parent_level(rows: [Row], border: Size) -> Level {
+  proved require 0 < border < rows.size
+  claim result == key.level(parent_at(rows, border))
+
+  key.common_level(rows[border - 1].key, rows[border].key)
 }
 
 // Merges until `wanted` rows have been freed or no merge is available, and returns how many are
@@ -77,36 +105,71 @@ fn merge_within(
   weak_below: Signal,
   edit scratch: [u32],
 ) -> Size {
+  proved require 1 <= wanted < rows.size <= scratch.size
+  proved require are_in_order(rows) and count_in(rows) <= max_readings
+  proved require have_level_at_most(rows, limit) and not borders.are_above(rows, limit)
+  claim never panics
+  claim terminates
+  claim 1 <= result < rows.size and rows.size - result <= wanted + 2
+  claim rows.size - result >= wanted or borders.are_above(rows[..result], limit)
+  claim are_in_order(rows[..result]) and have_level_at_most(rows[..result], limit)
+  claim same_totals(rows[..result], old rows)
+  claim merges_in_order(rows[..result], old rows, limit, weak_below)
+
   edit plan = scratch[..rows.size]
-  ranking.rank_parents(rows, weak_below, edit plan)
-
-  // No parent is above the top level, so a map with no limit skips this sweep.
-  available = if limit == key.top_level {
-    rows.size - 1
-  } else {
-    rule_out_above(rows, limit, edit plan)
-  }
-
-  to_free = min(wanted, available)
-  last_rank = lowest_rank_that_frees(plan[1..], to_free)
-  merge_up_to(edit rows, edit plan, last_rank, to_free - freed_below(plan[1..], last_rank))
+  rank_within(rows, limit, weak_below, edit plan)
+  spec ranks = plan
+  (last_rank, still_wanted) = where_to_stop(plan[1..], wanted)
+  kept = merge_up_to(edit rows, edit plan, last_rank, still_wanted)
+  proof plan_is_followed(rows[..kept], old rows, ranks, last_rank, limit, weak_below)
+  kept
 }
 
-// Marks the parents that are above the limit, and returns how many rows the others would free.
-fn rule_out_above(rows: [Row], limit: Level, edit plan: [Cost]) -> Size {
+fn rank_within(rows: [Row], limit: Level, weak_below: Signal, edit plan: [Cost]) {
+  proved require plan.size == rows.size > 0
+  proved require are_in_order(rows) and count_in(rows) <= max_readings
+  claim never panics
+  claim terminates
+  claim ranks_rise_outward(rows, plan) and is_ranked_within(rows, plan, limit, weak_below)
+
+  ranking.rank_parents(rows, weak_below, edit plan)
+
+  // No parent is above the top level, so a map with no limit is spared a sweep.
+  if limit == key.top_level { return }
+
+  spec ranked = plan
   for border in 1..rows.size {
-    level = key.common_level(rows[border - 1].key, rows[border].key)
-    plan[border] = if level > limit { unavailable } else { plan[border] }
+    invariant is_ruled_out(rows, ranked, plan, limit, border)
+
+    plan[border] = if parent_level(rows, border) > limit { unavailable } else { plan[border] }
   }
 
-  freed_below(plan[1..], unavailable)
+  proof ranks_still_rise(rows, ranked, plan, limit)
+}
+
+// Returns the last rank to merge, and how many rows the parents at that rank have to free. If the
+// available merges free too few, it's a rank just above them all.
+fn where_to_stop(ranks: [Cost], wanted: Size) -> (Cost, Size) {
+  spec available = count_below(ranks, max_cost + 1)
+  proved require 1 <= wanted <= ranks.size <= max_readings
+  claim never panics
+  claim terminates
+  claim if available < wanted { result.0 == max_cost + 1 } else { result.0 <= max_cost }
+  claim count_below(ranks, result.0) + result.1
+    == min(wanted, available)
+    <= count_below(ranks, result.0 + 1)
+
+  if freed_below(ranks, max_cost + 1) < wanted { return (max_cost + 1, 0) }
+  last_rank = lowest_rank_that_frees(ranks, wanted)
+  (last_rank, wanted - freed_below(ranks, last_rank))
 }
 
 fn lowest_rank_that_frees(ranks: [Cost], wanted: Size) -> Cost {
   proved require 1 <= wanted <= ranks.size <= max_readings
-  proved require every rank in ranks { rank <= max_cost }
+  proved require wanted <= count_below(ranks, max_cost + 1)
   claim never panics
   claim terminates
+  claim result <= max_cost
   claim count_below(ranks, result) < wanted <= count_below(ranks, result + 1)
 
   var low: Cost = 0, high = max_cost
@@ -141,6 +204,7 @@ fn merge_up_to(edit rows: [Row], edit plan: [Cost], last_rank: Cost, still_wante
   claim are_in_order(rows[..result])
   claim same_totals(rows[..result], old rows) and summarizes(rows[..result], old rows)
   claim is_merged_up_to(rows[..result], old rows, old plan, last_rank)
+  claim has_no_new_parents(rows[..result], old rows)
 
   var kept = 0, short_by: Int = still_wanted
   spec var pass = Pass { rows, plan, last_rank, still_wanted, short_by }
@@ -185,6 +249,7 @@ fn merge_up_to(edit rows: [Row], edit plan: [Cost], last_rank: Cost, still_wante
 
   proof pass_ends(pass)
   proof pass_follows_plan(pass)
+  proof pass_adds_no_parents(pass)
   kept
 }
 
@@ -194,6 +259,24 @@ spec fn is_merged_up_to(after: [Row], before: [Row], plan: [Cost], last_rank: Co
       plan[border] <= last_rank
     } else {
       plan[border] >= last_rank
+    }
+  }
+}
+
+// Each row was a row or a parent before, and each parent was a parent before.
+spec fn has_no_new_parents(after: [Row], before: [Row]) -> Bool {
+  opaque
+
+  (every row in after { is_row_or_parent(row.key, before) })
+    and every border in 1..after.size { has_border(parent_at(after, border), before) }
+}
+
+spec fn is_ranked_within(rows: [Row], plan: [Cost], limit: Int, weak_below: Signal) -> Bool {
+  plan.size == rows.size and every border in 1..rows.size {
+    if key.level(parent_at(rows, border)) > limit {
+      plan[border] == unavailable
+    } else {
+      is_rank_for(plan[border], borders.disagreement_at(rows, border, weak_below))
     }
   }
 }

@@ -23,6 +23,10 @@ pub spec fn have_level_at_least(rows: [Row], level: Int) -> Bool {
   every row in rows { key.level(row.key) >= level }
 }
 
+pub spec fn have_level_at_most(rows: [Row], level: Int) -> Bool {
+  every row in rows { key.level(row.key) <= level }
+}
+
 pub spec fn inside(rows: [Row], square: Key) -> [Row] {
   rows.filter(row => key.holds(square, row.key))
 }

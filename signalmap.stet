@@ -11,7 +11,7 @@ pub module
 part proofs/signalmap
 
 import ./key { Coordinate }
-import ./merge_order { crosses_last, merges_best_first }
+import ./merge_order { Round }
 import ./proofs/areas
 import ./proofs/summaries
 import ./row { Row, are_apart, area_in, count_in, summarizes }
@@ -92,6 +92,9 @@ pub type SignalMap {
   // The squares always fit, with a row to spare for the next reading.
   claim @store.size <= @capacity and @store.room() == @scratch.size == @capacity + 1
   claim row.have_level_at_least(@store.in_use(), @smallest_level)
+  // No square is wider than the limit, and nor is a new one.
+  claim row.have_level_at_most(@store.in_use(), level_of(@side_limit))
+  claim @smallest_level <= level_of(@side_limit)
 
 // Makes an empty map, and allocates all of its memory. New squares have sides of smallest_side,
 // and squares are neighbors only if their parent's side is at most side_limit.
@@ -114,7 +117,7 @@ pub fn SignalMap.new(
     weak_below,
     side_limit,
     reading_count: 0,
-    smallest_level: smallest_side.trailing_zeros(),
+    smallest_level: level_of(smallest_side),
     // The last merge of a batch can free two rows more than were wanted.
     store: Store(capacity, usual_batch: batch_size(capacity) + 2),
     // A list that starts as zeros would only get its memory at the first overflow.
@@ -140,9 +143,10 @@ pub fn SignalMap.record(edit self, x: Int, y: Int, signal: Int) fails Refusal {
   }
 
   claim if succeeds {
-    merges_by_the_rules(old self, @history[old @history.size], @store.in_use())
+    merges_by_the_rules(old self, @history[old @history.size], @store.in_use(), @side_limit)
   }
 
+  claim @side_limit >= old @side_limit
   claim @capacity == old @capacity and @weak_below == old @weak_below
   claim @smallest_level == old @smallest_level
 
@@ -163,9 +167,9 @@ pub fn SignalMap.record(edit self, x: Int, y: Int, signal: Int) fails Refusal {
     @store.insert(added)
     if @store.size > @capacity {
       spec full = @store.in_use()
-      var limit: key.Level = @side_limit.trailing_zeros()
+      var limit: key.Level = level_of(@side_limit)
       @store.free_rows(batch_size(@capacity), edit limit, @weak_below, edit @scratch)
-      @side_limit = 1 << limit
+      @side_limit = side_of(limit)
       proof summaries.summaries_chain(@store.in_use(), full, @history + [taken])
       proof summaries.squares_only_grow(@store.in_use(), full, @smallest_level)
     }
@@ -175,18 +179,22 @@ pub fn SignalMap.record(edit self, x: Int, y: Int, signal: Int) fails Refusal {
 }
 
 // Squares are merged only when a reading needs one more than the capacity. That frees an eighth of
-// the table and at most two squares more, starting with those that agree best.
-spec fn merges_by_the_rules(map: SignalMap, reading: Row, after: [Row]) -> Bool {
+// the table and at most two squares more, starting with those that agree best. Nothing else changes
+// the side limit.
+spec fn merges_by_the_rules(map: SignalMap, reading: Row, after: [Row], side_limit: Side) -> Bool {
   before = map.store.in_use()
   if row.is_covered(reading.key, before) {
-    return after.size == before.size and every at, row in before { after[at].key == row.key }
+    return side_limit == map.side_limit
+      and after.size == before.size
+      and every at, row in before { after[at].key == row.key }
   }
 
   grown = before + [Row { ..reading, key: key.ancestor(reading.key, map.smallest_level) }]
-  if grown.size <= map.capacity { return after == grown }
-  map.capacity / 8 <= map.capacity - after.size <= map.capacity / 8 + 2
-    and merges_best_first(after, grown, map.weak_below)
-    and crosses_last(after, grown, map.weak_below)
+  if grown.size <= map.capacity { return side_limit == map.side_limit and after == grown }
+
+  target = map.capacity - map.capacity / 8
+  round = Round { rows: grown, limit: level_of(map.side_limit), target, weak_below: map.weak_below }
+  target - 2 <= after.size <= target and round.may_end_with(after, level_of(side_limit))
 }
 
 // Merging visits every square, so it frees an eighth of the table as well as the overflow.
@@ -198,6 +206,7 @@ pub fn SignalMap.at(self, x: Int, y: Int) -> Square? {
   claim never panics
   claim terminates
   claim if result is some(square) { square.has_point((x, y)) and square.is_true_to(@history) }
+  claim if result is some(square) { square.side <= @side_limit }
   claim (result is none) == @store.in_use().all(row => not outline(row).has_point((x, y)))
 
   point = try point_key(x, y)
@@ -208,6 +217,7 @@ pub fn SignalMap.at(self, x: Int, y: Int) -> Square? {
   }
 
   proof squares_are_true(@store.in_use(), @history)
+  proof sides_are_within(@store.in_use(), @side_limit)
   row = try @store.find_cover(point)
   square_of(@store.in_use()[row])
 }
@@ -229,11 +239,13 @@ pub fn SignalMap.squares(self) -> List<Square> {
   claim every point: (Int, Int) { squares_at(result, point) <= 1 }
   claim every reading in @history { squares_at(result, key.corner(reading.key)) == 1 }
   claim every square in result { square.is_true_to(@history) }
+  claim every square in result { square.side <= @side_limit }
 
   squares = @store.in_use().map(square_of)
   prove squares == @store.in_use().map(outline)
   proof squares_are_true(@store.in_use(), @history)
   proof points_are_in_one_square(@store.in_use(), @history)
+  proof sides_are_within(@store.in_use(), @side_limit)
   squares.sorted_by(square => (square.y, square.x))
 }
 
@@ -394,6 +406,18 @@ fn doubt_about(readings: Tally, weak_below: Signal, min_readings: Size) -> Doubt
   if readings.min < weak_below <= readings.max { return :mixed }
   if readings.count < min_readings { return :few_readings }
   none
+}
+
+fn level_of(side: Side) -> key.Level {
+  claim 1 << result == side
+
+  side.trailing_zeros()
+}
+
+fn side_of(level: key.Level) -> Side {
+  claim level_of(result) == level
+
+  1 << level
 }
 
 fn point_key(x: Int, y: Int) -> key.Key? {

@@ -8,9 +8,9 @@ import ./key { Key, Level }
 import ./level_set {
   Levels, added_level, from_level, has_level, lowest, lowest_level, with_level, without_lowest,
 }
-import ./merge_order { crosses_last, merges_best_first }
+import ./merge_order { Round }
 import ./proofs/summaries
-import ./row { Row, are_apart, count_in, is_covered, summarizes }
+import ./row { Row, are_apart, count_in, have_level_at_most, is_covered, summarizes }
 import ./sorting { are_sorted, sort_rows }
 import ./tally { Signal, Tally, max_readings }
 
@@ -145,13 +145,13 @@ pub fn Store.free_rows(
   edit scratch: [u32],
 ) {
   spec before = (old self).in_use()
-  proved require 1 <= wanted < @size <= scratch.size
+  spec round = Round { rows: before, limit: old limit, target: before.size - wanted, weak_below }
+  proved require 1 <= wanted < @size <= scratch.size and have_level_at_most(@in_use(), limit)
   claim never panics
   claim terminates
   claim @room() == (old self).room() and wanted <= before.size - @size <= wanted + 2
   claim summarizes(@in_use(), before) and count_in(@in_use()) == count_in(before)
-  claim merges_best_first(@in_use(), before, weak_below)
-  claim crosses_last(@in_use(), before, weak_below)
+  claim round.may_end_with(@in_use(), limit) and have_level_at_most(@in_use(), limit)
 
   @size = sort_and_merge(
     edit @rows[..@size],
@@ -175,7 +175,8 @@ fn sort_and_merge(
   weak_below: Signal,
   edit scratch: [u32],
 ) -> Size {
-  proved require 1 <= wanted < rows.size <= scratch.size
+  spec round = Round { rows: old rows, limit: old limit, target: rows.size - wanted, weak_below }
+  proved require 1 <= wanted < rows.size <= scratch.size and have_level_at_most(rows, limit)
   proved require are_apart(rows)
     and are_sorted(rows, 0, sorted_size)
     and count_in(rows) <= max_readings
@@ -184,8 +185,7 @@ fn sort_and_merge(
   claim wanted <= rows.size - result <= wanted + 2
   claim are_apart(rows[..result]) and are_sorted(rows, 0, result)
   claim summarizes(rows[..result], old rows) and count_in(rows[..result]) == count_in(old rows)
-  claim merges_best_first(rows[..result], old rows, weak_below)
-  claim crosses_last(rows[..result], old rows, weak_below)
+  claim round.may_end_with(rows[..result], limit) and have_level_at_most(rows[..result], limit)
 
   sort_rows(edit rows, sorted_size, edit spare)
   spec sorted = rows
@@ -194,8 +194,12 @@ fn sort_and_merge(
   proof summaries.sorted_rows_are_in_order(sorted, old rows)
   kept = coarsen.free_rows(edit rows, wanted, edit limit, weak_below, edit scratch)
   proof summaries.order_is_ignored(rows[..kept], sorted, old rows)
-  proof merge_order.order_is_ignored(rows[..kept], sorted, old rows, weak_below)
-  proof merge_order.best_first_crosses_last(rows[..kept], old rows, weak_below)
+  proof merge_order.round_ignores_order(
+    Round { ..round, rows: sorted },
+    old rows,
+    rows[..kept],
+    limit,
+  )
   kept
 }
 

@@ -43,6 +43,11 @@ pub spec fn disagreement_at(rows: [Row], border: Int, weak_below: Signal) -> Int
   disagreement(inside(rows, parent_at(rows, border)), weak_below)
 }
 
+// Whether every border's parent is above a level.
+pub spec fn are_above(rows: [Row], level: Int) -> Bool {
+  every border in 1..rows.size { key.level(parent_at(rows, border)) > level }
+}
+
 // Whether a square holds rows[from..to], and is clear of the others.
 pub spec fn spans(square: Key, rows: [Row], from: Int, to: Int) -> Bool {
   0 <= from < to <= rows.size

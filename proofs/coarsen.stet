@@ -16,6 +16,18 @@ spec fn is_first_inside(first: Int, rows: [Row], parent: Key) -> Bool {
     and (first == 0 or not key.holds(parent, rows[first - 1].key))
 }
 
+spec fn has_border(square: Key, rows: [Row]) -> Bool {
+  opaque
+
+  any border in 1..rows.size { parent_at(rows, border) == square }
+}
+
+spec fn is_row_or_parent(square: Key, rows: [Row]) -> Bool {
+  opaque
+
+  has_border(square, rows) or any row in rows { row.key == square }
+}
+
 // Whether a row is what merging rows[from..to] should give.
 spec fn stands_for(merged: Row, rows: [Row], from: Int, to: Int) -> Bool {
   opaque
@@ -106,9 +118,16 @@ spec fn Pass.has_right_counts(self) -> Bool {
     and @freed(@last_rank + 1) - @freed(@last_rank) == @still_wanted - @short_by
 }
 
+spec fn Pass.has_right_keys(self) -> Bool {
+  opaque
+
+  every row in @kept { is_row_or_parent(row.key, @rows) }
+}
+
 spec fn Pass.is_valid(self) -> Bool {
   can_merge(@rows, @plan)
     and @has_right_rows()
+    and @has_right_keys()
     and @has_right_ranks()
     and @has_right_counts()
     and @short_by >= -2
@@ -184,6 +203,8 @@ proof fn row_is_taken(pass: Pass) {
   require pass.is_valid(), pass.taken < pass.rows.size, pass.all_due_reach(pass.taken)
 
   claim next.is_valid() and next.all_due_reach(pass.taken)
+
+  prove is_row_or_parent(pass.rows[pass.taken].key, pass.rows)
 }
 
 // Merging doesn't change which parent a remaining border belongs to.
@@ -375,6 +396,7 @@ proof fn parent_is_merged(pass: Pass, first: Int, merged: Row) {
 
   merge_fits(pass, first)
   merge_keeps_rows(pass, first, merged)
+  merge_keeps_keys(pass, first, merged)
   prove every at in first + 1..pass.kept.size {
     pass.ranks[at] == pass.ranks[pass.kept.size - 1]
   } by {
@@ -395,6 +417,16 @@ proof fn merge_keeps_rows(pass: Pass, first: Int, merged: Row) {
     kept_totals(pass, first, pass.kept.size)
     row.total_is_shared(merged.tally, pass.kept[first..], pass.rows[from..pass.taken])
   }
+}
+
+proof fn merge_keeps_keys(pass: Pass, first: Int, merged: Row) {
+  require pass.has_right_rows(), pass.has_right_keys(), 0 <= first < pass.kept.size - 1
+  require merged.key == pass.last_parent()
+  claim pass.with_merge(first, merged).has_right_keys()
+
+  border_is_kept(pass, pass.kept.size - 1)
+  prove has_border(merged.key, pass.rows)
+  prove is_row_or_parent(merged.key, pass.rows)
 }
 
 proof fn merge_keeps_ranks(pass: Pass, first: Int, merged: Row, rank: Cost) {
@@ -485,5 +517,15 @@ proof fn border_is_merged_or_kept(pass: Pass, border: Int) {
     kept_are_in_order(pass)
   } else {
     borders.holds_inner_borders(pass.kept[at].key, pass.rows, pass.starts[at], pass.starts[at + 1])
+  }
+}
+
+proof fn pass_adds_no_parents(pass: Pass) {
+  require pass.has_right_rows(), pass.has_right_keys()
+  claim has_no_new_parents(pass.kept, pass.rows)
+
+  prove every at in 1..pass.kept.size { has_border(parent_at(pass.kept, at), pass.rows) } by {
+    border_is_kept(pass, at)
+    unfold parent_at(pass.kept, at)
   }
 }

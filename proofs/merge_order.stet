@@ -2,11 +2,12 @@
 
 part of merge_order
 
-pub proof fn best_first_from_borders(after: [Row], before: [Row], weak_below: Signal) {
+pub proof fn best_first_from_borders(after: [Row], before: [Row], limit: Int, weak_below: Signal) {
   require are_in_order(before)
   require every merged in 1..before.size {
     every better in 1..before.size {
       if is_covered(parent_at(before, merged), after)
+          and key.level(parent_at(before, better)) <= limit
           and borders.disagreement_at(before, better, weak_below)
             < borders.disagreement_at(before, merged, weak_below) {
         is_covered(parent_at(before, better), after)
@@ -14,7 +15,7 @@ pub proof fn best_first_from_borders(after: [Row], before: [Row], weak_below: Si
     }
   }
 
-  claim merges_best_first(after, before, weak_below)
+  claim merges_best_first(after, before, limit, weak_below)
 
   prove every square: Key {
     if is_parent(square, before) {
@@ -45,9 +46,60 @@ proof fn parent_has_border(square: Key, rows: [Row]) {
   }
 }
 
-pub proof fn order_is_ignored(after: [Row], sorted: [Row], before: [Row], weak_below: Signal) {
-  require is_permutation(sorted, before), merges_best_first(after, sorted, weak_below)
-  claim merges_best_first(after, before, weak_below)
+pub proof fn no_merge_from_borders(rows: [Row], limit: Int) {
+  require are_in_order(rows), borders.are_above(rows, limit)
+  claim has_no_merge(rows, limit)
+
+  prove every square: Key {
+    if is_parent(square, rows) { key.level(square) > limit }
+  } by {
+    parent_has_border(square, rows)
+  }
+}
+
+// The last pass over the rows is the one that decides how a round ends.
+pub proof fn round_ends(round: Round, before: [Row], after: [Row], limit: Int) {
+  require merges_in_order(after, before, limit, round.weak_below), limit >= round.limit
+  require if limit == round.limit {
+    before == round.rows
+  } else {
+    round.is_stuck_at(before, limit - 1)
+  }
+
+  claim round.may_end_with(after, limit)
+}
+
+pub proof fn round_ignores_order(sorted: Round, rows: [Row], after: [Row], limit: Int) {
+  spec round = Round { ..sorted, rows }
+
+  require is_permutation(sorted.rows, rows), are_apart(rows), sorted.may_end_with(after, limit)
+
+  claim round.may_end_with(after, limit)
+
+  unfold sorted.may_end_with(after, limit)
+  if limit == round.limit {
+    unfold merges_in_order(after, sorted.rows, limit, round.weak_below)
+    summaries.order_is_ignored(after, sorted.rows, rows)
+    order_is_ignored(after, sorted.rows, rows, limit, round.weak_below)
+    best_first_crosses_last(after, rows, limit, round.weak_below)
+  } else {
+    prove every stuck: List<Row> {
+      if sorted.is_stuck_at(stuck, limit - 1) { round.is_stuck_at(stuck, limit - 1) }
+    } by {
+      summaries.order_is_ignored(stuck, sorted.rows, rows)
+    }
+  }
+}
+
+proof fn order_is_ignored(
+  after: [Row],
+  sorted: [Row],
+  before: [Row],
+  limit: Int,
+  weak_below: Signal,
+) {
+  require is_permutation(sorted, before), merges_best_first(after, sorted, limit, weak_below)
+  claim merges_best_first(after, before, limit, weak_below)
 
   prove every square: Key {
     if is_parent(square, before) { is_parent(square, sorted) }
@@ -61,9 +113,9 @@ pub proof fn order_is_ignored(after: [Row], sorted: [Row], before: [Row], weak_b
   }
 }
 
-pub proof fn best_first_crosses_last(after: [Row], before: [Row], weak_below: Signal) {
-  require are_apart(before), merges_best_first(after, before, weak_below)
-  claim crosses_last(after, before, weak_below)
+pub proof fn best_first_crosses_last(after: [Row], before: [Row], limit: Int, weak_below: Signal) {
+  require are_apart(before), merges_best_first(after, before, limit, weak_below)
+  claim crosses_last(after, before, limit, weak_below)
 
   if after.first_where(row => has_both_sides(inside(before, row.key), weak_below)) is some(mixed) {
     mixed_parent_exists(mixed.key, before, weak_below)

@@ -54,3 +54,8 @@ proof fn no_point_is_shared(rows: [Row], point: (Int, Int)) {
     }
   }
 }
+
+proof fn sides_are_within(rows: [Row], side_limit: Side) {
+  require row.have_level_at_most(rows, level_of(side_limit))
+  claim every each in rows { outline(each).side <= side_limit }
+}

@@ -83,6 +83,17 @@ proof fn total_ignores_order(total: Tally, a: [Row], b: [Row]) {
   permutation_has_same_items(a, b)
 }
 
+pub proof fn rows_summarize_themselves(rows: [Row]) {
+  require are_apart(rows)
+  claim summarizes(rows, rows)
+
+  if rows.is_empty() { return }
+  (others, last) = (rows[..rows.size - 1], rows[rows.size - 1])
+  rows_summarize_themselves(others)
+  reading_starts_row(others, last, others, last)
+  prove others + [last] == rows
+}
+
 // A summary of a summary is a summary of the readings themselves.
 pub proof fn summaries_chain(merged: [Row], rows: [Row], readings: [Row]) {
   require are_apart(merged), are_apart(rows), summarizes(merged, rows), summarizes(rows, readings)
