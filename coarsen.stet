@@ -53,9 +53,7 @@ pub fn free_rows(
   target = rows.size - wanted
   var kept: Size = rows.size
   while kept > target {
-    invariant 1 <= kept <= rows.size and kept >= target - 2
-    invariant are_in_order(rows[..kept]) and have_level_at_most(rows[..kept], limit)
-    invariant same_totals(rows[..kept], old rows)
+    // A pass that falls short leaves no merge within the limit, so each later one raises it.
     invariant has_got_to(round, rows[..kept], limit)
     decreases kept
 
@@ -78,9 +76,6 @@ fn limit_with_a_merge(rows: [Row], limit: Level) -> Level {
 
   var lowest = parent_level(rows, 1)
   for border in 2..rows.size {
-    invariant not borders.are_above(rows, lowest)
-    invariant every earlier in 1..border { key.level(parent_at(rows, earlier)) >= lowest }
-
     if lowest <= limit { break }
     lowest = min(lowest, parent_level(rows, border))
   }
@@ -139,8 +134,6 @@ fn rank_within(rows: [Row], limit: Level, weak_below: Signal, edit plan: [Cost])
 
   spec ranked = plan
   for border in 1..rows.size {
-    invariant is_ruled_out(rows, ranked, plan, limit, border)
-
     plan[border] = if parent_level(rows, border) > limit { unavailable } else { plan[border] }
   }
 

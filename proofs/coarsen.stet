@@ -425,8 +425,6 @@ proof fn merge_keeps_keys(pass: Pass, first: Int, merged: Row) {
   claim pass.with_merge(first, merged).has_right_keys()
 
   border_is_kept(pass, pass.kept.size - 1)
-  prove has_border(merged.key, pass.rows)
-  prove is_row_or_parent(merged.key, pass.rows)
 }
 
 proof fn merge_keeps_ranks(pass: Pass, first: Int, merged: Row, rank: Cost) {
@@ -526,6 +524,5 @@ proof fn pass_adds_no_parents(pass: Pass) {
 
   prove every at in 1..pass.kept.size { has_border(parent_at(pass.kept, at), pass.rows) } by {
     border_is_kept(pass, at)
-    unfold parent_at(pass.kept, at)
   }
 }

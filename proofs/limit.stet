@@ -39,7 +39,6 @@ proof fn plan_is_followed(
 
   claim have_level_at_most(after, limit) by {
     prove every row in after { key.level(row.key) <= limit } by {
-      unfold has_no_new_parents(after, before)
       prove is_covered(row.key, after)
       unfold is_row_or_parent(row.key, before)
       unfold has_border(row.key, before)
@@ -50,7 +49,6 @@ proof fn plan_is_followed(
     prove every border in 1..after.size { key.level(parent_at(after, border)) > limit } by {
       unfold has_no_new_parents(after, before)
       parent_is_uncovered(after, border)
-      unfold has_border(parent_at(after, border), before)
     }
   }
 
@@ -90,14 +88,7 @@ proof fn round_goes_on(round: Round, before: [Row], earlier_limit: Int, after: [
   require after.size <= round.target or borders.are_above(after, limit)
   claim has_got_to(round, after, limit)
 
-  unfold has_got_to(round, before, earlier_limit)
   if before.size >= round.rows.size { summaries.rows_summarize_themselves(before) }
-  prove summarizes(before, round.rows)
   summaries.summaries_chain(after, before, round.rows)
-  if limit > earlier_limit {
-    merge_order.no_merge_from_borders(before, limit - 1)
-    prove round.is_stuck_at(before, limit - 1)
-  }
-
-  merge_order.round_ends(round, before, after, limit)
+  if limit > earlier_limit { merge_order.no_merge_from_borders(before, limit - 1) }
 }

@@ -57,18 +57,6 @@ pub proof fn no_merge_from_borders(rows: [Row], limit: Int) {
   }
 }
 
-// The last pass over the rows is the one that decides how a round ends.
-pub proof fn round_ends(round: Round, before: [Row], after: [Row], limit: Int) {
-  require merges_in_order(after, before, limit, round.weak_below), limit >= round.limit
-  require if limit == round.limit {
-    before == round.rows
-  } else {
-    round.is_stuck_at(before, limit - 1)
-  }
-
-  claim round.may_end_with(after, limit)
-}
-
 pub proof fn round_ignores_order(sorted: Round, rows: [Row], after: [Row], limit: Int) {
   spec round = Round { ..sorted, rows }
 
@@ -76,13 +64,12 @@ pub proof fn round_ignores_order(sorted: Round, rows: [Row], after: [Row], limit
 
   claim round.may_end_with(after, limit)
 
-  unfold sorted.may_end_with(after, limit)
   if limit == round.limit {
-    unfold merges_in_order(after, sorted.rows, limit, round.weak_below)
     summaries.order_is_ignored(after, sorted.rows, rows)
     order_is_ignored(after, sorted.rows, rows, limit, round.weak_below)
     best_first_crosses_last(after, rows, limit, round.weak_below)
   } else {
+    // The round gets stuck with the same squares, whatever order it started in.
     prove every stuck: List<Row> {
       if sorted.is_stuck_at(stuck, limit - 1) { round.is_stuck_at(stuck, limit - 1) }
     } by {

@@ -91,7 +91,6 @@ pub proof fn rows_summarize_themselves(rows: [Row]) {
   (others, last) = (rows[..rows.size - 1], rows[rows.size - 1])
   rows_summarize_themselves(others)
   reading_starts_row(others, last, others, last)
-  prove others + [last] == rows
 }
 
 // A summary of a summary is a summary of the readings themselves.
