@@ -35,9 +35,10 @@ fn count_all(map: SignalMap) -> [Size; 4] {
 }
 
 fn main() {
-  var map = SignalMap(capacity: 3, weak_below: -100)
+  var map = SignalMap(capacity: 3, weak_below: -100, side_limit: 64)
   if log_reading(edit map, 5, 5, -110) { Console.print("{count_all(map)}") }
-  map.each_weak_stretch(stretch => Console.print("{stretch.area}"))
+  map.each_weak_stretch(stretch => Console.print("{stretch}"))
+  Console.print("{map.side_limit} {map.squares()} {map.revisits(2)}")
 }
 END
 stet release
