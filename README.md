@@ -2,7 +2,7 @@
 
 A Stet package that maps mobile signal strength in a fixed amount of memory, for a logger that's driven around for weeks.
 
-Each reading is filed under a square of the map, which keeps a count, a sum, a minimum and a maximum. When the table overflows, neighboring squares are merged into their parent, starting with those that agree best. Weak squares are merged with good ones only when no other merge is available, so the detail stays where the signal changes.
+Each reading is filed under a square of the map, which keeps a count, a sum, a minimum and a maximum. When the table overflows, neighboring squares are merged into their parent, starting with those that agree best. Weak squares are merged with good ones only when no other merge is available, so the detail stays where the signal changes. You can also limit how far a merge may reach.
 
 ## Using it
 Add it to your project with `stet add PATH_TO_THIS_FOLDER local/signalmap`. It needs no permissions.
@@ -42,9 +42,10 @@ The demo surveys a county and draws its map. Build it with `stet build demo/main
 
 | Call | What it does |
 |-|-|
-| `SignalMap(capacity, weak_below, smallest_side)` | Allocates all of the map's memory, about 39 bytes a square. `smallest_side` has to be a power of two, and is 1 if it's left out |
+| `SignalMap(capacity, weak_below, smallest_side, side_limit)` | Allocates all of the map's memory, about 39 bytes a square. `smallest_side` has to be a power of two, and is 1 if it's left out. `side_limit` has to be a power of two from `smallest_side` to 2³¹, and is 2³¹ if it's left out |
 | `record(x, y, signal)` | Counts a reading, or fails with a `Refusal` |
 | `at(x, y)` | Returns the square that covers a point, or none |
+| `side_limit` | Is the limit as it now stands, which says how coarse the survey has become. It's a field that you can read at any time |
 | `squares()` | Lists every square |
 | `weak_stretches()` | Lists the runs of weak squares that touch at edges or corners, largest area first. A square is weak if its mean is below `weak_below` |
 | `revisits(min_readings)` | Lists the squares that have readings on both sides of the threshold, or too few readings, worst reading first |
@@ -52,10 +53,19 @@ The demo surveys a county and draws its map. Build it with `stet build demo/main
 
 - Coordinates are whole numbers from 0 to 2³¹ − 1, in any unit, such as meters east and north of a corner of your area. Signals run from −32,768 to 32,767. A map takes up to 2³² − 1 readings.
 - Make `smallest_side` at least the distance between two readings, or the gaps will cut a weak road into many stretches.
-- A merged square is never split, and may cover land that nobody drove. If a dead spot turns up later inside a good square, `revisits` lists that square as mixed, but it isn't a weak stretch while the mean stays good. There's no limit on a square's size, so a table that's too small for the drive can hide whole weak roads this way.
+- A merged square is never split, and may cover land that nobody drove. If a dead spot turns up later inside a good square, `revisits` lists that square as mixed, but it isn't a weak stretch while the mean stays good. With no side limit, good land becomes a few huge squares, which can hide whole weak roads this way.
+- A `Tally`, a `Square`, a `Stretch` and a `Revisit` can each be printed with all of their fields, as in `"{square}"`.
+
+## Choosing a side limit
+Squares are neighbors only if their parent's side is at most `side_limit`. So a merge across the threshold within the limit is made before a merge on one side beyond it. If room has to be freed and no merge at all is available, the limit doubles until one is. It never falls again.
+
+**Choose a limit a little wider than the dead spots that matter, with enough capacity to cover the roads in squares of that side.** Merging frees an eighth of the table, so those squares have to fit in the other seven eighths, or the limit may rise. For dead spots of 400 m in an area of 40 km by 40 km, try `SignalMap(capacity: 10_000, weak_below: -100, side_limit: 512)`, since 6,400 such squares cover it all.
+
+- A low limit blurs the edges of large weak areas. Uniform land takes more squares, so weak and good ones along an edge are merged sooner.
+- A merged square can still hide a spot that's much smaller than itself.
 
 ## Speed
-test/long_drive.stet records six weeks of driving, which is 12 million readings, and then 3 million readings at random places. These are its average times on one core:
+test/long_drive.stet records six weeks of driving, which is 12 million readings, and then 3 million readings at random places. These are its average times on one core, with no side limit:
 
 | Capacity | `record`, driving | `record`, at random | `at`, driving | `at`, at random |
 |-:|-:|-:|-:|-:|
@@ -65,13 +75,17 @@ test/long_drive.stet records six weeks of driving, which is 12 million readings,
 
 The reading that overflows the table frees an eighth of it, so that one call takes much longer: about 1 ms at a capacity of 30,000, and 25 to 80 ms at 1,000,000.
 
+With a side limit, `record` takes up to about 15 ns more on that drive. A call that raises the limit goes over the table again for each rise. One that was made to raise it 22 times took 230 ms at a capacity of 1,000,000.
+
 ## What's proved, and what's tested
-These are proved, for every capacity, threshold and sequence of readings. Their claims are in signalmap.stet and merge_order.stet, and most of the lemmas are in proofs/.
+These are proved, for every capacity, threshold, side limit and sequence of readings. Their claims are in signalmap.stet and merge_order.stet, and most of the lemmas are in proofs/.
 - **No reading is lost.** One is refused only if it's outside the limits above, and then it changes nothing. Every other is counted in exactly one square, which covers the place where it was taken.
 - **Squares never overlap,** and each has exactly the count, sum, minimum and maximum of the readings taken within its sides, however often it has been merged. That's proved of what `squares` and `at` return, and `at` returns none only if no square covers the point.
 - **The squares always fit.** Nothing is merged until a reading needs one square more than the capacity. That leaves an eighth of the capacity free, rounded down, and at most two squares more.
-- **The threshold is crossed last.** If a call of `record` merges a weak square with a good one, it also merges every parent whose squares were all on one side.
-- **The best agreement goes first.** If it merges a parent whose squares are on one side, it also merges every other such parent whose readings have a narrower range.
+- **No square is wider than `side_limit`.**
+- **The limit rises only when it must,** and never falls. It rises only in a call that overflows the table, and only if making every merge within half of the new limit would free too little.
+- **The threshold is crossed last.** If a call of `record` merges a weak square with a good one, it also merges every parent within the limit whose squares were all on one side. If the call raises the limit, this rule and the next are about the squares as they stood at the last rise, when every merge below the new limit had been made.
+- **The best agreement goes first.** If it merges a parent whose squares are on one side, it also merges every other such parent within the limit whose readings have a narrower range.
 - **No doubtful square is left out.** `revisits` lists each square that's mixed or has too few readings once, with the right reason, and lists no other.
 - **The logger doesn't stop.** `record`, `at`, `squares`, `weak_stretches` and `revisits` never panic or loop forever.
 
@@ -82,8 +96,9 @@ These are only tested:
 - How ties are broken, and that a merged square is no larger than it has to be.
 - What's in the weak stretches, including that every weak square is in one.
 - The order of the three lists, that the `each_` calls visit the same items, and `mean()`.
+- The text of each refusal, and how the answers are printed.
 
-The tests compare random drives with a plain model that keeps every reading, at thresholds from −32,768 to 32,767. They compare the squares and the places to drive again after every reading at capacities up to 33, and after each of six overflows at five capacities from 64 to 700. The long drive checks totals at capacities up to 1,000,000. Times and memory are only measured, and slow/resident_memory.stet checks that a map holds all of its memory from the start.
+The tests compare random drives with a plain model that keeps every reading, at thresholds from −32,768 to 32,767, with a side limit and without. They compare the squares, the limit and the places to drive again after every reading at capacities up to 33, and after each of six overflows at five capacities from 64 to 700. The long drive checks totals and sides at capacities up to 1,000,000. Times and memory are only measured, and slow/resident_memory.stet checks that a map holds all of its memory from the start.
 
 Some things are checked at run time, and panic if they're wrong: the arguments of `SignalMap(…)`, that `min_readings` is a valid size, and that tallies which you add yourself with `plus` have at most 2³² − 1 readings. The proofs don't cover your closures, or running out of memory while making a map or a list.
 
