@@ -15,6 +15,10 @@ import ./tally { Signal }
 // What a round starts with. It has to leave at most `target` rows.
 pub spec data Round { rows: List<Row>, limit: Int, target: Int, weak_below: Signal }
 
+// The rows partway through a round. An `any` over a bare list would only cover sizes that code can
+// hold.
+spec data Partway { rows: List<Row> }
+
 // A round merges in order. It raises the limit only if it would be stuck at any lower one, and it
 // goes on in order from there.
 pub spec fn Round.may_end_with(self, after: [Row], limit: Int) -> Bool {
@@ -23,8 +27,8 @@ pub spec fn Round.may_end_with(self, after: [Row], limit: Int) -> Bool {
   claim if result { limit >= @limit }
 
   if limit == @limit { return merges_in_order(after, @rows, limit, @weak_below) }
-  limit > @limit and any stuck: List<Row> {
-    @is_stuck_at(stuck, limit - 1) and merges_in_order(after, stuck, limit, @weak_below)
+  limit > @limit and any stuck: Partway {
+    @is_stuck_at(stuck.rows, limit - 1) and merges_in_order(after, stuck.rows, limit, @weak_below)
   }
 }
 

@@ -90,5 +90,13 @@ proof fn round_goes_on(round: Round, before: [Row], earlier_limit: Int, after: [
 
   if before.size >= round.rows.size { summaries.rows_summarize_themselves(before) }
   summaries.summaries_chain(after, before, round.rows)
-  if limit > earlier_limit { merge_order.no_merge_from_borders(before, limit - 1) }
+
+  // The rows before this pass are where the round was stuck. A user's release runs out of search
+  // unless that's spelled out.
+  if limit > earlier_limit {
+    unfold has_got_to(round, before, earlier_limit)
+    merge_order.no_merge_from_borders(before, limit - 1)
+    prove round.is_stuck_at(before, limit - 1)
+    merge_order.rise_is_allowed(round, before, after, limit)
+  }
 }

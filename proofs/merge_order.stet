@@ -57,6 +57,15 @@ pub proof fn no_merge_from_borders(rows: [Row], limit: Int) {
   }
 }
 
+pub proof fn rise_is_allowed(round: Round, stuck: [Row], after: [Row], limit: Int) {
+  require limit > round.limit, round.is_stuck_at(stuck, limit - 1)
+  require merges_in_order(after, stuck, limit, round.weak_below)
+  claim round.may_end_with(after, limit)
+
+  partway = Partway { rows: stuck }
+  prove round.is_stuck_at(partway.rows, limit - 1)  // This is the value that the `any` asks for.
+}
+
 pub proof fn round_ignores_order(sorted: Round, rows: [Row], after: [Row], limit: Int) {
   spec round = Round { ..sorted, rows }
 
@@ -70,10 +79,10 @@ pub proof fn round_ignores_order(sorted: Round, rows: [Row], after: [Row], limit
     best_first_crosses_last(after, rows, limit, round.weak_below)
   } else {
     // The round gets stuck with the same squares, whatever order it started in.
-    prove every stuck: List<Row> {
-      if sorted.is_stuck_at(stuck, limit - 1) { round.is_stuck_at(stuck, limit - 1) }
+    prove every stuck: Partway {
+      if sorted.is_stuck_at(stuck.rows, limit - 1) { round.is_stuck_at(stuck.rows, limit - 1) }
     } by {
-      summaries.order_is_ignored(stuck, sorted.rows, rows)
+      summaries.order_is_ignored(stuck.rows, sorted.rows, rows)
     }
   }
 }
