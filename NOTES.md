@@ -7,12 +7,15 @@ There are none.
 1. Every reading that was accepted is counted in exactly one square, the one that covers the place where it was taken. A refused reading changes nothing.
 2. Squares never overlap.
 3. Merging loses nothing from the count, the sum, the minimum or the maximum.
-4. A weak square is merged with a good one only when no other merge is available. A merge into a parent that's wider than the side limit isn't available.
-5. Merging starts only when the table overflows, and then the available merges that agree best go first.
+4. A weak square is merged with a good one only when no other merge is available. A merge into a parent that's wider than the side limit isn't available. Settling the overlaps of two combined maps comes before any merge, and ignores the threshold.
+5. Merging starts only when the squares don't fit the capacity, and then the available merges that agree best go first.
 6. Whatever the side limit, the logger's memory never grows, and no reading is turned away for lack of room.
 7. Every weak square is listed in exactly one weak stretch.
 8. No square's side is ever more than the side limit that the map reports.
 9. The side limit rises only when room has to be freed and no merge within it is left. It then doubles just until one is available, and it never falls.
+10. A restored map can't be told from the one that was saved, then or after any further readings.
+11. No bytes make restoring crash, hang, or give a map that breaks one of these rules.
+12. Every reading of two combined maps is counted in exactly one square of the result. Which map is given first makes no difference.
 
 ## Other rules
 - A square's mean decides its side of the threshold in a merge too, so a good square with a dead spot in it merges like any other good one.
@@ -23,4 +26,6 @@ There are none.
 - `squares` is in order of y and then x, which also breaks ties in the other two lists.
 - A square that's both mixed and thinly driven is listed once, as mixed.
 - A point query outside the map returns none, and doesn't fail.
-- A map can't be saved and loaded, so a logger that loses power starts a new one.
+- A save that's both too large and damaged is refused for whichever shows first in its bytes.
+- A weak square that both combined maps have counts as two hidden squares, if it's hidden.
+- Two weak stretches with the same area, x and y are listed in an order that depends on how the map was filled. A restored map keeps that order, and a combined one may not.
