@@ -50,6 +50,7 @@ The demo surveys a county and draws its map. Build it with `stet build demo/main
 | `weak_stretches()` | Lists the runs of weak squares that touch at edges or corners, largest area first. A square is weak if its mean is below `weak_below` |
 | `revisits(min_readings)` | Lists the squares that have readings on both sides of the threshold, or too few readings, worst reading first |
 | `each_square`, `each_weak_stretch`, `each_revisit` | Pass the same items to a closure, in no particular order. Unlike the lists, they allocate nothing. `each_weak_stretch` edits the map's scratch space, so its closure can't use the map |
+| `save(write)` | Passes a save to a closure, in pieces of at most 4,096 bytes, and stops with the closure's failure if it has one. It allocates nothing |
 
 - Coordinates are whole numbers from 0 to 2³¹ − 1, in any unit, such as meters east and north of a corner of your area. Signals run from −32,768 to 32,767. A map takes up to 2³² − 1 readings.
 - Make `smallest_side` at least the distance between two readings, or the gaps will cut a weak road into many stretches.
@@ -63,6 +64,33 @@ Squares are neighbors only if their parent's side is at most `side_limit`. So a 
 
 - A low limit blurs the edges of large weak areas. Uniform land takes more squares, so weak and good ones along an edge are merged sooner.
 - A merged square can still hide a spot that's much smaller than itself.
+
+## The layout of a save
+A save of n squares takes 24 × n + 24 bytes. Every number is little-endian, and signed ones are in two's complement. A side is stored as its *level*: level k is a side of 2ᵏ.
+
+| Offset | Bytes | What | Has to be |
+|-:|-:|-|-|
+| 0 | 4 | The ASCII letters `SMAP` | |
+| 4 | 4 | The version | 1. Any version starts with these two fields |
+| 8 | 4 | The capacity | From 1 to 2³² − 2 |
+| 12 | 4 | n, the number of squares | At most the capacity |
+| 16 | 2 | `weak_below`, signed | |
+| 18 | 1 | The level of `smallest_side` | At most the limit's level |
+| 19 | 1 | The level of `side_limit` | At most 31 |
+| 20 | 24 × n | The squares, in any order | Free of overlaps, with at most 2³² − 1 readings in all |
+| 20 + 24 × n | 4 | The CRC-32 of all the bytes before it | The end of the save |
+
+The CRC-32 is the one in zlib, gzip and PNG, which gives 0xCBF43926 for the ASCII digits `123456789`. The map's count of readings is the total of its squares' counts. Each square is:
+
+| Offset | Bytes | What | Has to be |
+|-:|-:|-|-|
+| 0 | 4 | x | A multiple of the side, below 2³¹ |
+| 4 | 4 | y | A multiple of the side, below 2³¹ |
+| 8 | 2 | The level of its side | From the level of `smallest_side` to that of `side_limit` |
+| 10 | 4 | The count | At least 1, or 2 if it's wider than `smallest_side`, as only a merge makes such a square |
+| 14 | 6 | The sum, signed | From (count − 1) × minimum + maximum to (count − 1) × maximum + minimum |
+| 20 | 2 | The minimum, signed | At most the maximum |
+| 22 | 2 | The maximum, signed | |
 
 ## Speed
 test/long_drive.stet records six weeks of driving, which is 12 million readings, and then 3 million readings at random places. These are its average times on one core, with no side limit:

@@ -8,9 +8,10 @@
 
 pub module
 
-part proofs/signalmap
+part saving, proofs/signalmap
 
 import ./key { Coordinate }
+import ./layout { Header }
 import ./merge_order { Round }
 import ./proofs/areas
 import ./proofs/summaries

@@ -1,0 +1,58 @@
+// Writes saves as another tool would, from README.md's layout. It shares no code with the package.
+
+import signalmap { SignalMap }
+
+pub data SavedSquare {
+  x: Int = 0,
+  y: Int = 0,
+  level: Int = 0,
+  count: Int = 2,
+  sum: Int = -210,
+  min: Int = -130,
+  max: Int = -80,
+}
+
+pub data Save {
+  magic: Text = "SMAP",
+  version: Int = 1,
+  capacity: Int = 3,
+  weak_below: Int = -100,
+  smallest_level: Int = 0,
+  limit_level: Int = 31,
+  squares: List<SavedSquare> = [],
+}
+
+pub fn Save.bytes(self) -> List<u8> {
+  var fields: List<(Int, Int)> = [(@version, 4), (@capacity, 4), (@squares.size, 4)]
+  fields.extend([(@weak_below, 2), (@smallest_level, 1), (@limit_level, 1)])
+  for square in @squares {
+    fields.extend([(square.x, 4), (square.y, 4), (square.level, 2), (square.count, 4)])
+    fields.extend([(square.sum, 6), (square.min, 2), (square.max, 2)])
+  }
+
+  var bytes = copy @magic.bytes
+  for (number, size) in fields { put(edit bytes, number, size) }
+  put(edit bytes, plain_crc32(bytes), 4)
+  bytes
+}
+
+fn put(edit bytes: List<u8>, number: Int, size: Int) {
+  for at in 0..size { bytes.push(u8.wrap(number >> (8 * at))) }
+}
+
+fn plain_crc32(bytes: [u8]) -> u32 {
+  var register: u32 = 0xffff_ffff
+  for byte in bytes {
+    register ^= u32(byte)
+    for _ in 0..8 { register = (register >> 1) ^ ((register & 1) * 0xedb8_8320) }
+  }
+
+  ~register
+}
+
+// Returns what the package itself writes.
+pub fn save_of(map: SignalMap) -> List<u8> {
+  var bytes = List<u8>()
+  map.save(piece => bytes.extend(piece))
+  bytes
+}
