@@ -11,6 +11,15 @@ pub spec fn are_sorted(rows: [Row], from: Int, to: Int) -> Bool {
   }
 }
 
+// Returns how many rows at the front are already sorted.
+pub fn sorted_run(rows: [Row]) -> Size {
+  for at in 1..rows.size {
+    if rows[at - 1].key > rows[at].key { return at }
+  }
+
+  rows.size
+}
+
 const short_run = 16
 
 // It's fastest if the rows after the first `sorted_size` fit in `spare`.

@@ -37,11 +37,12 @@ pub type Store {
   claim @index.is_for(@rows[..@size])
   claim every at in 0..@size { has_level(@levels, key.level(@rows[at].key)) }
 
+const unused = Row { key: key.of_point(0, 0), tally: tally.single(0) }
+
 // A rewrite is fastest if at most `usual_batch` rows have been added since the one before.
 pub fn Store.new(capacity: Capacity, usual_batch: Size) -> Store {
   claim result.size == 0 and result.room() == capacity + 1
 
-  unused = Row { key: key.of_point(0, 0), tally: tally.single(0) }
   Store {
     rows: List.filled(capacity + 1, unused),
     size: 0,
@@ -51,6 +52,39 @@ pub fn Store.new(capacity: Capacity, usual_batch: Size) -> Store {
     levels: 0,
     latest: 0,
   }
+}
+
+// Makes a table of these rows, in the same order, unless some overlap. The list becomes the table's
+// own, so it isn't copied if it has room for one more than the capacity.
+pub fn Store.of_rows(take rows: List<Row>, capacity: Capacity, usual_batch: Size) -> Store? {
+  proved require rows.size <= capacity and count_in(rows) <= max_readings
+
+  // Repeats are caught as they're added, since a run of them would make the index crawl.
+  var index = Index(capacity + 1), levels: Levels = 0
+  for at, row in rows {
+    if index.find(rows[..at], row.key) is not none { return none }
+    index.add(at, row.key)
+    levels = with_level(levels, key.level(row.key))
+  }
+
+  if has_nested_rows(rows, index, levels) { return none }
+
+  size = rows.size
+  sorted_size = sorting.sorted_run(rows)
+  rows.grow_to(capacity + 1, unused)
+  spare_rows = List.filled(usual_batch, unused)
+  Store { rows, size, sorted_size, spare_rows, index, levels, latest: 0 }
+}
+
+// Whether some square lies inside a larger one.
+fn has_nested_rows(rows: [Row], index: Index, levels: Levels) -> Bool {
+  for row in rows {
+    level_above = Level.of(key.level(row.key) + 1) else continue
+    outer = key.ancestor(row.key, level_above)
+    if find_cover_in(rows, index, levels, outer) is not none { return true }
+  }
+
+  false
 }
 
 pub fn Store.in_use(self) -> [Row] { @rows[..@size] }
@@ -68,8 +102,17 @@ pub fn Store.find_cover(self, square: Key) -> Size? {
   claim terminates
   claim is_cover_of(square, @in_use(), result)
 
-  rows = @in_use()
-  var levels = from_level(@levels, key.level(square))
+  find_cover_in(@in_use(), @index, @levels, square)
+}
+
+inline fn find_cover_in(rows: [Row], index: Index, all_levels: Levels, square: Key) -> Size? {
+  proved require index.is_for(rows)
+  proved require every row in rows { has_level(all_levels, key.level(row.key)) }
+  claim never panics
+  claim terminates
+  claim is_cover_of(square, rows, result)
+
+  var levels = from_level(all_levels, key.level(square))
   prove every row in rows {
     if key.holds(row.key, square) { key.level(row.key) >= key.level(square) }
   } by {
@@ -86,7 +129,7 @@ pub fn Store.find_cover(self, square: Key) -> Size? {
 
     proof lowest_level(levels)
     outer = key.ancestor(square, lowest(levels))
-    if @index.find(rows, outer) is some(row) { return row }
+    if index.find(rows, outer) is some(row) { return row }
     prove every row in rows {
       if key.holds(row.key, square) { key.level(row.key) != lowest(levels) }
     } by {

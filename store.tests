@@ -29,3 +29,18 @@ test "a full table finds each of its squares, and no other" (seed: u32) {
     expect store.find_cover(key.of_point(x, y + 1)) is none
   }
 }
+
+test "a list of rows makes a table just if none overlap, and it keeps their order" (seed: u32) {
+  var rng = random.new(seed)
+  rows = List.filled_by(rng.below(7), _ => {
+    row_at(rng.below(8), rng.below(8), [0, 0, 0, 0, 1, 1, 2, key.top_level][rng.below(8)])
+  })
+
+  has_overlap = rows.any(outer => rows.count(row => key.covers(outer.key, row.key)) > 1)
+  made = Store.of_rows(rows, capacity: 6, usual_batch: 1)
+  expect (made is none) == has_overlap
+  if made is some(store) {
+    expect store.in_use() == rows
+    for at, row in rows { expect store.find_cover(row.key) == at }
+  }
+}
