@@ -51,6 +51,7 @@ The demo surveys a county and draws its map. Build it with `stet build demo/main
 | `revisits(min_readings)` | Lists the squares that have readings on both sides of the threshold, or too few readings, worst reading first |
 | `each_square`, `each_weak_stretch`, `each_revisit` | Pass the same items to a closure, in no particular order. Unlike the lists, they allocate nothing. `each_weak_stretch` edits the map's scratch space, so its closure can't use the map |
 | `save(write)` | Passes a save to a closure, in pieces of at most 4,096 bytes, and stops with the closure's failure if it has one. It allocates nothing |
+| `Restorer(max_capacity)`, `add(piece)`, `finish()` | Restore a map from the pieces of a save, which can be any size, in just that map's memory. `add` and `finish` fail with a `BadSave`, which is `:damaged`, `:unknown_version` or `:too_large`. Damage to the version or the capacity can look like one of the last two |
 
 - Coordinates are whole numbers from 0 to 2³¹ − 1, in any unit, such as meters east and north of a corner of your area. Signals run from −32,768 to 32,767. A map takes up to 2³² − 1 readings.
 - Make `smallest_side` at least the distance between two readings, or the gaps will cut a weak road into many stretches.

@@ -4,7 +4,7 @@
 // squares stay in the table's order, since that breaks the last ties among the weak stretches.
 
 import crc
-import ./key { Level }
+import ./key { Coordinate, Level }
 import ./row { Row }
 import ./store { Capacity }
 import ./tally { Signal }
@@ -20,12 +20,33 @@ pub const check_size = 4
 const max_piece_size = 4096
 const rows_per_piece = max_piece_size / row_size
 
+// Why a save wasn't restored.
+pub type BadSave = damaged | unknown_version | too_large
+
+pub BadSave is Shown {
+  fn text(self) -> Text {
+    match self {
+      :damaged => "the save is damaged"
+      :unknown_version => "the save has an unknown version"
+      :too_large => "the saved map is too large for the room that was given"
+    }
+  }
+}
+
 pub data Header {
   capacity: Capacity,
   square_count: u32,
   weak_below: Signal,
   smallest_level: Level,
   limit: Level,
+}
+
+// Whether a map with these settings could have this square.
+pub fn Header.allows(self, row: Row) -> Bool {
+  level = key.level(row.key)
+
+  // A wider square can only come from a merge, which takes two readings.
+  level == @smallest_level or (@smallest_level < level <= @limit and row.tally.count >= 2)
 }
 
 pub fn write_save<E>(header: Header, rows: [Row], write: fn([u8]) fails E) fails E {
@@ -48,6 +69,13 @@ pub fn write_save<E>(header: Header, rows: [Row], write: fn([u8]) fails E) fails
   write(check.le_bytes())
 }
 
+pub fn check_preamble(bytes: [u8]) fails BadSave {
+  require bytes.size == preamble_size
+
+  if not bytes.starts_with(magic) { fail :damaged }
+  if bytes.load_le32(4) != version { fail :unknown_version }
+}
+
 fn header_bytes(header: Header) -> [u8; header_size] {
   var bytes = [u8(0); header_size]
   bytes.store_le32(0, u32(header.capacity))
@@ -56,6 +84,22 @@ fn header_bytes(header: Header) -> [u8; header_size] {
   bytes[10] = u8(header.smallest_level)
   bytes[11] = u8(header.limit)
   bytes
+}
+
+// Returns none if no map could have these settings.
+pub fn read_header(bytes: [u8]) -> Header? {
+  require bytes.size == header_size
+
+  header = Header {
+    capacity: try Capacity.of(bytes.load_le32(0)),
+    square_count: bytes.load_le32(4),
+    weak_below: i16.wrap(bytes.load_le16(8)),
+    smallest_level: try Level.of(bytes[10]),
+    limit: try Level.of(bytes[11]),
+  }
+
+  if header.square_count > header.capacity or header.smallest_level > header.limit { return none }
+  header
 }
 
 fn row_bytes(row: Row) -> [u8; row_size] {
@@ -72,4 +116,22 @@ fn row_bytes(row: Row) -> [u8; row_size] {
   bytes.store_le16(20, u16.wrap(row.tally.min))
   bytes.store_le16(22, u16.wrap(row.tally.max))
   bytes
+}
+
+// Returns none if it isn't a square of the grid, or no readings could give its totals.
+pub fn read_row(bytes: [u8]) -> Row? {
+  require bytes.size == row_size
+
+  x = try Coordinate.of(bytes.load_le32(0))
+  y = try Coordinate.of(bytes.load_le32(4))
+  square = key.ancestor(key.of_point(x, y), try Level.of(bytes.load_le16(8)))
+  if key.corner(square) != (x, y) { return none }
+
+  totals = try tally.of_totals(
+    count: bytes.load_le32(10),
+    sum: Int(i16.wrap(bytes.load_le16(18))) * (1 << 32) + bytes.load_le32(14),
+    min: i16.wrap(bytes.load_le16(20)),
+    max: i16.wrap(bytes.load_le16(22)),
+  )
+  Row { key: square, tally: totals }
 }

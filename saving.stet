@@ -17,3 +17,127 @@ fn SignalMap.header(self) -> Header {
     limit: level_of(@side_limit),
   }
 }
+
+// Why a save wasn't restored: it's :damaged, has an :unknown_version or is :too_large.
+pub type BadSave = layout.BadSave
+
+// Makes a map from a save. Pass it the bytes in order with `add`, and then call `finish`.
+//
+// It's unique since it holds the map's table, which a logger has no room to copy.
+pub unique type Restorer {
+  max_capacity: Int,
+  stage: Stage = :preamble,
+  // The part of the next record that has arrived. A row's record is the longest.
+  pending: [u8; layout.row_size] = [0; layout.row_size],
+  pending_size: Size = 0,
+  // The CRC-32 of the records before that one.
+  check: u32 = 0,
+  rows: List<Row> = [],
+  reading_count: Size = 0,
+}
+
+// Which record comes next, if any does.
+type Stage = preamble | header | row(Header) | check(Header) | ended(Header) | refused(BadSave)
+
+// A save whose capacity is above max_capacity will be refused before its memory is taken.
+pub fn Restorer.new(max_capacity: Int) -> Restorer { Restorer { max_capacity } }
+
+// Takes the next piece of the save, of any size. After a refusal, every call fails the same way.
+pub fn Restorer.add(edit self, piece: [u8]) fails BadSave {
+  if @stage is :refused(reason) { fail reason }
+
+  var rest = piece
+  while not rest.is_empty() {
+    taken = @add_to_record(rest) catch reason {
+      @stage = :refused(reason)
+      fail reason
+    }
+
+    rest = rest[taken..]
+  }
+}
+
+// Returns the map, unless the save was refused or cut short, or has squares that overlap.
+pub fn Restorer.finish(take self) -> SignalMap fails BadSave {
+  Restorer { stage, rows, reading_count, .. } = take self
+  if stage is :refused(reason) { fail reason }
+  :ended(header) = stage else fail :damaged
+
+  capacity = header.capacity
+  store = Store.of_rows(rows, capacity, usual_batch(capacity)) else fail :damaged
+  spec history = stand_ins.readings_for(store.in_use())
+  SignalMap {
+    capacity,
+    weak_below: header.weak_below,
+    side_limit: side_of(header.limit),
+    reading_count,
+    smallest_level: header.smallest_level,
+    store,
+    scratch: new_scratch(capacity),
+    history: proof_only(history),
+  }
+}
+
+// Takes as many bytes as belong to the next record, and returns how many that was.
+fn Restorer.add_to_record(edit self, bytes: [u8]) -> Size fails BadSave {
+  size = @stage.record_size() else fail :damaged
+  taken = min(bytes.size, size - @pending_size)
+  @pending[@pending_size..@pending_size + taken].copy_from(bytes[..taken])
+  if @pending_size + taken < size {
+    @pending_size += taken
+  } else {
+    @pending_size = 0
+    record = @pending
+    @read_record(record[..size])
+  }
+
+  taken
+}
+
+fn Stage.record_size(self) -> Size? {
+  match self {
+    :preamble => layout.preamble_size
+    :header => layout.header_size
+    :row(_) => layout.row_size
+    :check(_) => layout.check_size
+    :ended(_) | :refused(_) => none
+  }
+}
+
+fn Restorer.read_record(edit self, record: [u8]) fails BadSave {
+  match @stage {
+    :preamble => {
+      layout.check_preamble(record)
+      @stage = :header
+    }
+
+    :header => {
+      header = layout.read_header(record) else fail :damaged
+      if header.capacity > @max_capacity { fail :too_large }
+      @rows.reserve(header.capacity + 1)
+      @stage = stage_after_rows(header, 0)
+    }
+
+    :row(header) => {
+      row = layout.read_row(record) else fail :damaged
+      if not header.allows(row) { fail :damaged }
+      if @reading_count + row.tally.count > tally.max_readings { fail :damaged }
+      @rows.push(row)
+      @reading_count += row.tally.count
+      @stage = stage_after_rows(header, @rows.size)
+    }
+
+    :check(header) => {
+      if record.load_le32(0) != @check { fail :damaged }
+      @stage = :ended(header)
+    }
+
+    :ended(_) | :refused(_) => never
+  }
+
+  @check = crc.crc32(@check, record)
+}
+
+fn stage_after_rows(header: Header, row_count: Size) -> Stage {
+  if row_count < header.square_count { :row(header) } else { :check(header) }
+}

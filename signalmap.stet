@@ -10,10 +10,12 @@ pub module
 
 part saving, proofs/signalmap
 
+import crc
 import ./key { Coordinate }
 import ./layout { Header }
 import ./merge_order { Round }
 import ./proofs/areas
+import ./proofs/stand_ins
 import ./proofs/summaries
 import ./row { Row, are_apart, area_in, count_in, summarizes }
 import ./store { Store }
@@ -82,7 +84,8 @@ pub type SignalMap {
   store: Store,
   // A number for each row, which means nothing between calls.
   scratch: List<u32>,
-  // Every reading that was accepted, as a 1 by 1 square. It takes no memory.
+  // Every reading that was accepted, as a 1 by 1 square. It takes no memory. A save doesn't have
+  // them, so a restored map starts with stand-ins that give the same totals.
   history: ProofOnly<List<Row>>,
 }
   // Each reading is in a square, and each square has the count, sum and extremes of just the
@@ -119,13 +122,14 @@ pub fn SignalMap.new(
     side_limit,
     reading_count: 0,
     smallest_level: level_of(smallest_side),
-    // The last merge of a batch can free two rows more than were wanted.
-    store: Store(capacity, usual_batch: batch_size(capacity) + 2),
-    // A list that starts as zeros would only get its memory at the first overflow.
-    scratch: List.filled(capacity + 1, u32(1)),
+    store: Store(capacity, usual_batch(capacity)),
+    scratch: new_scratch(capacity),
     history: proof_only([]),
   }
 }
+
+// A list that starts as zeros would only get its memory at the first overflow.
+fn new_scratch(capacity: Capacity) -> List<u32> { List.filled(capacity + 1, u32(1)) }
 
 // Counts a reading in the square that covers (x, y), and adds that square if there's none. If that
 // makes too many squares, it merges some.
@@ -200,6 +204,9 @@ spec fn merges_by_the_rules(map: SignalMap, reading: Row, after: [Row], side_lim
 
 // Merging visits every square, so it frees an eighth of the table as well as the overflow.
 fn batch_size(capacity: Capacity) -> Size { 1 + capacity / 8 }
+
+// The last merge of a batch can free two rows more than were wanted.
+fn usual_batch(capacity: Capacity) -> Size { batch_size(capacity) + 2 }
 
 // Returns the square that covers a point, if there is one.
 pub fn SignalMap.at(self, x: Int, y: Int) -> Square? {

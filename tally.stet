@@ -34,6 +34,16 @@ pub fn single(signal: Signal) -> Tally {
   Tally { sum: signal, count: 1, min: signal, max: signal }
 }
 
+// Returns the tally with these totals, unless no readings could give them.
+pub fn of_totals(count: u32, sum: Int, min: Signal, max: Signal) -> Tally? {
+  if count == 0 or min > max { return none }
+
+  // The sum is lowest if all but one of the readings are at the minimum, and likewise highest.
+  others = Int(count) - 1
+  if not (others * min + max <= sum <= others * max + min) { return none }
+  Tally { sum, count, min, max }
+}
+
 // Returns the tally of both sets of readings. Together they can't have more than max_readings,
 // which always holds for different squares of one map.
 pub fn Tally.plus(self, other: Tally) -> Tally {

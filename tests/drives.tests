@@ -3,6 +3,7 @@
 import random
 import signalmap { Side, SignalMap, Square, map_side }
 import ./model { Patch, Reading }
+import ./saves { are_alike, restore, save_of }
 import ./trial { Trial, is_same }
 
 fn random_threshold(edit rng: random.Rng) -> i16 {
@@ -46,6 +47,23 @@ test "the weak stretches are the model's, and asking doesn't disturb the drive" 
   for at, reading in random_drive(edit rng, 80, weak_below) {
     both.record(reading)
     if at % 8 == 7 { expect both.has_same_stretches() }
+  }
+}
+
+test "a map that's saved and restored along the way is like one that never was" (seed: u64) {
+  var rng = random.new(seed)
+  smallest_side = [1, 1, 4][rng.below(3)]
+  side_limit = each_side_limit(edit rng, smallest_side)
+  var kept = SignalMap(rng.between(1, 33), random_threshold(edit rng), smallest_side, side_limit)
+  var map = restore(save_of(kept), kept.capacity)
+  for reading in random_drive(edit rng, 80, kept.weak_below) {
+    kept.record(reading.x, reading.y, reading.signal)
+    map.record(reading.x, reading.y, reading.signal)
+    if rng.chance(0.2) {
+      map = restore(save_of(map), map.capacity, rng.between(1, 100))
+    }
+
+    expect are_alike(map, kept)
   }
 }
 

@@ -1,6 +1,6 @@
-// Writes saves as another tool would, from README.md's layout. It shares no code with the package.
+// Helpers for saves. `Save` writes one from README.md's layout, with none of the package's code.
 
-import signalmap { SignalMap }
+import signalmap { Restorer, SignalMap }
 
 pub data SavedSquare {
   x: Int = 0,
@@ -55,4 +55,21 @@ pub fn save_of(map: SignalMap) -> List<u8> {
   var bytes = List<u8>()
   map.save(piece => bytes.extend(piece))
   bytes
+}
+
+pub fn restore(bytes: [u8], max_capacity: Int, piece_size: Size = 1 << 40) -> SignalMap {
+  var restorer = Restorer(max_capacity)
+  for piece in bytes.chunks(piece_size) { restorer.add(piece) }
+  restorer.finish()
+}
+
+// Whether two maps give the same answers, and the same save.
+pub fn are_alike(a: SignalMap, b: SignalMap) -> Bool {
+  (a.capacity, a.weak_below, a.side_limit) == (b.capacity, b.weak_below, b.side_limit)
+    and (a.reading_count, a.square_count()) == (b.reading_count, b.square_count())
+    and a.squares() == b.squares()
+    and a.squares().all(square => b.at(square.x + square.side - 1, square.y) == square)
+    and a.weak_stretches() == b.weak_stretches()
+    and a.revisits(2) == b.revisits(2)
+    and save_of(a) == save_of(b)
 }
