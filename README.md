@@ -52,6 +52,7 @@ The demo surveys a county and draws its map. Build it with `stet build demo/main
 | `each_square`, `each_weak_stretch`, `each_revisit` | Pass the same items to a closure, in no particular order. Unlike the lists, they allocate nothing. `each_weak_stretch` edits the map's scratch space, so its closure can't use the map |
 | `save(write)` | Passes a save to a closure, in pieces of at most 4,096 bytes, and stops with the closure's failure if it has one. It allocates nothing |
 | `Restorer(max_capacity)`, `add(piece)`, `finish()` | Restore a map from the pieces of a save, which can be any size, in just that map's memory. `add` and `finish` fail with a `BadSave`, which is `:damaged`, `:unknown_version` or `:too_large`. Damage to the version or the capacity can look like one of the last two |
+| `combine(other, capacity)` | Returns a new `map` with the readings of both, and a count of `hidden_weak_squares`. Or it fails with a `Mismatch` |
 
 - Coordinates are whole numbers from 0 to 2³¹ − 1, in any unit, such as meters east and north of a corner of your area. Signals run from −32,768 to 32,767. A map takes up to 2³² − 1 readings.
 - Make `smallest_side` at least the distance between two readings, or the gaps will cut a weak road into many stretches.
@@ -65,6 +66,17 @@ Squares are neighbors only if their parent's side is at most `side_limit`. So a 
 
 - A low limit blurs the edges of large weak areas. Uniform land takes more squares, so weak and good ones along an edge are merged sooner.
 - A merged square can still hide a spot that's much smaller than itself.
+
+## Combining two maps
+`north.combine(south, capacity: 50_000)` leaves both maps as they were. It's meant for the office, and takes temporary memory. It fails with `:thresholds_differ`, else `:smallest_sides_differ`, else `:too_many_readings` if together they have more than 2³² − 1.
+
+1. Overlaps are settled. Equal squares are added, and a larger square takes in those inside it, even across the threshold and even with room to spare.
+2. The side limit starts as the larger of the two.
+3. If the squares don't fit the capacity, one round merges them by the usual rules, until an eighth of it is free.
+
+`hidden_weak_squares` counts the weak squares of either map that are now part or all of a good square. To move a survey to a larger or smaller logger, combine it with an empty map. Give that map a low `side_limit`, since with none the result has none.
+
+**Don't combine maps that share readings,** such as two saves of one survey, or a combined map and one that went into it. Those readings would be counted twice, and nothing can detect it.
 
 ## The layout of a save
 A save of n squares takes 24 × n + 24 bytes. Every number is little-endian, and signed ones are in two's complement. A side is stored as its *level*: level k is a side of 2ᵏ.

@@ -8,7 +8,7 @@
 
 pub module
 
-part saving, proofs/signalmap
+part combining, saving, proofs/signalmap
 
 import crc
 import ./key { Coordinate }

@@ -87,6 +87,16 @@ fn has_nested_rows(rows: [Row], index: Index, levels: Levels) -> Bool {
   false
 }
 
+// Returns a table with the same rows, and another capacity.
+pub fn Store.with_capacity(self, capacity: Capacity, usual_batch: Size) -> Store {
+  proved require @size <= capacity
+
+  var resized = Store(capacity, usual_batch)
+  for row in @in_use() { resized.insert(row) }
+
+  resized
+}
+
 pub fn Store.in_use(self) -> [Row] { @rows[..@size] }
 
 pub spec fn Store.room(self) -> Int { @rows.size }
