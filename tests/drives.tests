@@ -67,6 +67,26 @@ test "a map that's saved and restored along the way is like one that never was" 
   }
 }
 
+test "a combined map is the model's, and can be saved and go on recording" (seed: u64) {
+  var rng = random.new(seed)
+  weak_below = random_threshold(edit rng)
+  smallest_side = [1, 1, 4][rng.below(3)]
+  var cars = List.filled_by(2, _ => {
+    Trial(rng.between(1, 25), weak_below, smallest_side, each_side_limit(edit rng, smallest_side))
+  })
+
+  readings = random_drive(edit rng, 90, weak_below)
+  for reading in readings[..rng.below(80)] { cars[rng.below(2)].record(reading) }
+
+  var both = cars[0].combine(cars[1], rng.between(1, 33)) else panic("they combined differently")
+  expect both.has_same_squares() and both.has_same_revisits(2) and both.has_same_stretches()
+  if rng.chance(0.5) { both.save_and_restore() }
+  for reading in readings[80..] {
+    both.record(reading)
+    expect both.has_same_squares()
+  }
+}
+
 // This needs no model, so it would catch a mistake that the model shared.
 test "each reading is counted in one square, and no squares overlap" (seed: u64) {
   var rng = random.new(seed)

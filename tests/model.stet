@@ -31,6 +31,35 @@ pub fn Model.record(edit self, reading: Reading) {
     signals: [reading.signal],
   })
 
+  @make_room()
+}
+
+// A patch is kept unless it's inside a larger one, and takes the readings of all those inside it.
+pub fn Model.combine(self, other: Model, capacity: Int) -> Model {
+  all = @patches + other.patches
+  var patches = List<Patch>()
+  for patch in all {
+    if all.any(outer => outer.side > patch.side and outer.holds(patch.x, patch.y)) { continue }
+    if patches.any(same => same.holds(patch.x, patch.y)) { continue }
+
+    inside = all.filter(inner => patch.holds(inner.x, inner.y))
+    patches.push(Patch { ..patch, signals: inside.flat_map(inner => inner.signals) })
+  }
+
+  var combined = Model { ..self, capacity, side_limit: max(@side_limit, other.side_limit), patches }
+  combined.make_room()
+  combined
+}
+
+// Counts another model's weak patches that lie in a good one of this.
+pub fn Model.count_hidden(self, source: Model) -> Int {
+  good = @patches.filter(patch => not @is_weak(patch))
+  source.patches.count(
+    patch => @is_weak(patch) and good.any(outer => outer.holds(patch.x, patch.y))
+  )
+}
+
+fn Model.make_room(edit self) {
   if @patches.size <= @capacity { return }
   while @patches.size > @capacity - @capacity / 8 {
     if @best_merge() is some(best) {

@@ -3,6 +3,7 @@
 import random
 import signalmap { Capacity, Revisit, Side, Signal, SignalMap, Square, Stretch, map_side }
 import ./model { Model, Patch, Reading }
+import ./saves
 
 // Narrow ranges give ties, and wide ones give extremes. Two stay on one side of the threshold,
 // unless that's at the end of the scale.
@@ -49,6 +50,21 @@ pub fn Trial.new(
 pub fn Trial.record(edit self, reading: Reading) {
   @map.record(reading.x, reading.y, reading.signal)
   @model.record(reading)
+}
+
+// Returns none if the count of hidden squares isn't the model's, or the maps' order matters.
+pub fn Trial.combine(self, other: Trial, capacity: Capacity) -> Trial? {
+  model = @model.combine(other.model, capacity)
+  hidden = model.count_hidden(@model) + model.count_hidden(other.model)
+  combined = @map.combine(other.map, capacity)
+  reversed = other.map.combine(@map, capacity)
+  if not (combined.hidden_weak_squares == reversed.hidden_weak_squares == hidden) { return none }
+  if not saves.are_alike(combined.map, reversed.map) { return none }
+  Trial { map: combined.map, model }
+}
+
+pub fn Trial.save_and_restore(edit self) {
+  @map = saves.restore(saves.save_of(@map), @map.capacity)
 }
 
 pub fn Trial.square_count(self) -> Size { @model.patches.size }
