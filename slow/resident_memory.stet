@@ -1,11 +1,12 @@
-// Checks that the memory which a map really holds doesn't grow once it's made. The figures depend
-// on the machine, so the gate leaves this out. On Linux, run it by hand:
+// Checks that the memory which a map really holds doesn't grow once it's made, and that saving and
+// restoring it take no more. The figures depend on the machine, so the gate leaves this out. On
+// Linux, run it by hand:
 //
 //     stet build slow/resident_memory.stet -o tmp/memory && tmp/memory
 
 import io
 import random
-import signalmap { SignalMap }
+import signalmap { Restorer, SignalMap }
 
 const capacity = 2_000_000
 
@@ -14,13 +15,17 @@ const slack_kb = 512
 
 data Grew { kb: Int }
 
-fn resident_kb() -> Int {
+fn resident_kb() -> Int { status_kb("VmRSS:") }
+fn peak_kb() -> Int { status_kb("VmHWM:") }
+
+fn status_kb(label: Str) -> Int {
   status = io.read("/proc/self/status").utf8_lossy()
-  (_, rest) = status.cut_text("VmRSS:")
-  rest?.words().first()?.to_int() else panic("Linux reports VmRSS")
+  (_, rest) = status.cut_text(label)
+  rest?.words().first()?.to_int() else panic("Linux reports this figure")
 }
 
-fn main() {
+// Returns the memory that the map took.
+fn record_and_save(path: Path) -> Int {
   at_start = resident_kb()
   var map = SignalMap(capacity, weak_below: -100, side_limit: 1), rng = random.new(1)
   when_made = resident_kb()
@@ -29,9 +34,36 @@ fn main() {
   }
 
   map.each_weak_stretch(_ => {})
+  io.save_with(path, fill: write => map.save(write))
   growth = resident_kb() - when_made
 
   // Using the map here keeps it from being freed before it's measured.
   Console.print("{map.square_count()} squares: {when_made - at_start} KB, and {growth} KB later")
   if growth > slack_kb { fail Grew { kb: growth } }
+  when_made - at_start
+}
+
+fn restore(path: Path, map_kb: Int) {
+  at_start = resident_kb()
+
+  // This avoids `read_with`, whose own buffer would be measured too.
+  file = io.open(path)
+  var restorer = Restorer(capacity), piece = [u8(0); 4096]
+  for at in 0..file.size() by 4096 {
+    size = file.read_at(at, edit piece)
+    restorer.add(piece[..size])
+  }
+
+  map = restorer.finish()
+  growth = peak_kb() - at_start - map_kb
+
+  Console.print("{map.square_count()} squares restored: {growth} KB more at the peak")
+  if growth > slack_kb { fail Grew { kb: growth } }
+}
+
+fn main() {
+  io.with_temp_folder(folder => {
+    map_kb = record_and_save("{folder}/survey")
+    restore("{folder}/survey", map_kb)
+  })
 }
