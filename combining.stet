@@ -55,7 +55,7 @@ fn settle_overlaps(parts: [Row]) -> Store {
   largest_first = parts.sorted_by(part => (-key.level(part.key), part.key))
 
   // A table has room for one row more than its capacity.
-  var settled = Store(capacity: max(parts.size - 1, 1), usual_batch: 0)
+  var settled = Store(capacity: max(parts.size - 1, 1), usual_batch: 0, seed: index.seed_for(parts))
   for part in largest_first {
     if settled.find_cover(part.key) is some(row) {
       settled.add_to(row, part.tally)

@@ -4,6 +4,7 @@
 // so one word of tags usually shows that a key is absent. That's the common case, since finding a
 // point means trying each size of square.
 
+import siphash
 import ./key { Key }
 import ./row { Row }
 
@@ -23,6 +24,8 @@ pub type Index {
   // A byte for each slot, filled from the lowest. It's 0 if the slot is empty, or else a Tag.
   tags: List<u64>,
   row_numbers: List<[u32; slots_per_group]>,
+  // It's mixed into every hash, and changes nothing but where the rows' numbers go.
+  pub readonly seed: u64,
   pub readonly room: ProofOnly<Room>,
   // The key of each row that has been added, and where it went.
   pub readonly keys: ProofOnly<List<Key>>,
@@ -38,14 +41,23 @@ pub type Index {
   claim every row, place in @places {
     place.group < @tags.size
       and @row_numbers[place.group][place.slot] == row
-      and tag_at(@tags[place.group], place.slot) == tag_of(@keys[row])
+      and tag_at(@tags[place.group], place.slot) == tag_of(@keys[row], @seed)
   }
   // A search can stop at a group that has an empty slot.
   claim every row, place in @places {
-    is_full_between(@tags, home(@keys[row], @tags.size), place.group)
+    is_full_between(@tags, home(@keys[row], @seed, @tags.size), place.group)
   }
 
-pub fn Index.new(room: Room) -> Index {
+// Returns a seed for rows that may have been forged to collide, which would take quadratic time.
+// The package can't ask for a random one, so it uses a digest that any change of a key upsets.
+pub fn seed_for(rows: [Row]) -> u64 {
+  var seed: u64 = 0
+  for row in rows { seed = siphash.siphash13([0; 16], seed, row.key.le_bytes()) }
+
+  seed
+}
+
+pub fn Index.new(room: Room, seed: u64) -> Index {
   claim result.room == room and result.keys.is_empty()
 
   // A list that starts as zeros would only get its memory later, a page at a time.
@@ -55,6 +67,7 @@ pub fn Index.new(room: Room) -> Index {
   Index {
     tags,
     row_numbers: List.filled(groups, [u32(1); slots_per_group]),
+    seed,
     room: proof_only(room),
     keys: proof_only([]),
     places: proof_only([]),
@@ -83,7 +96,7 @@ pub inline fn Index.find(self, rows: [Row], square: Key) -> Size? {
   }
 
   spec open_group = group_with_room(@tags)
-  var group = home(square, @tags.size)
+  var group = home(square, @seed, @tags.size)
   loop {
     invariant every row, place in @places {
       if @keys[row] == square { is_full_between(@tags, group, place.group) }
@@ -92,7 +105,7 @@ pub inline fn Index.find(self, rows: [Row], square: Key) -> Size? {
     decreases distance(group, open_group, @tags.size)
 
     word = @tags[group]
-    var marks = mark_matches(word, tag_of(square))
+    var marks = mark_matches(word, tag_of(square, @seed))
     while marks != 0 {
       invariant every row, place in @places {
         if @keys[row] == square and place.group == group { is_marked(marks, place.slot) }
@@ -119,9 +132,10 @@ pub inline fn Index.add(edit self, row: Size, square: Key) {
   claim @room == old @room and @keys == old @keys + [square]
 
   spec open_group = group_with_room(@tags)
-  var group = home(square, @tags.size)
+  var group = home(square, @seed, @tags.size)
   while is_full(@tags[group]) {
-    invariant 0 <= group < @tags.size and is_full_between(@tags, home(square, @tags.size), group)
+    invariant 0 <= group < @tags.size
+      and is_full_between(@tags, home(square, @seed, @tags.size), group)
     decreases distance(group, open_group, @tags.size)
 
     group = group_after(group, @tags.size)
@@ -134,25 +148,25 @@ pub inline fn Index.add(edit self, row: Size, square: Key) {
     next_slot_is_empty(@tags[group])
   }
 
-  @tags[group] = with_tag(@tags[group], tag_of(square))
+  @tags[group] = with_tag(@tags[group], tag_of(square, @seed))
   @row_numbers[group][slot] = u32(row)
   @keys = proof_only(@keys + [square])
   @places = proof_only(@places + [Place { group, slot }])
 }
 
-inline fn hash(square: Key) -> u64 {
-  product = square *% 0x9e37_79b9_7f4a_7c15
+inline fn hash(square: Key, seed: u64) -> u64 {
+  product = (square ^ seed) *% 0x9e37_79b9_7f4a_7c15
   (product ^ (product >> 32)) *% 0xd6e8_feb8_6659_fd93
 }
 
 // Returns the first group in which to look for a square.
-inline fn home(square: Key, groups: Size) -> Size {
+inline fn home(square: Key, seed: u64, groups: Size) -> Size {
   claim if groups > 0 { result < groups }
 
-  Int(hash(square).mul_high(u64(groups)))
+  Int(hash(square, seed).mul_high(u64(groups)))
 }
 
-inline fn tag_of(square: Key) -> Tag { ((hash(square) >> 24) & 0x7f) | 0x80 }
+inline fn tag_of(square: Key, seed: u64) -> Tag { ((hash(square, seed) >> 24) & 0x7f) | 0x80 }
 
 fn group_after(group: Size, groups: Size) -> Size {
   if group + 1 >= groups { 0 } else { group + 1 }

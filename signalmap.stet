@@ -11,6 +11,7 @@ pub module
 part combining, saving, proofs/signalmap
 
 import crc
+import ./index
 import ./key { Coordinate }
 import ./layout { Header }
 import ./merge_order { Round }

@@ -3,7 +3,7 @@
 // The squares are packed in one flat array of rows, and an index finds a row by its key.
 
 import ./coarsen
-import ./index { Index }
+import ./index { Index, seed_for }
 import ./key { Key, Level }
 import ./level_set {
   Levels, added_level, from_level, has_level, lowest, lowest_level, with_level, without_lowest,
@@ -40,7 +40,7 @@ pub type Store {
 const unused = Row { key: key.of_point(0, 0), tally: tally.single(0) }
 
 // A rewrite is fastest if at most `usual_batch` rows have been added since the one before.
-pub fn Store.new(capacity: Capacity, usual_batch: Size) -> Store {
+pub fn Store.new(capacity: Capacity, usual_batch: Size, seed: u64 = 0) -> Store {
   claim result.size == 0 and result.room() == capacity + 1
 
   Store {
@@ -48,7 +48,7 @@ pub fn Store.new(capacity: Capacity, usual_batch: Size) -> Store {
     size: 0,
     sorted_size: 0,
     spare_rows: List.filled(usual_batch, unused),
-    index: Index(capacity + 1),
+    index: Index(capacity + 1, seed),
     levels: 0,
     latest: 0,
   }
@@ -60,7 +60,7 @@ pub fn Store.of_rows(take rows: List<Row>, capacity: Capacity, usual_batch: Size
   proved require rows.size <= capacity and count_in(rows) <= max_readings
 
   // Repeats are caught as they're added, since a run of them would make the index crawl.
-  var index = Index(capacity + 1), levels: Levels = 0
+  var index = Index(capacity + 1, seed_for(rows)), levels: Levels = 0
   for at, row in rows {
     if index.find(rows[..at], row.key) is not none { return none }
     index.add(at, row.key)
@@ -91,7 +91,7 @@ fn has_nested_rows(rows: [Row], index: Index, levels: Levels) -> Bool {
 pub fn Store.with_capacity(self, capacity: Capacity, usual_batch: Size) -> Store {
   proved require @size <= capacity
 
-  var resized = Store(capacity, usual_batch)
+  var resized = Store(capacity, usual_batch, @index.seed)
   for row in @in_use() { resized.insert(row) }
 
   resized

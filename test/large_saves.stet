@@ -71,7 +71,37 @@ fn refuse_repeats() {
   }
 }
 
+// Returns the 1 by 1 square that has this hash in a new map's index, if there is one. It runs
+// index.stet's hash backward, with the inverses of its two multipliers.
+fn square_with_hash(hash: u64) -> SavedSquare? {
+  mixed = hash *% 0xcfee_444d_8b59_a89b
+  key = (mixed ^ (mixed >> 32)) *% 0xf1de_83e1_9937_733d
+  if key & 1 == 0 or key >> 63 == 1 { return none }
+
+  var x = 0, y = 0
+  for bit in 0..31 {
+    x += Int((key >> (2 * bit + 1)) & 1) << bit
+    y += Int((key >> (2 * bit + 2)) & 1) << bit
+  }
+
+  SavedSquare { x, y }
+}
+
+fn accept_collisions() {
+  var squares = List<SavedSquare>(), hash: u64 = 0
+  while squares.size < million {
+    if square_with_hash(hash) is some(square) { squares.push(square) }
+    hash += 1
+  }
+
+  bytes = Save { capacity: million, squares }.bytes()
+  map = timed("restore squares that were chosen to collide", () => restore(bytes, million))
+  combined = timed("combine them", () => map.combine(map, million).map)
+  if combined.square_count() != million { fail Wrong { what: "colliding squares" } }
+}
+
 fn main() {
   for side_limit in [map_side, 1] { run(side_limit) }
   refuse_repeats()
+  accept_collisions()
 }
