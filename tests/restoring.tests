@@ -1,5 +1,6 @@
 // Which saves are restored, and which are refused.
 
+import random
 import signalmap { BadSave, Restorer, SignalMap, map_side }
 import ./saves { Save, SavedSquare, are_alike, restore, save_of }
 
@@ -165,6 +166,44 @@ test "a save can have as many readings as a map, and no more" {
 
   one_more = SavedSquare { x: 1, count: 1, sum: -80, min: -80 }
   expect refusal_of(Save { squares: [most, one_more] }) == :damaged
+}
+
+// The check values are right, so these get past it to the rules about squares.
+test "a random save is refused just if it breaks the README's rules" (seed: u64) {
+  var rng = random.new(seed)
+  for _ in 0..20 {
+    save = Save {
+      capacity: rng.between(1, 5),
+      smallest_level: rng.below(2),
+      limit_level: rng.below(4),
+      squares: List.filled_by(rng.below(4), _ => random_square(edit rng)),
+    }
+
+    if save.is_sound() {
+      expect save_of(restore(save.bytes(), 5, rng.between(1, 50))) == save.bytes()
+    } else {
+      expect refusal_of(save) == :damaged
+    }
+  }
+}
+
+// Most are sound on their own, and the others only just aren't.
+fn random_square(edit rng: random.Rng) -> SavedSquare {
+  level = rng.below(3)
+  count = rng.between(1, 4)
+  signals = List.filled_by(count, _ => rng.between(-2, 2))
+  (low, high) = (signals.min() else panic("no signals"), signals.max() else panic("no signals"))
+  var fields = [rng.below(3) << level, rng.below(3) << level, count, signals.sum(), low, high]
+  if rng.chance(0.2) { fields[rng.below(6)] += [-1, 1][rng.below(2)] }
+  SavedSquare {
+    x: fields[0],
+    y: fields[1],
+    level,
+    count: fields[2],
+    sum: fields[3],
+    min: fields[4],
+    max: fields[5],
+  }
 }
 
 test "each bad save says what was wrong" {

@@ -36,6 +36,23 @@ pub fn Save.bytes(self) -> List<u8> {
   bytes
 }
 
+// Whether it keeps the README's rules, apart from those that only large numbers can break.
+pub fn Save.is_sound(self) -> Bool {
+  @squares.size <= @capacity and @smallest_level <= @limit_level and @squares.all(square => {
+    SavedSquare { x, y, level, count, sum, min: low, max: high } = square
+    x >= 0
+      and y >= 0
+      and x % (1 << level) == 0
+      and y % (1 << level) == 0
+      and @smallest_level <= level <= @limit_level
+      and count >= (if level > @smallest_level { 2 } else { 1 })
+      and low <= high
+      and (count - 1) * low + high <= sum <= (count - 1) * high + low
+      and @squares.count(other => (other.x >> level, other.y >> level) == (x >> level, y >> level))
+        == 1
+  })
+}
+
 fn put(edit bytes: List<u8>, number: Int, size: Int) {
   for at in 0..size { bytes.push(u8.wrap(number >> (8 * at))) }
 }
