@@ -67,6 +67,70 @@ Squares are neighbors only if their parent's side is at most `side_limit`. So a 
 - A low limit blurs the edges of large weak areas. Uniform land takes more squares, so weak and good ones along an edge are merged sooner.
 - A merged square can still hide a spot that's much smaller than itself.
 
+## Saving at night, and restoring in the morning
+Power can fail during a write, so keep two saves and write them in turn. Each morning, restore the sound one with more readings, and that night write over the *other*. A torn save is refused, and loses only a day. Each run of this program is one day:
+
+```stet
+import io
+import local/signalmap { BadSave, Restorer, SignalMap }
+
+const capacity = 10_000
+
+data BothSavesRefused {}
+
+fn path_of(slot: Int) -> Path { "survey-{slot}.map" }
+
+fn save(map: SignalMap, slot: Int) {
+  file = io.open_to_write(path_of(slot))
+  file.resize(0)  // A save can be shorter than the one before it.
+  map.save(piece => file.add(piece))
+  file.sync()
+}
+
+fn restore(slot: Int) -> SignalMap {
+  var restorer = Restorer(max_capacity: capacity)
+  io.open(path_of(slot)).read_with(f: piece => restorer.add(piece))
+  restorer.finish()
+}
+
+// Each map is dropped before the next is restored, since there's only room for one.
+fn newest_slot() -> Int? {
+  slots = [0, 1].filter(slot => io.exists(path_of(slot)))
+  var newest: Int? = none, most_readings = -1
+  for slot in slots {
+    map = restore(slot) catch BadSave(reason) {
+      Console.print("slot {slot}: {reason}")
+      continue
+    }
+
+    if map.reading_count > most_readings { (newest, most_readings) = (slot, map.reading_count) }
+  }
+
+  // One power cut can't spoil both, so don't write a new survey over them.
+  if newest is none and slots.size == 2 { fail BothSavesRefused {} }
+  newest
+}
+
+fn main() {
+  newest = newest_slot()
+  var map = if newest is some(slot) { restore(slot) } else { SignalMap(capacity, weak_below: -100) }
+  Console.print("readings this morning: {map.reading_count}")
+
+  map.record(x: 5, y: 5, signal: -80)  // The day's driving goes here.
+
+  save(map, slot: if newest == 0 { 1 } else { 0 })
+}
+```
+If the third night's save is torn, five days print:
+```
+readings this morning: 0
+readings this morning: 1
+readings this morning: 2
+slot 0: the save is damaged
+readings this morning: 2
+readings this morning: 3
+```
+
 ## Combining two maps
 `north.combine(south, capacity: 50_000)` leaves both maps as they were. It's meant for the office, and takes temporary memory. It fails with `:thresholds_differ`, else `:smallest_sides_differ`, else `:too_many_readings` if together they have more than 2³² − 1.
 

@@ -1,5 +1,5 @@
 #!/bin/sh
-# Releases the README's example from a new project, and checks that it prints what's shown.
+# Releases the README's examples from a new project, and checks that they print what's shown.
 # Some mistakes, such as an import from the project's root, only show up in a user's project.
 set -eu
 
@@ -18,3 +18,14 @@ code_block 1 > src/main.stet
 stet release
 out/main > "$work/printed"
 code_block 2 | diff - "$work/printed"
+
+code_block 3 > src/main.stet
+stet release
+for day in 1 2 3 4 5; do
+  out/main
+  if [ "$day" = 3 ]; then
+    head -c 30 survey-0.map > torn
+    mv torn survey-0.map
+  fi
+done > "$work/printed"
+code_block 4 | diff - "$work/printed"
