@@ -20,6 +20,31 @@ pub Mismatch is Shown {
 
 // Makes a new map with the readings of both. Any that they share are counted twice.
 pub fn SignalMap.combine(self, other: SignalMap, capacity: Capacity) -> Combined fails Mismatch {
+  spec both = @store.in_use() + other.store.in_use()
+  claim never panics
+  claim terminates
+  claim fails
+    == (@weak_below != other.weak_below
+      or @smallest_level != other.smallest_level
+      or @reading_count + other.reading_count > 0xffff_ffff)
+
+  // With the type's own claims, this puts every reading of both in exactly one square.
+  claim if succeeds { result.map.history == @history + other.history }
+  claim if succeeds {
+    result.map.capacity == capacity
+      and result.map.weak_below == @weak_below
+      and result.map.smallest_level == @smallest_level
+  }
+
+  claim if succeeds {
+    combines_by_the_rules(both, max(level_of(@side_limit), level_of(other.side_limit)), result.map)
+  }
+
+  claim if succeeds {
+    result.hidden_weak_squares
+      == both.count(part => is_hidden(part, result.map.store.in_use(), @weak_below))
+  }
+
   if @weak_below != other.weak_below { fail :thresholds_differ }
   if @smallest_level != other.smallest_level { fail :smallest_sides_differ }
   reading_count = @reading_count + other.reading_count
@@ -28,11 +53,22 @@ pub fn SignalMap.combine(self, other: SignalMap, capacity: Capacity) -> Combined
   parts = @store.in_use() + other.store.in_use()
   var all = settle_overlaps(parts)
   var limit: key.Level = max(level_of(@side_limit), level_of(other.side_limit))
+  spec settled = Partway { rows: all.in_use() }
+  proof settling_keeps_levels(settled.rows, parts, @smallest_level, limit)
   if all.size > capacity {
     var scratch = List.filled(all.size, u32(0))
     all.free_rows(all.size - capacity + capacity / 8, edit limit, @weak_below, edit scratch)
+    proof summaries.summaries_chain(all.in_use(), settled.rows, parts)
+    proof summaries.squares_only_grow(all.in_use(), settled.rows, @smallest_level)
   }
 
+  proof summaries.summaries_join(
+    all.in_use(),
+    @store.in_use(),
+    other.store.in_use(),
+    @history,
+    other.history,
+  )
   map = SignalMap {
     capacity,
     weak_below: @weak_below,
@@ -44,32 +80,100 @@ pub fn SignalMap.combine(self, other: SignalMap, capacity: Capacity) -> Combined
     history: proof_only(@history + other.history),
   }
 
-  hidden_weak_squares = parts.count(part => map.hides(part))
-  Combined { map, hidden_weak_squares }
+  Combined { map, hidden_weak_squares: count_hidden(parts, all, @weak_below) }
+}
+
+// Overlaps are settled, and then nothing is merged unless the squares don't fit. If they don't, one
+// round frees an eighth of the table and at most two squares more.
+spec fn combines_by_the_rules(parts: [Row], limit: Int, map: SignalMap) -> Bool {
+  after = map.store.in_use()
+  target = map.capacity - map.capacity / 8
+  any settled: Partway {
+    round = Round { rows: settled.rows, limit, target, weak_below: map.weak_below }
+    is_settled(settled.rows, parts)
+      and if settled.rows.size <= map.capacity {
+        after == settled.rows and level_of(map.side_limit) == limit
+      } else {
+        target - 2 <= after.size <= target and round.may_end_with(after, level_of(map.side_limit))
+      }
+  }
+}
+
+// Whether the rows are just the outermost of the parts, with the totals of all that are inside
+// them.
+spec fn is_settled(rows: [Row], parts: [Row]) -> Bool {
+  opaque
+
+  claim if result { summarizes(rows, parts) }
+
+  are_apart(rows) and summarizes(rows, parts) and have_keys_of(rows, parts)
+}
+
+spec fn have_keys_of(rows: [Row], parts: [Row]) -> Bool {
+  every row in rows {
+    any part in parts { part.key == row.key }
+  }
+}
+
+// This doesn't call `is_weak`, so it can't share a mistake there.
+spec fn is_hidden(part: Row, rows: [Row], weak_below: Signal) -> Bool {
+  opaque
+
+  part.tally.sum < weak_below * part.tally.count and any row in rows {
+    key.holds(row.key, part.key) and row.tally.sum >= weak_below * row.tally.count
+  }
 }
 
 // Returns a table in which each square has taken in those that it covers.
 fn settle_overlaps(parts: [Row]) -> Store {
+  proved require count_in(parts) <= tally.max_readings
+  claim never panics
+  claim terminates
+  claim is_settled(result.in_use(), parts) and count_in(result.in_use()) == count_in(parts)
+
   // The largest go in first, so a square is either inside an earlier one or clear of them all. The
   // keys make the order the same, whichever map came first.
   largest_first = parts.sorted_by(part => (-key.level(part.key), part.key))
+  prove are_largest_first(largest_first) and count_in(largest_first) == count_in(parts)
 
   // A table has room for one row more than its capacity.
+  prove parts.size <= count_in(parts)
   var settled = Store(capacity: max(parts.size - 1, 1), usual_batch: 0, seed: index.seed_for(parts))
-  for part in largest_first {
+  for at, part in largest_first {
+    invariant settled.size <= at and settled.room() >= parts.size
+    invariant is_settled(settled.in_use(), largest_first[..at])
+    invariant count_in(settled.in_use()) == count_in(largest_first[..at])
+
+    spec before = settled.in_use()
+    prove count_in(largest_first[..at + 1]) <= count_in(largest_first)
     if settled.find_cover(part.key) is some(row) {
       settled.add_to(row, part.tally)
+      proof part_is_taken_in(before, settled.in_use(), row, largest_first, at)
     } else {
+      proof part_stands_alone(before, largest_first, at)
       settled.insert(part)
     }
   }
 
+  proof settling_ignores_order(settled.in_use(), largest_first, parts)
   settled
 }
 
-// Whether a square that went into this map was weak, and is now in a good one.
-fn SignalMap.hides(self, part: Row) -> Bool {
-  part.tally.is_weak(@weak_below)
-    and @store.find_cover(part.key) is some(row)
-    and not @store.in_use()[row].tally.is_weak(@weak_below)
+fn count_hidden(parts: [Row], store: Store, weak_below: Signal) -> Size {
+  claim never panics
+  claim terminates
+  claim result == parts.count(part => is_hidden(part, store.in_use(), weak_below))
+
+  parts.count(part => hides(store, part, weak_below))
+}
+
+// Whether a square that went into a table was weak, and is now in a good one.
+fn hides(store: Store, part: Row, weak_below: Signal) -> Bool {
+  claim never panics
+  claim terminates
+  claim result == is_hidden(part, store.in_use(), weak_below)
+
+  part.tally.is_weak(weak_below)
+    and store.find_cover(part.key) is some(row)
+    and not store.in_use()[row].tally.is_weak(weak_below)
 }

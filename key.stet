@@ -170,6 +170,10 @@ pub proof fn corner_is_aligned(square: Key) {
   claim corner(square).1 & (side(square) - 1) == 0 by bits
 }
 
+pub proof fn is_named_by_corner(square: Key) {
+  claim ancestor(of_point(corner(square).0, corner(square).1), level(square)) == square by bits
+}
+
 proof fn share_high_bits(low: Coordinate, a: Coordinate, b: Coordinate, n: Level) {
   require low & ((1 << n) - 1) == 0, low <= a < low + (1 << n)
   claim (a >> n == b >> n) == (low <= b < low + (1 << n)) by bits

@@ -41,12 +41,18 @@ pub data Header {
   limit: Level,
 }
 
+fn Header.is_possible(self) -> Bool { @square_count <= @capacity and @smallest_level <= @limit }
+
 // Whether a map with these settings could have this square.
 pub fn Header.allows(self, row: Row) -> Bool {
   level = key.level(row.key)
 
   // A wider square can only come from a merge, which takes two readings.
   level == @smallest_level or (@smallest_level < level <= @limit and row.tally.count >= 2)
+}
+
+pub spec fn Header.allows_all(self, rows: [Row]) -> Bool {
+  @is_possible() and every row in rows { @allows(row) }
 }
 
 pub fn write_save<E>(header: Header, rows: [Row], write: fn([u8]) fails E) fails E {
@@ -98,7 +104,7 @@ pub fn read_header(bytes: [u8]) -> Header? {
     limit: try Level.of(bytes[11]),
   }
 
-  if header.square_count > header.capacity or header.smallest_level > header.limit { return none }
+  if not header.is_possible() { return none }
   header
 }
 
@@ -134,4 +140,12 @@ pub fn read_row(bytes: [u8]) -> Row? {
     max: i16.wrap(bytes.load_le16(22)),
   )
   Row { key: square, tally: totals }
+}
+
+// Nothing is lost in a record, and none that a map writes is refused.
+pub proof fn records_read_back(header: Header, row: Row) {
+  claim if header.is_possible() { read_header(header_bytes(header)) == header }
+  claim read_row(row_bytes(row)) == row
+
+  key.is_named_by_corner(row.key)
 }

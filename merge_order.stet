@@ -17,7 +17,7 @@ pub spec data Round { rows: List<Row>, limit: Int, target: Int, weak_below: Sign
 
 // The rows partway through a round. An `any` over a bare list would only cover sizes that code can
 // hold.
-spec data Partway { rows: List<Row> }
+pub spec data Partway { rows: List<Row> }
 
 // A round merges in order. It raises the limit only if it would be stuck at any lower one, and it
 // goes on in order from there.

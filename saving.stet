@@ -35,19 +35,37 @@ pub unique type Restorer {
   rows: List<Row> = [],
   reading_count: Size = 0,
 }
+  claim @pending_size < (@stage.record_size() else layout.row_size)
+  claim @reading_count == count_in(@rows) <= tally.max_readings
+  claim @stage.may_follow(@rows)
 
 // Which record comes next, if any does.
 type Stage = preamble | header | row(Header) | check(Header) | ended(Header) | refused(BadSave)
+
+spec fn Stage.may_follow(self, rows: [Row]) -> Bool {
+  match self {
+    :preamble | :header => rows.is_empty()
+    :row(header) => rows.size < header.square_count and header.allows_all(rows)
+    :check(header) | :ended(header) => rows.size == header.square_count and header.allows_all(rows)
+    :refused(_) => true
+  }
+}
 
 // A save whose capacity is above max_capacity will be refused before its memory is taken.
 pub fn Restorer.new(max_capacity: Int) -> Restorer { Restorer { max_capacity } }
 
 // Takes the next piece of the save, of any size. After a refusal, every call fails the same way.
 pub fn Restorer.add(edit self, piece: [u8]) fails BadSave {
+  claim never panics
+  claim terminates
+  claim fails == (@stage is :refused(_))
+
   if @stage is :refused(reason) { fail reason }
 
   var rest = piece
   while not rest.is_empty() {
+    decreases rest.size
+
     taken = @add_to_record(rest) catch reason {
       @stage = :refused(reason)
       fail reason
@@ -59,6 +77,9 @@ pub fn Restorer.add(edit self, piece: [u8]) fails BadSave {
 
 // Returns the map, unless the save was refused or cut short, or has squares that overlap.
 pub fn Restorer.finish(take self) -> SignalMap fails BadSave {
+  claim never panics
+  claim terminates
+
   Restorer { stage, rows, reading_count, .. } = take self
   if stage is :refused(reason) { fail reason }
   :ended(header) = stage else fail :damaged
@@ -66,6 +87,7 @@ pub fn Restorer.finish(take self) -> SignalMap fails BadSave {
   capacity = header.capacity
   store = Store.of_rows(rows, capacity, usual_batch(capacity)) else fail :damaged
   spec history = stand_ins.readings_for(store.in_use())
+  proof stand_ins.give_the_rows(store.in_use())
   SignalMap {
     capacity,
     weak_below: header.weak_below,
@@ -80,6 +102,11 @@ pub fn Restorer.finish(take self) -> SignalMap fails BadSave {
 
 // Takes as many bytes as belong to the next record, and returns how many that was.
 fn Restorer.add_to_record(edit self, bytes: [u8]) -> Size fails BadSave {
+  proved require not bytes.is_empty()
+  claim never panics
+  claim terminates
+  claim if succeeds { 1 <= result <= bytes.size and @stage is not :refused(_) }
+
   size = @stage.record_size() else fail :damaged
   taken = min(bytes.size, size - @pending_size)
   @pending[@pending_size..@pending_size + taken].copy_from(bytes[..taken])
@@ -105,6 +132,11 @@ fn Stage.record_size(self) -> Size? {
 }
 
 fn Restorer.read_record(edit self, record: [u8]) fails BadSave {
+  proved require @stage.record_size() == record.size and @pending_size == 0
+  claim never panics
+  claim terminates
+  claim @stage is not :refused(_)
+
   match @stage {
     :preamble => {
       layout.check_preamble(record)

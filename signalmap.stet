@@ -8,13 +8,13 @@
 
 pub module
 
-part combining, saving, proofs/signalmap
+part combining, saving, proofs/combining, proofs/signalmap
 
 import crc
 import ./index
 import ./key { Coordinate }
 import ./layout { Header }
-import ./merge_order { Round }
+import ./merge_order { Partway, Round }
 import ./proofs/areas
 import ./proofs/stand_ins
 import ./proofs/summaries

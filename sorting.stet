@@ -13,7 +13,11 @@ pub spec fn are_sorted(rows: [Row], from: Int, to: Int) -> Bool {
 
 // Returns how many rows at the front are already sorted.
 pub fn sorted_run(rows: [Row]) -> Size {
+  claim are_sorted(rows, 0, result)
+
   for at in 1..rows.size {
+    invariant are_sorted(rows, 0, min(at, rows.size))
+
     if rows[at - 1].key > rows[at].key { return at }
   }
 

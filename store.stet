@@ -9,6 +9,7 @@ import ./level_set {
   Levels, added_level, from_level, has_level, lowest, lowest_level, with_level, without_lowest,
 }
 import ./merge_order { Round }
+import ./proofs/overlaps { have_different_keys, is_inside_another }
 import ./proofs/summaries
 import ./row { Row, are_apart, count_in, have_level_at_most, is_covered, summarizes }
 import ./sorting { are_sorted, sort_rows }
@@ -58,16 +59,25 @@ pub fn Store.new(capacity: Capacity, usual_batch: Size, seed: u64 = 0) -> Store 
 // own, so it isn't copied if it has room for one more than the capacity.
 pub fn Store.of_rows(take rows: List<Row>, capacity: Capacity, usual_batch: Size) -> Store? {
   proved require rows.size <= capacity and count_in(rows) <= max_readings
+  claim never panics
+  claim terminates
+  claim (result is not none) == are_apart(old rows)
+  claim if result is some(store) { store.in_use() == old rows and store.room() == capacity + 1 }
 
   // Repeats are caught as they're added, since a run of them would make the index crawl.
   var index = Index(capacity + 1, seed_for(rows)), levels: Levels = 0
   for at, row in rows {
+    invariant index.is_for(rows[..at]) and index.room == capacity + 1
+    invariant have_different_keys(rows[..at])
+    invariant every done in 0..at { has_level(levels, key.level(rows[done].key)) }
+
     if index.find(rows[..at], row.key) is not none { return none }
     index.add(at, row.key)
     levels = with_level(levels, key.level(row.key))
   }
 
-  if has_nested_rows(rows, index, levels) { return none }
+  proof overlaps.apart_unless_nested(rows)
+  if rows.any(row => is_nested(row.key, rows, index, levels)) { return none }
 
   size = rows.size
   sorted_size = sorting.sorted_run(rows)
@@ -76,23 +86,33 @@ pub fn Store.of_rows(take rows: List<Row>, capacity: Capacity, usual_batch: Size
   Store { rows, size, sorted_size, spare_rows, index, levels, latest: 0 }
 }
 
-// Whether some square lies inside a larger one.
-fn has_nested_rows(rows: [Row], index: Index, levels: Levels) -> Bool {
-  for row in rows {
-    level_above = Level.of(key.level(row.key) + 1) else continue
-    outer = key.ancestor(row.key, level_above)
-    if find_cover_in(rows, index, levels, outer) is not none { return true }
-  }
+// Whether a square lies inside a larger one of the rows.
+fn is_nested(square: Key, rows: [Row], index: Index, levels: Levels) -> Bool {
+  proved require index.is_for(rows)
+  proved require every row in rows { has_level(levels, key.level(row.key)) }
+  claim never panics
+  claim terminates
+  claim result == is_inside_another(square, rows)
 
-  false
+  proof overlaps.larger_holds_next_level(square, rows)
+  level_above = Level.of(key.level(square) + 1) else return false
+  find_cover_in(rows, index, levels, key.ancestor(square, level_above)) is not none
 }
 
 // Returns a table with the same rows, and another capacity.
 pub fn Store.with_capacity(self, capacity: Capacity, usual_batch: Size) -> Store {
   proved require @size <= capacity
+  claim never panics
+  claim terminates
+  claim result.in_use() == @in_use() and result.room() == capacity + 1
 
   var resized = Store(capacity, usual_batch, @index.seed)
-  for row in @in_use() { resized.insert(row) }
+  for at, row in @in_use() {
+    invariant resized.in_use() == @in_use()[..at] and resized.room() == capacity + 1
+
+    prove count_in(@in_use()[..at + 1]) <= count_in(@in_use())
+    resized.insert(row)
+  }
 
   resized
 }

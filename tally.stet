@@ -16,6 +16,8 @@ pub type Tally {
   // The mean lies between the extremes.
   claim @count * @min <= @sum <= @count * @max
   claim @count * -32768 <= @sum <= @count * 32767
+  // Each extreme is one of the readings.
+  claim (@count - 1) * @min + @max <= @sum <= (@count - 1) * @max + @min
 
 pub Tally is Equal
 
@@ -36,6 +38,11 @@ pub fn single(signal: Signal) -> Tally {
 
 // Returns the tally with these totals, unless no readings could give them.
 pub fn of_totals(count: u32, sum: Int, min: Signal, max: Signal) -> Tally? {
+  claim never panics
+  claim every tally: Tally {
+    (result == tally) == ((tally.count, tally.sum, tally.min, tally.max) == (count, sum, min, max))
+  }
+
   if count == 0 or min > max { return none }
 
   // The sum is lowest if all but one of the readings are at the minimum, and likewise highest.

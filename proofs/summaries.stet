@@ -62,6 +62,22 @@ pub proof fn reading_starts_row(rows: [Row], added: Row, readings: [Row], readin
   prove is_total_of(added.tally, [reading])
 }
 
+pub proof fn readings_start_row(rows: [Row], added: Row, readings: [Row], more: [Row]) {
+  require summarizes(rows, readings), every row in rows { key.are_apart(row.key, added.key) }
+  require is_total_of(added.tally, more), every each in more { key.holds(added.key, each.key) }
+  claim summarizes(rows + [added], readings + more)
+
+  unfold summarizes(rows, readings)
+  prove every part in readings { not key.holds(added.key, part.key) }
+  prove inside(readings + more, added.key) == more
+  prove every row in rows {
+    inside(readings + more, row.key) == inside(readings, row.key)
+  } by {
+    prove every each in more { not key.holds(row.key, each.key) }
+    prove inside(more, row.key).is_empty()
+  }
+}
+
 pub proof fn sorted_rows_are_in_order(sorted: [Row], rows: [Row]) {
   require is_permutation(sorted, rows), are_apart(rows), are_sorted(sorted, 0, sorted.size)
   claim are_in_order(sorted) and count_in(sorted) == count_in(rows)
@@ -104,6 +120,47 @@ pub proof fn summaries_chain(merged: [Row], rows: [Row], readings: [Row]) {
   }
 }
 
+// The same goes for a summary of two, even if they overlap each other.
+pub proof fn summaries_join(
+  merged: [Row],
+  a: [Row],
+  b: [Row],
+  a_readings: [Row],
+  b_readings: [Row],
+) {
+  require are_apart(merged), summarizes(merged, a + b)
+  require are_apart(a), summarizes(a, a_readings), are_apart(b), summarizes(b, b_readings)
+  claim summarizes(merged, a_readings + b_readings)
+
+  unfold summarizes(merged, a + b)
+  totals_pass_through(merged, a, a_readings)
+  totals_pass_through(merged, b, b_readings)
+  prove every outer in merged {
+    is_total_of(outer.tally, inside(a_readings + b_readings, outer.key))
+  } by {
+    square = outer.key
+    row.same_totals_join(
+      inside(a, square),
+      inside(a_readings, square),
+      inside(b, square),
+      inside(b_readings, square),
+    )
+    row.total_is_shared(outer.tally, inside(a + b, square), inside(a_readings + b_readings, square))
+  }
+}
+
+proof fn totals_pass_through(merged: [Row], rows: [Row], readings: [Row]) {
+  require are_apart(merged), every row in rows { is_covered(row.key, merged) }
+  require are_apart(rows), summarizes(rows, readings)
+  claim every reading in readings { is_covered(reading.key, merged) }
+  claim every outer in merged {
+    row.same_totals(inside(rows, outer.key), inside(readings, outer.key))
+  } by {
+    prove cuts_none(outer.key, rows)
+    totals_are_the_readings(outer.key, rows, readings)
+  }
+}
+
 spec fn cuts_none(square: Key, rows: [Row]) -> Bool {
   every row in rows { key.holds(square, row.key) or key.are_apart(square, row.key) }
 }
@@ -113,9 +170,16 @@ proof fn totals_chain(outer: Row, rows: [Row], readings: [Row]) {
   require is_total_of(outer.tally, inside(rows, outer.key))
   claim is_total_of(outer.tally, inside(readings, outer.key))
 
-  rows_add_up(outer.key, rows, readings)
+  totals_are_the_readings(outer.key, rows, readings)
+}
+
+proof fn totals_are_the_readings(square: Key, rows: [Row], readings: [Row]) {
+  require are_apart(rows), summarizes(rows, readings), cuts_none(square, rows)
+  claim row.same_totals(inside(rows, square), inside(readings, square))
+
+  rows_add_up(square, rows, readings)
   prove every reading in readings {
-    is_reached(reading, outer.key, rows) == key.holds(outer.key, reading.key)
+    is_reached(reading, square, rows) == key.holds(square, reading.key)
   }
 }
 

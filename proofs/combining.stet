@@ -1,0 +1,54 @@
+// Why `settle_overlaps` is right, with a lemma for each move.
+
+part of signalmap
+
+spec fn are_largest_first(parts: [Row]) -> Bool {
+  opaque
+
+  every j in 0..parts.size {
+    every i in 0..j { key.level(parts[i].key) >= key.level(parts[j].key) }
+  }
+}
+
+proof fn part_is_taken_in(before: [Row], after: [Row], row: Int, parts: [Row], at: Int) {
+  require 0 <= at < parts.size, is_settled(before, parts[..at])
+  require 0 <= row < before.size, key.holds(before[row].key, parts[at].key)
+  require count_in(before) + parts[at].tally.count <= tally.max_readings
+  require after == before.with_item_at(row, Row {
+    ..before[row],
+    tally: before[row].tally.plus(parts[at].tally),
+  })
+
+  claim is_settled(after, parts[..at + 1])
+
+  unfold is_settled(before, parts[..at])
+  summaries.reading_joins_row(before, after, row, parts[..at], parts[at])
+  prove parts[..at + 1] == parts[..at] + [parts[at]]
+}
+
+proof fn part_stands_alone(rows: [Row], parts: [Row], at: Int) {
+  require 0 <= at < parts.size, are_largest_first(parts), is_settled(rows, parts[..at])
+  require not row.is_covered(parts[at].key, rows)
+  claim every other in rows { key.are_apart(other.key, parts[at].key) }
+  claim is_settled(rows + [parts[at]], parts[..at + 1])
+
+  unfold is_settled(rows, parts[..at])
+  unfold are_largest_first(parts)
+  summaries.new_square_is_apart(rows, parts[at].key, parts[at].key)
+  summaries.reading_starts_row(rows, parts[at], parts[..at], parts[at])
+  prove parts[..at + 1] == parts[..at] + [parts[at]]
+}
+
+proof fn settling_ignores_order(rows: [Row], sorted: [Row], parts: [Row]) {
+  require is_permutation(sorted, parts), is_settled(rows, sorted)
+  claim is_settled(rows, parts)
+
+  summaries.order_is_ignored(rows, sorted, parts)
+  permutation_has_same_items(sorted, parts)
+}
+
+proof fn settling_keeps_levels(rows: [Row], parts: [Row], lowest: Int, highest: Int) {
+  require is_settled(rows, parts)
+  require row.have_level_at_least(parts, lowest), row.have_level_at_most(parts, highest)
+  claim row.have_level_at_least(rows, lowest) and row.have_level_at_most(rows, highest)
+}
