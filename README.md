@@ -121,7 +121,7 @@ fn main() {
   save(map, slot: if newest == 0 { 1 } else { 0 })
 }
 ```
-If the third night's save is torn, five days print:
+Run `stet needs src/main.stet --fix` to let your program use those two files. If the third night's save is torn, five days print:
 ```
 readings this morning: 0
 readings this morning: 1

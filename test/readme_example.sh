@@ -20,6 +20,7 @@ out/main > "$work/printed"
 code_block 2 | diff - "$work/printed"
 
 code_block 3 > src/main.stet
+stet needs src/main.stet --fix
 stet release
 for day in 1 2 3 4 5; do
   out/main
