@@ -60,6 +60,7 @@ pub fn SignalMap.combine(self, other: SignalMap, capacity: Capacity) -> Combined
     all.free_rows(all.size - capacity + capacity / 8, edit limit, @weak_below, edit scratch)
     proof summaries.summaries_chain(all.in_use(), settled.rows, parts)
     proof summaries.squares_only_grow(all.in_use(), settled.rows, @smallest_level)
+    proof singles.stay_small(all.in_use(), settled.rows, @smallest_level)
   }
 
   proof summaries.summaries_join(

@@ -9,6 +9,9 @@ pub fn SignalMap.save<E>(self, write: fn([u8]) fails E) fails E {
 }
 
 fn SignalMap.header(self) -> Header {
+  // No map has settings or squares that restoring would refuse.
+  claim result.allows_all(@store.in_use()) and result.square_count == @store.size
+
   Header {
     capacity: @capacity,
     square_count: u32(@store.size),

@@ -16,6 +16,7 @@ import ./key { Coordinate }
 import ./layout { Header }
 import ./merge_order { Partway, Round }
 import ./proofs/areas
+import ./proofs/singles
 import ./proofs/stand_ins
 import ./proofs/summaries
 import ./row { Row, are_apart, area_in, count_in, summarizes }
@@ -100,6 +101,8 @@ pub type SignalMap {
   // No square is wider than the limit, and nor is a new one.
   claim row.have_level_at_most(@store.in_use(), level_of(@side_limit))
   claim @smallest_level <= level_of(@side_limit)
+  // Only a merge makes a square that's wider than a new one.
+  claim row.have_two_above(@store.in_use(), @smallest_level)
 
 // Makes an empty map, and allocates all of its memory. New squares have sides of smallest_side,
 // and squares are neighbors only if their parent's side is at most side_limit.
@@ -178,6 +181,7 @@ pub fn SignalMap.record(edit self, x: Int, y: Int, signal: Int) fails Refusal {
       @side_limit = side_of(limit)
       proof summaries.summaries_chain(@store.in_use(), full, @history + [taken])
       proof summaries.squares_only_grow(@store.in_use(), full, @smallest_level)
+      proof singles.stay_small(@store.in_use(), full, @smallest_level)
     }
   }
 

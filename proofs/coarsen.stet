@@ -526,3 +526,31 @@ proof fn pass_adds_no_parents(pass: Pass) {
     border_is_kept(pass, at)
   }
 }
+
+proof fn merges_add_no_singles(after: [Row], before: [Row]) {
+  require are_in_order(before), summarizes(after, before), has_no_new_parents(after, before)
+  claim adds_no_singles(after, before)
+
+  prove every merged in after {
+    merged.tally.count >= 2 or row.is_single_in(merged.key, before)
+  } by {
+    merge_is_no_new_single(merged, before)
+  }
+}
+
+proof fn merge_is_no_new_single(merged: Row, rows: [Row]) {
+  require are_in_order(rows), is_row_or_parent(merged.key, rows)
+  require is_total_of(merged.tally, inside(rows, merged.key))
+  claim merged.tally.count >= 2 or row.is_single_in(merged.key, rows)
+
+  if has_border(merged.key, rows) {
+    prove every border in 1..rows.size {
+      if parent_at(rows, border) == merged.key { merged.tally.count >= 2 }
+    } by {
+      borders.border_facts(rows, border)
+      singles.has_readings_of(merged.key, rows, border - 1, border)
+    }
+  } else {
+    singles.same_key_has_no_fewer(merged, rows)
+  }
+}
