@@ -54,11 +54,9 @@ pub fn free_rows(
 
   target = rows.size - wanted
   var kept: Size = rows.size
-  proof singles.none_are_added(rows)
   while kept > target {
     // A pass that falls short leaves no merge within the limit, so each later one raises it.
     invariant has_got_to(round, rows[..kept], limit)
-    invariant adds_no_singles(rows[..kept], old rows)
     decreases kept
 
     spec before = rows[..kept]

@@ -16,8 +16,6 @@ pub fn sorted_run(rows: [Row]) -> Size {
   claim are_sorted(rows, 0, result)
 
   for at in 1..rows.size {
-    invariant are_sorted(rows, 0, min(at, rows.size))
-
     if rows[at - 1].key > rows[at].key { return at }
   }
 

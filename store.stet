@@ -71,7 +71,6 @@ pub fn Store.of_rows(take rows: List<Row>, capacity: Capacity, usual_batch: Size
   var index = Index(capacity + 1, seed_for(rows)), levels: Levels = 0
   for at, row in rows {
     invariant index.is_for(rows[..at]) and index.room == capacity + 1
-    invariant have_different_keys(rows[..at])
     invariant every done in 0..at { has_level(levels, key.level(rows[done].key)) }
 
     if index.find(rows[..at], row.key) is not none { return none }

@@ -547,7 +547,6 @@ proof fn merge_is_no_new_single(merged: Row, rows: [Row]) {
     prove every border in 1..rows.size {
       if parent_at(rows, border) == merged.key { merged.tally.count >= 2 }
     } by {
-      borders.border_facts(rows, border)
       singles.has_readings_of(merged.key, rows, border - 1, border)
     }
   } else {

@@ -21,9 +21,7 @@ proof fn part_is_taken_in(before: [Row], after: [Row], row: Int, parts: [Row], a
 
   claim is_settled(after, parts[..at + 1])
 
-  unfold is_settled(before, parts[..at])
   summaries.reading_joins_row(before, after, row, parts[..at], parts[at])
-  prove parts[..at + 1] == parts[..at] + [parts[at]]
 }
 
 proof fn part_stands_alone(rows: [Row], parts: [Row], at: Int) {
@@ -32,11 +30,8 @@ proof fn part_stands_alone(rows: [Row], parts: [Row], at: Int) {
   claim every other in rows { key.are_apart(other.key, parts[at].key) }
   claim is_settled(rows + [parts[at]], parts[..at + 1])
 
-  unfold is_settled(rows, parts[..at])
-  unfold are_largest_first(parts)
   summaries.new_square_is_apart(rows, parts[at].key, parts[at].key)
   summaries.reading_starts_row(rows, parts[at], parts[..at], parts[at])
-  prove parts[..at + 1] == parts[..at] + [parts[at]]
 }
 
 proof fn settling_ignores_order(rows: [Row], sorted: [Row], parts: [Row]) {
@@ -53,11 +48,8 @@ proof fn settling_keeps_levels(rows: [Row], parts: [Row], lowest: Int, highest: 
   require row.have_two_above(parts, lowest)
   claim row.have_level_at_least(rows, lowest) and row.have_level_at_most(rows, highest)
   claim row.have_two_above(rows, lowest) by {
-    unfold is_settled(rows, parts)
     prove every outer in rows { outer.tally.count >= 2 or row.is_single_in(outer.key, parts) } by {
       singles.same_key_has_no_fewer(outer, parts)
     }
-
-    singles.stay_small(rows, parts, lowest)
   }
 }

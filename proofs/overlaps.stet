@@ -38,8 +38,6 @@ pub proof fn apart_unless_nested(rows: [Row]) {
     prove every j in 0..rows.size {
       every i in 0..j { key.are_apart(rows[i].key, rows[j].key) }
     } by {
-      unfold is_inside_another(rows[i].key, rows)
-      unfold is_inside_another(rows[j].key, rows)
       key.nested_or_apart(rows[i].key, rows[j].key)
     }
   }

@@ -3,8 +3,6 @@
 import ../key { Key }
 import ../row { Row, adds_no_singles, count_in, have_two_above, inside, is_single_in, summarizes }
 
-pub proof fn none_are_added(rows: [Row]) { claim adds_no_singles(rows, rows) }
-
 pub proof fn chain(after: [Row], between: [Row], before: [Row]) {
   require adds_no_singles(after, between), adds_no_singles(between, before)
   claim adds_no_singles(after, before)
@@ -28,7 +26,6 @@ pub proof fn has_readings_of(square: Key, rows: [Row], first: Int, last: Int) {
   require key.holds(square, rows[first].key), key.holds(square, rows[last].key)
   claim count_in(inside(rows, square)) >= rows[last].tally.count + Int(first < last)
 
-  prove rows == rows[..last] + [rows[last]] + rows[last + 1..]
   prove count_in(inside(rows[..last], square)) >= Int(first < last)
 }
 

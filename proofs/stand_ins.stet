@@ -63,10 +63,8 @@ pub proof fn give_the_rows(rows: [Row]) {
   decreases rows.size
   claim summarizes(rows, readings_for(rows))
 
-  unfold readings_for(rows)
   if rows.is_empty() { return }
   (others, last) = (rows[..rows.size - 1], rows[rows.size - 1])
   give_the_rows(others)
   summaries.readings_start_row(others, last, readings_for(others), readings_in(last))
-  prove others + [last] == rows
 }

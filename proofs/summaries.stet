@@ -68,7 +68,6 @@ pub proof fn readings_start_row(rows: [Row], added: Row, readings: [Row], more: 
   claim summarizes(rows + [added], readings + more)
 
   unfold summarizes(rows, readings)
-  prove every part in readings { not key.holds(added.key, part.key) }
   prove inside(readings + more, added.key) == more
   prove every row in rows {
     inside(readings + more, row.key) == inside(readings, row.key)
@@ -132,7 +131,6 @@ pub proof fn summaries_join(
   require are_apart(a), summarizes(a, a_readings), are_apart(b), summarizes(b, b_readings)
   claim summarizes(merged, a_readings + b_readings)
 
-  unfold summarizes(merged, a + b)
   totals_pass_through(merged, a, a_readings)
   totals_pass_through(merged, b, b_readings)
   prove every outer in merged {
@@ -156,7 +154,6 @@ proof fn totals_pass_through(merged: [Row], rows: [Row], readings: [Row]) {
   claim every outer in merged {
     row.same_totals(inside(rows, outer.key), inside(readings, outer.key))
   } by {
-    prove cuts_none(outer.key, rows)
     totals_are_the_readings(outer.key, rows, readings)
   }
 }
