@@ -2,7 +2,7 @@
 
 A Stet package that maps mobile signal strength in a fixed amount of memory, for a logger that's driven around for weeks.
 
-Each reading is filed under a square of the map, which keeps a count, a sum, a minimum and a maximum. When the table overflows, neighboring squares are merged into their parent, starting with those that agree best. Weak squares are merged with good ones only when no other merge is available, so the detail stays where the signal changes. You can also limit how far a merge may reach.
+Each reading is filed under a square of the map, which keeps a count, a sum, a minimum and a maximum. When the table overflows, neighboring squares are merged into their parent, starting with those that agree best. Weak squares are merged with good ones only when no other merge is available, so the detail stays where the signal changes. You can also limit how far a merge may reach, save a map and restore it, and combine two cars' maps.
 
 ## Using it
 Add it to your project with `stet add PATH_TO_THIS_FOLDER local/signalmap`. It needs no permissions.
@@ -182,8 +182,10 @@ The reading that overflows the table frees an eighth of it, so that one call tak
 
 With a side limit, `record` takes up to about 15 ns more on that drive. A call that raises the limit goes over the table again for each rise. One that was made to raise it 22 times took 230 ms at a capacity of 1,000,000.
 
+For maps of 1,000,000 squares, test/large_saves.stet takes about 20 ms to save one to memory, 60 ms to restore it, and 300 to 650 ms to combine two.
+
 ## What's proved, and what's tested
-These are proved, for every capacity, threshold, side limit and sequence of readings. Their claims are in signalmap.stet and merge_order.stet, and most of the lemmas are in proofs/.
+These are proved, for every capacity, threshold, side limit and sequence of readings. Their claims are in signalmap.stet, merge_order.stet, saving.stet, layout.stet and combining.stet, and most of the lemmas are in proofs/.
 - **No reading is lost.** One is refused only if it's outside the limits above, and then it changes nothing. Every other is counted in exactly one square, which covers the place where it was taken.
 - **Squares never overlap,** and each has exactly the count, sum, minimum and maximum of the readings taken within its sides, however often it has been merged. That's proved of what `squares` and `at` return, and `at` returns none only if no square covers the point.
 - **The squares always fit.** Nothing is merged until a reading needs one square more than the capacity. That leaves an eighth of the capacity free, rounded down, and at most two squares more.
@@ -193,18 +195,26 @@ These are proved, for every capacity, threshold, side limit and sequence of read
 - **The best agreement goes first.** If it merges a parent whose squares are on one side, it also merges every other such parent within the limit whose readings have a narrower range.
 - **No doubtful square is left out.** `revisits` lists each square that's mixed or has too few readings once, with the right reason, and lists no other.
 - **The logger doesn't stop.** `record`, `at`, `squares`, `weak_stretches` and `revisits` never panic or loop forever.
+- **No bytes can restore a broken map.** `add` and `finish` never panic or loop forever. A map that they return has squares that don't overlap, fit its capacity, lie between its smallest side and its limit, and have totals that some readings would give. A save doesn't hold the readings, so the rules above go on from such stand-ins.
+- **Each part of a save reads back.** Any map's settings, and any one of its squares, are read back exactly from their bytes and pass restoring's checks. Putting those parts together into a whole save, and taking it apart, are only tested.
+- **Combining loses no reading.** Every reading of both maps is counted in exactly one square of the result, with exact counts, sums and extremes. `combine` is refused in just the three cases above, and never panics or loops forever.
+- **Combining merges only what it must.** The overlaps are settled, and if the squares then fit, those are the result, with the larger limit. Otherwise an eighth is left free, and at most two squares more, under the three rules above on the limit, the threshold and agreement. The count of hidden weak squares is exact.
 
-The compiler also checks that `record` and `at` never allocate. What the three `each_` calls do depends on your closure. For simple ones, test/users_claims.sh shows that they never allocate, panic or loop forever, and you can claim the same for yours.
+The compiler also checks that `record` and `at` never allocate. What `save` and the three `each_` calls do depends on your closure. For simple ones, test/users_claims.sh shows that they never allocate, panic or loop forever, and you can claim the same for yours.
 
 These are only tested:
 - The order among merges that cross the threshold, and of the merges that those make possible. That includes making such a merge, if it's on one side, before crossing again.
 - How ties are broken, and that a merged square is no larger than it has to be.
 - What's in the weak stretches, including that every weak square is in one.
 - The order of the three lists, that the `each_` calls visit the same items, and `mean()`.
+- That a restored map can't be told from the one that was saved, and that a save has the layout above and comes in small pieces.
+- That a save which is cut short, changed or too long is refused, and which reason a bad save or a mismatch is given.
+- That it makes no difference which of two combined maps comes first.
+- That restoring stays fast for a save whose squares were forged to collide in the hash table.
 - The text of each refusal, and how the answers are printed.
 
-The tests compare random drives with a plain model that keeps every reading, at thresholds from −32,768 to 32,767, with a side limit and without. They compare the squares, the limit and the places to drive again after every reading at capacities up to 33, and after each of six overflows at five capacities from 64 to 700. The long drive checks totals and sides at capacities up to 1,000,000. Times and memory are only measured, and slow/resident_memory.stet checks that a map holds all of its memory from the start.
+The tests compare random drives with a plain model that keeps every reading, at thresholds from −32,768 to 32,767, with a side limit and without. They compare the squares, the limit and the places to drive again after every reading at capacities up to 33, and after each of six overflows at five capacities from 64 to 700. Combined maps are compared with it too, at capacities up to 400. The long drive checks totals and sides at capacities up to 1,000,000. Times and memory are only measured, and slow/resident_memory.stet checks that a map holds all of its memory from the start, and that restoring it takes no more.
 
-Some things are checked at run time, and panic if they're wrong: the arguments of `SignalMap(…)`, that `min_readings` is a valid size, and that tallies which you add yourself with `plus` have at most 2³² − 1 readings. The proofs don't cover your closures, or running out of memory while making a map or a list.
+Some things are checked at run time, and panic if they're wrong: the arguments of `SignalMap(…)`, the capacity for `combine`, that `min_readings` is a valid size, and that tallies which you add yourself with `plus` have at most 2³² − 1 readings. The proofs don't cover your closures, or running out of memory while making, restoring or combining a map, or making a list.
 
-`stet add` still reports some unproved guards and loops. Those are checks that stay in the compiled code, and the proofs above show that they can't fail in those five calls. Even so, a module that says `must not panic` can't call `record`. Put `claim never panics` on your function instead. Your first release may spend about 30 seconds on this package's proofs.
+`stet add` still reports some unproved guards and loops. Those are checks that stay in the compiled code, and the proofs above show that they can't fail in the calls that they name. Even so, a module that says `must not panic` can't call `record`. Put `claim never panics` on your function instead. Your first release may spend about 30 seconds on this package's proofs.

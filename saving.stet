@@ -82,6 +82,10 @@ pub fn Restorer.add(edit self, piece: [u8]) fails BadSave {
 pub fn Restorer.finish(take self) -> SignalMap fails BadSave {
   claim never panics
   claim terminates
+  claim succeeds == (old @stage is :ended(_) and are_apart(old @rows))
+  claim if succeeds {
+    old @stage == :ended(result.header()) and result.store.in_use() == old @rows
+  }
 
   Restorer { stage, rows, reading_count, .. } = take self
   if stage is :refused(reason) { fail reason }
