@@ -182,7 +182,7 @@ The reading that overflows the table frees an eighth of it, so that one call tak
 
 With a side limit, `record` takes up to about 15 ns more on that drive. A call that raises the limit goes over the table again for each rise. One that was made to raise it 22 times took 230 ms at a capacity of 1,000,000.
 
-For maps of 1,000,000 squares, test/large_saves.stet takes about 20 ms to save one to memory, 60 ms to restore it, and 300 to 650 ms to combine two.
+For maps of 1,000,000 squares, test/large_saves.stet takes about 20 ms to save one to memory, 60 ms to restore it, and 300 to 650 ms to combine two. Squares of many sizes take longer, since each is looked for inside every larger size. Heavily merged maps took 0.3 s to restore and 1 s to combine at that capacity, and 38 s and 90 s at 25,000,000.
 
 ## What's proved, and what's tested
 These are proved, for every capacity, threshold, side limit and sequence of readings. Their claims are in signalmap.stet, merge_order.stet, saving.stet, layout.stet and combining.stet, and most of the lemmas are in proofs/.
