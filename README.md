@@ -57,6 +57,7 @@ The demo surveys a county and draws its map. Build it with `stet build demo/main
 - Coordinates are whole numbers from 0 to 2³¹ − 1, in any unit, such as meters east and north of a corner of your area. Signals run from −32,768 to 32,767. A map takes up to 2³² − 1 readings.
 - Make `smallest_side` at least the distance between two readings, or the gaps will cut a weak road into many stretches.
 - A merged square is never split, and may cover land that nobody drove. If a dead spot turns up later inside a good square, `revisits` lists that square as mixed, but it isn't a weak stretch while the mean stays good. With no side limit, good land becomes a few huge squares, which can hide whole weak roads this way.
+- Give `Restorer` the room that you really have. It sets aside the table as soon as it has read the capacity, before it can tell whether that number was damaged.
 - A `Tally`, a `Square`, a `Stretch` and a `Revisit` can each be printed with all of their fields, as in `"{square}"`.
 
 ## Choosing a side limit

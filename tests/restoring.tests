@@ -11,7 +11,7 @@ fn small_survey() -> SignalMap {
 }
 
 fn refusal_of(save: Save) -> BadSave? {
-  _ = restore(save.bytes(), max_capacity: 1 << 40) catch reason { return reason }
+  _ = restore(save.bytes(), max_capacity: 8) catch reason { return reason }
   none
 }
 
