@@ -1,7 +1,7 @@
 # Notes
 
 ## Open questions about the spec
-There are none.
+- **What should a reading start, if a square of the starting side would overlap smaller ones?** The ticket for the starting side says that an uncovered reading starts a square of that side, but that would break rule 2, and taking the smaller squares in would break rules 4 and 5. So it starts the widest square that overlaps none. With a square of side 8 at x = 0 and a starting side of 32, a reading at x = 20 starts a square of side 16, and one at x = 10 starts a square of side 8.
 
 ## Rules that must always hold
 1. Every reading that was accepted is counted in exactly one square, the one that covers the place where it was taken. A refused reading changes nothing.
@@ -16,6 +16,8 @@ There are none.
 10. A restored map can't be told from the one that was saved, then or after any further readings.
 11. No bytes make restoring crash, hang, or give a map that breaks one of these rules.
 12. Every reading of two combined maps is counted in exactly one square of the result. Which map is given first makes no difference.
+13. A survey whose starting side is never set gives the answers that it gave before there was one.
+14. The starting side is always between the smallest side and the side limit, and only the caller changes it.
 
 ## Other rules
 - A square's mean decides its side of the threshold in a merge too, so a good square with a dead spot in it merges like any other good one.
@@ -29,3 +31,4 @@ There are none.
 - A save that's both too large and damaged is refused for whichever shows first in its bytes.
 - A weak square that both combined maps have counts as two hidden squares, if it's hidden.
 - Two weak stretches with the same area, x and y are listed in an order that depends on how the map was filled. A restored map keeps that order, and a combined one may not.
+- A starting side that's out of range and isn't a power of two is refused for not being a power of two.
