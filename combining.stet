@@ -34,8 +34,10 @@ pub fn SignalMap.combine(self, other: SignalMap, capacity: Capacity) -> Combined
     result.map.capacity == capacity
       and result.map.weak_below == @weak_below
       and result.map.smallest_level == @smallest_level
+      and result.map.starting_side == min(@starting_side, other.starting_side)
   }
 
+  claim if succeeds and @is_unwidened() and other.is_unwidened() { result.map.is_unwidened() }
   claim if succeeds {
     combines_by_the_rules(both, max(level_of(@side_limit), level_of(other.side_limit)), result.map)
   }
@@ -74,6 +76,7 @@ pub fn SignalMap.combine(self, other: SignalMap, capacity: Capacity) -> Combined
     capacity,
     weak_below: @weak_below,
     side_limit: side_of(limit),
+    starting_side: min(@starting_side, other.starting_side),
     reading_count,
     smallest_level: @smallest_level,
     store: all.with_capacity(capacity, usual_batch(capacity)),

@@ -99,6 +99,7 @@ pub fn Restorer.finish(take self) -> SignalMap fails BadSave {
     capacity,
     weak_below: header.weak_below,
     side_limit: side_of(header.limit),
+    starting_side: side_of(header.smallest_level),
     reading_count,
     smallest_level: header.smallest_level,
     store,

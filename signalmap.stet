@@ -74,12 +74,27 @@ pub Refusal is Shown {
   }
 }
 
+// Why a starting side wasn't accepted.
+pub type BadSide = not_a_power_of_two | below_smallest_side | above_side_limit
+
+pub BadSide is Shown {
+  fn text(self) -> Text {
+    match self {
+      :not_a_power_of_two => "the starting side isn't a power of two"
+      :below_smallest_side => "the starting side is less than the smallest side"
+      :above_side_limit => "the starting side is more than the side limit"
+    }
+  }
+}
+
 pub type SignalMap {
   pub readonly capacity: Capacity,
   // A square is weak if its mean is below this.
   pub readonly weak_below: Signal,
   // No square is wider than this. It doubles when room is needed and no merge within it is left.
   pub readonly side_limit: Side,
+  // New squares are this wide, unless that would overlap another square.
+  pub readonly starting_side: Side,
   // How many readings have been accepted.
   pub readonly reading_count: Size,
   smallest_level: key.Level,
@@ -100,11 +115,16 @@ pub type SignalMap {
   claim row.have_level_at_least(@store.in_use(), @smallest_level)
   // No square is wider than the limit, and nor is a new one.
   claim row.have_level_at_most(@store.in_use(), level_of(@side_limit))
-  claim @smallest_level <= level_of(@side_limit)
-  // Only a merge makes a square that's wider than a new one.
-  claim row.have_two_above(@store.in_use(), @smallest_level)
+  claim 1 << @smallest_level <= @starting_side <= @side_limit
 
-// Makes an empty map, and allocates all of its memory. New squares have sides of smallest_side,
+// Whether it shows no sign of a wider starting side. Without one, only a merge makes a wider
+// square.
+spec fn SignalMap.is_unwidened(self) -> Bool {
+  level_of(@starting_side) == @smallest_level
+    and row.have_two_above(@store.in_use(), @smallest_level)
+}
+
+// Makes an empty map, and allocates all of its memory. The starting side begins as smallest_side,
 // and squares are neighbors only if their parent's side is at most side_limit.
 pub fn SignalMap.new(
   capacity: Capacity,
@@ -118,12 +138,14 @@ pub fn SignalMap.new(
     and result.capacity == capacity
     and result.weak_below == weak_below
     and result.side_limit == side_limit
-  claim 1 << result.smallest_level == smallest_side
+  claim 1 << result.smallest_level == smallest_side == result.starting_side
+    and result.is_unwidened()
 
   SignalMap {
     capacity,
     weak_below,
     side_limit,
+    starting_side: smallest_side,
     reading_count: 0,
     smallest_level: level_of(smallest_side),
     store: Store(capacity, usual_batch(capacity)),
@@ -134,6 +156,21 @@ pub fn SignalMap.new(
 
 // A list that starts as zeros would only get its memory at the first overflow.
 fn new_scratch(capacity: Capacity) -> List<u32> { List.filled(capacity + 1, u32(1)) }
+
+// Sets how wide new squares start, which has to be from the smallest side up to the side limit.
+pub fn SignalMap.set_starting_side(edit self, side: Int) fails BadSide {
+  claim never allocates
+  claim never panics
+  claim terminates
+  claim succeeds == (side.is_power_of_two() and 1 << @smallest_level <= side <= @side_limit)
+  claim @starting_side == if succeeds { side } else { old @starting_side }
+  claim identical(self, SignalMap { ..old self, starting_side: @starting_side })
+
+  if not side.is_power_of_two() { fail :not_a_power_of_two }
+  if side < side_of(@smallest_level) { fail :below_smallest_side }
+  if side > @side_limit { fail :above_side_limit }
+  @starting_side = side
+}
 
 // Counts a reading in the square that covers (x, y), and adds that square if there's none. If that
 // makes too many squares, it merges some.
@@ -157,7 +194,8 @@ pub fn SignalMap.record(edit self, x: Int, y: Int, signal: Int) fails Refusal {
 
   claim @side_limit >= old @side_limit
   claim @capacity == old @capacity and @weak_below == old @weak_below
-  claim @smallest_level == old @smallest_level
+  claim @smallest_level == old @smallest_level and @starting_side == old @starting_side
+  claim if (old self).is_unwidened() { @is_unwidened() }
 
   point = point_key(x, y) else fail :off_map
   reading = tally.single(i16.of(signal) else fail :signal_out_of_range)
@@ -170,8 +208,7 @@ pub fn SignalMap.record(edit self, x: Int, y: Int, signal: Int) fails Refusal {
     @store.add_to(row, reading)
     proof summaries.reading_joins_row(before, @store.in_use(), row, @history, taken)
   } else {
-    added = Row { key: key.ancestor(point, @smallest_level), tally: reading }
-    proof summaries.new_square_is_apart(before, added.key, point)
+    added = Row { key: @new_square(point), tally: reading }
     proof summaries.reading_starts_row(before, added, @history, taken)
     @store.insert(added)
     if @store.size > @capacity {
@@ -187,6 +224,18 @@ pub fn SignalMap.record(edit self, x: Int, y: Int, signal: Int) fails Refusal {
 
   @history = proof_only(@history + [taken])
 }
+
+// Returns the square that a reading starts, at a point that no square covers. It's narrowed to miss
+// any smaller squares, since taking them in would be a merge with room to spare.
+fn SignalMap.new_square(self, point: key.Key) -> key.Key {
+  if @starts_wide() {
+    return @store.widest_clear_square(point, level_of(@starting_side))
+  }
+
+  key.ancestor(point, @smallest_level)
+}
+
+fn SignalMap.starts_wide(self) -> Bool { level_of(@starting_side) > @smallest_level }
 
 // Squares are merged only when a reading needs one more than the capacity. That frees an eighth of
 // the table and at most two squares more, starting with those that agree best. Nothing else changes

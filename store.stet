@@ -182,6 +182,14 @@ pub fn Store.find_cover_nearby(self, square: Key) -> Size? {
   @find_cover(square)
 }
 
+// Returns the widest square, up to a level, that holds an uncovered point and overlaps no row.
+pub fn Store.widest_clear_square(self, point: Key, highest: Level) -> Key {
+  var level = highest
+  for row in @in_use() { level = min(level, key.common_level(point, row.key) - 1) }
+
+  key.ancestor(point, level)
+}
+
 // Adds readings to a square that's already in the table.
 pub fn Store.add_to(edit self, row: Size, readings: Tally) {
   spec before = (old self).in_use()

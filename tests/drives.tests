@@ -87,6 +87,26 @@ test "a combined map is the model's, and can be saved and go on recording" (seed
   }
 }
 
+test "maps whose starting sides change are the model's, alone and combined" (seed: u64) {
+  var rng = random.new(seed)
+  weak_below = random_threshold(edit rng)
+  smallest_side = [1, 1, 4][rng.below(3)]
+  side_limit = each_side_limit(edit rng, smallest_side)
+  var cars =
+    List.filled_by(2, _ => Trial(rng.between(1, 25), weak_below, smallest_side, side_limit))
+  for at, reading in random_drive(edit rng, 90, weak_below) {
+    if at == 60 {
+      cars[0] = cars[0].combine(cars[1], rng.between(1, 33)) else panic("they combined differently")
+    }
+
+    edit car = cars[rng.below(2)]
+    if rng.chance(0.2) { car.change_starting_side(edit rng) }
+    car.record(reading)
+    expect car.has_same_squares()
+    if at % 8 == 7 { expect car.has_same_stretches() and car.has_same_revisits(2) }
+  }
+}
+
 // This needs no model, so it would catch a mistake that the model shared.
 test "each reading is counted in one square, and no squares overlap" (seed: u64) {
   var rng = random.new(seed)

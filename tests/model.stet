@@ -9,6 +9,7 @@ pub data Model {
   weak_below: Int,
   smallest_side: Int,
   side_limit: Int,
+  starting_side: Int,
   patches: List<Patch> = [],
 }
 
@@ -26,11 +27,12 @@ pub fn Model.record(edit self, reading: Reading) {
     return
   }
 
-  @patches.push(Patch {
-    ..empty_patch(reading.x, reading.y, @smallest_side),
-    signals: [reading.signal],
-  })
+  var started = empty_patch(reading.x, reading.y, @starting_side)
+  while @patches.any(other => started.holds(other.x, other.y)) {
+    started = empty_patch(reading.x, reading.y, started.side / 2)
+  }
 
+  @patches.push(Patch { ..started, signals: [reading.signal] })
   @make_room()
 }
 
@@ -47,6 +49,7 @@ pub fn Model.combine(self, other: Model, capacity: Int) -> Model {
   }
 
   var combined = Model { ..self, capacity, side_limit: max(@side_limit, other.side_limit), patches }
+  combined.starting_side = min(@starting_side, other.starting_side)
   combined.make_room()
   combined
 }

@@ -43,13 +43,20 @@ pub fn Trial.new(
 ) -> Trial {
   Trial {
     map: SignalMap(capacity, weak_below, smallest_side, side_limit),
-    model: Model { capacity, weak_below, smallest_side, side_limit },
+    model: Model { capacity, weak_below, smallest_side, side_limit, starting_side: smallest_side },
   }
 }
 
 pub fn Trial.record(edit self, reading: Reading) {
   @map.record(reading.x, reading.y, reading.signal)
   @model.record(reading)
+}
+
+// Picks a starting side that's allowed, and usually near the smallest.
+pub fn Trial.change_starting_side(edit self, edit rng: random.Rng) {
+  side = min(@model.smallest_side << [0, 1, 1, 2, 2, 3, 5, 27][rng.below(8)], @model.side_limit)
+  @map.set_starting_side(side)
+  @model.starting_side = side
 }
 
 // Returns none if the count of hidden squares isn't the model's, or the maps' order matters.
@@ -77,6 +84,7 @@ pub fn Trial.has_same_squares(self) -> Bool {
 
   @map.square_count() == patches.size
     and @map.side_limit == @model.side_limit
+    and @map.starting_side == @model.starting_side
     and squares.size == patches.size
     and (every at, patch in patches { is_same(squares[at], patch) })
     and squares.all(square => @map.at(square.x + square.side - 1, square.y) == square)
