@@ -144,19 +144,22 @@ readings this morning: 3
 **Don't combine maps that share readings,** such as two saves of one survey, or a combined map and one that went into it. Those readings would be counted twice, and nothing can detect it.
 
 ## The layout of a save
-A save of n squares takes 24 × n + 24 bytes. Every number is little-endian, and signed ones are in two's complement. A side is stored as its *level*: level k is a side of 2ᵏ.
+A save of n squares takes 24 × n + 24 bytes in version 1, and one more in version 2. Every number is little-endian, and signed ones are in two's complement. A side is stored as its *level*: level k is a side of 2ᵏ.
+
+Both versions are restored. Version 2 is written only if the starting side is wider than `smallest_side`, or a wider square has just one reading. So a tool that reads only version 1 still works for surveys whose starting side is never set.
 
 | Offset | Bytes | What | Has to be |
 |-:|-:|-|-|
 | 0 | 4 | The ASCII letters `SMAP` | |
-| 4 | 4 | The version | 1. Any version starts with these two fields |
+| 4 | 4 | The version | 1 or 2. Any version starts with these two fields |
 | 8 | 4 | The capacity | From 1 to 2³² − 2 |
 | 12 | 4 | n, the number of squares | At most the capacity |
 | 16 | 2 | `weak_below`, signed | |
 | 18 | 1 | The level of `smallest_side` | At most the limit's level |
 | 19 | 1 | The level of `side_limit` | At most 31 |
-| 20 | 24 × n | The squares, in any order | Free of overlaps, with at most 2³² − 1 readings in all |
-| 20 + 24 × n | 4 | The CRC-32 of all the bytes before it | The end of the save |
+| 20 | 1 | In version 2 only, the level of `starting_side`. In version 1, that side is `smallest_side` | From the level of `smallest_side` to that of `side_limit` |
+| 20, or 21 in version 2 | 24 × n | The squares, in any order | Free of overlaps, with at most 2³² − 1 readings in all |
+| After the squares | 4 | The CRC-32 of all the bytes before it | The end of the save |
 
 The CRC-32 is the one in zlib, gzip and PNG, which gives 0xCBF43926 for the ASCII digits `123456789`. The map's count of readings is the total of its squares' counts. Each square is:
 
@@ -165,7 +168,7 @@ The CRC-32 is the one in zlib, gzip and PNG, which gives 0xCBF43926 for the ASCI
 | 0 | 4 | x | A multiple of the side, below 2³¹ |
 | 4 | 4 | y | A multiple of the side, below 2³¹ |
 | 8 | 2 | The level of its side | From the level of `smallest_side` to that of `side_limit` |
-| 10 | 4 | The count | At least 1, or 2 if it's wider than `smallest_side`, as only a merge makes such a square |
+| 10 | 4 | The count | At least 1. In version 1, at least 2 if it's wider than `smallest_side` |
 | 14 | 6 | The sum, signed | From (count − 1) × minimum + maximum to (count − 1) × maximum + minimum |
 | 20 | 2 | The minimum, signed | At most the maximum |
 | 22 | 2 | The maximum, signed | |

@@ -10,13 +10,15 @@ import ./store { Capacity }
 import ./tally { Signal }
 
 const magic = "SMAP"
-const version = 1
+
+// Version 2 adds the starting side, and allows a wide square to have just one reading.
+pub type Version = Int where 1 <= it <= 2
 
 pub const preamble_size = 8
-pub const header_size = 12
 pub const row_size = 24
 pub const check_size = 4
 
+const max_header_size = 13
 const max_piece_size = 4096
 const rows_per_piece = max_piece_size / row_size
 
@@ -34,21 +36,32 @@ pub BadSave is Shown {
 }
 
 pub data Header {
+  version: Version,
   capacity: Capacity,
   square_count: u32,
   weak_below: Signal,
   smallest_level: Level,
   limit: Level,
+  starting_level: Level,
 }
 
-fn Header.is_possible(self) -> Bool { @square_count <= @capacity and @smallest_level <= @limit }
+pub fn header_size(version: Version) -> Size {
+  if version == 1 { 12 } else { max_header_size }
+}
+
+fn Header.is_possible(self) -> Bool {
+  @square_count <= @capacity
+    and @smallest_level <= @starting_level <= @limit
+    and (@version > 1 or @starting_level == @smallest_level)
+}
 
 // Whether a map with these settings could have this square.
 pub fn Header.allows(self, row: Row) -> Bool {
   level = key.level(row.key)
 
-  // A wider square can only come from a merge, which takes two readings.
-  level == @smallest_level or (@smallest_level < level <= @limit and row.tally.count >= 2)
+  // In version 1, a wider square can only come from a merge, which takes two readings.
+  @smallest_level <= level <= @limit
+    and (@version > 1 or level == @smallest_level or row.tally.count >= 2)
 }
 
 pub spec fn Header.allows_all(self, rows: [Row]) -> Bool {
@@ -58,10 +71,11 @@ pub spec fn Header.allows_all(self, rows: [Row]) -> Bool {
 pub fn write_save<E>(header: Header, rows: [Row], write: fn([u8]) fails E) fails E {
   var piece = [u8(0); max_piece_size]
   piece[..4].copy_from(magic)
-  piece.store_le32(4, version)
-  piece[preamble_size..preamble_size + header_size].copy_from(header_bytes(header))
-  var check = crc.crc32(0, piece[..preamble_size + header_size])
-  write(piece[..preamble_size + header_size])
+  piece.store_le32(4, u32(header.version))
+  piece[preamble_size..preamble_size + max_header_size].copy_from(header_bytes(header))
+  header_end = preamble_size + header_size(header.version)
+  var check = crc.crc32(0, piece[..header_end])
+  write(piece[..header_end])
 
   for batch in rows.chunks(rows_per_piece) {
     for at, row in batch {
@@ -75,33 +89,37 @@ pub fn write_save<E>(header: Header, rows: [Row], write: fn([u8]) fails E) fails
   write(check.le_bytes())
 }
 
-pub fn check_preamble(bytes: [u8]) fails BadSave {
+pub fn read_preamble(bytes: [u8]) -> Version fails BadSave {
   require bytes.size == preamble_size
 
   if not bytes.starts_with(magic) { fail :damaged }
-  if bytes.load_le32(4) != version { fail :unknown_version }
+  Version.of(bytes.load_le32(4)) else fail :unknown_version
 }
 
-fn header_bytes(header: Header) -> [u8; header_size] {
-  var bytes = [u8(0); header_size]
+// Version 1 leaves off the last byte.
+fn header_bytes(header: Header) -> [u8; max_header_size] {
+  var bytes = [u8(0); max_header_size]
   bytes.store_le32(0, u32(header.capacity))
   bytes.store_le32(4, header.square_count)
   bytes.store_le16(8, u16.wrap(header.weak_below))
   bytes[10] = u8(header.smallest_level)
   bytes[11] = u8(header.limit)
+  bytes[12] = u8(header.starting_level)
   bytes
 }
 
 // Returns none if no map could have these settings.
-pub fn read_header(bytes: [u8]) -> Header? {
-  require bytes.size == header_size
+pub fn read_header(bytes: [u8], version: Version) -> Header? {
+  require bytes.size == header_size(version)
 
   header = Header {
+    version,
     capacity: try Capacity.of(bytes.load_le32(0)),
     square_count: bytes.load_le32(4),
     weak_below: i16.wrap(bytes.load_le16(8)),
     smallest_level: try Level.of(bytes[10]),
     limit: try Level.of(bytes[11]),
+    starting_level: try Level.of(if version == 1 { bytes[10] } else { bytes[12] }),
   }
 
   if not header.is_possible() { return none }
@@ -144,7 +162,10 @@ pub fn read_row(bytes: [u8]) -> Row? {
 
 // Nothing is lost in a record, and none that a map writes is refused.
 pub proof fn records_read_back(header: Header, row: Row) {
-  claim if header.is_possible() { read_header(header_bytes(header)) == header }
+  claim if header.is_possible() {
+    read_header(header_bytes(header)[..header_size(header.version)], header.version) == header
+  }
+
   claim read_row(row_bytes(row)) == row
 
   key.is_named_by_corner(row.key)

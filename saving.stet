@@ -11,13 +11,19 @@ pub fn SignalMap.save<E>(self, write: fn([u8]) fails E) fails E {
 fn SignalMap.header(self) -> Header {
   // No map has settings or squares that restoring would refuse.
   claim result.allows_all(@store.in_use()) and result.square_count == @store.size
+  claim (result.version == 1) == @is_unwidened()
 
+  // Version 1 is written whenever it will do, since other tools may read no other.
+  is_widened = @starts_wide()
+    or @store.in_use().any(row => row.tally.count == 1 and key.level(row.key) > @smallest_level)
   Header {
+    version: if is_widened { 2 } else { 1 },
     capacity: @capacity,
     square_count: u32(@store.size),
     weak_below: @weak_below,
     smallest_level: @smallest_level,
     limit: level_of(@side_limit),
+    starting_level: level_of(@starting_side),
   }
 }
 
@@ -43,11 +49,17 @@ pub unique type Restorer {
   claim @stage.may_follow(@rows)
 
 // Which record comes next, if any does.
-type Stage = preamble | header | row(Header) | check(Header) | ended(Header) | refused(BadSave)
+type Stage =
+  | preamble
+  | header(layout.Version)
+  | row(Header)
+  | check(Header)
+  | ended(Header)
+  | refused(BadSave)
 
 spec fn Stage.may_follow(self, rows: [Row]) -> Bool {
   match self {
-    :preamble | :header => rows.is_empty()
+    :preamble | :header(_) => rows.is_empty()
     :row(header) => rows.size < header.square_count and header.allows_all(rows)
     :check(header) | :ended(header) => rows.size == header.square_count and header.allows_all(rows)
     :refused(_) => true
@@ -84,7 +96,9 @@ pub fn Restorer.finish(take self) -> SignalMap fails BadSave {
   claim terminates
   claim succeeds == (old @stage is :ended(_) and are_apart(old @rows))
   claim if succeeds {
-    old @stage == :ended(result.header()) and result.store.in_use() == old @rows
+    old @stage is :ended(saved)
+      and saved == Header { ..result.header(), version: saved.version }
+      and result.store.in_use() == old @rows
   }
 
   Restorer { stage, rows, reading_count, .. } = take self
@@ -99,7 +113,7 @@ pub fn Restorer.finish(take self) -> SignalMap fails BadSave {
     capacity,
     weak_below: header.weak_below,
     side_limit: side_of(header.limit),
-    starting_side: side_of(header.smallest_level),
+    starting_side: side_of(header.starting_level),
     reading_count,
     smallest_level: header.smallest_level,
     store,
@@ -132,7 +146,7 @@ fn Restorer.add_to_record(edit self, bytes: [u8]) -> Size fails BadSave {
 fn Stage.record_size(self) -> Size? {
   match self {
     :preamble => layout.preamble_size
-    :header => layout.header_size
+    :header(version) => layout.header_size(version)
     :row(_) => layout.row_size
     :check(_) => layout.check_size
     :ended(_) | :refused(_) => none
@@ -146,13 +160,9 @@ fn Restorer.read_record(edit self, record: [u8]) fails BadSave {
   claim @stage is not :refused(_)
 
   match @stage {
-    :preamble => {
-      layout.check_preamble(record)
-      @stage = :header
-    }
-
-    :header => {
-      header = layout.read_header(record) else fail :damaged
+    :preamble => @stage = :header(layout.read_preamble(record))
+    :header(version) => {
+      header = layout.read_header(record, version) else fail :damaged
       if header.capacity > @max_capacity { fail :too_large }
       @rows.reserve(header.capacity + 1)
       @stage = stage_after_rows(header, 0)

@@ -107,6 +107,27 @@ test "maps whose starting sides change are the model's, alone and combined" (see
   }
 }
 
+test "saving and restoring make no difference while the starting side changes" (seed: u64) {
+  var rng = random.new(seed)
+  side_limit = each_side_limit(edit rng, smallest_side: 1)
+  var kept = SignalMap(rng.between(1, 200), weak_below: -100, side_limit: side_limit)
+  var map = copy kept
+  for reading in random_drive(edit rng, 400, kept.weak_below) {
+    if rng.chance(0.2) {
+      side = min(1 << rng.below(3), kept.side_limit)
+      kept.set_starting_side(side)
+      map.set_starting_side(side)
+    }
+
+    kept.record(reading.x, reading.y, reading.signal)
+    map.record(reading.x, reading.y, reading.signal)
+    if rng.chance(0.02) {
+      map = restore(save_of(map), map.capacity, rng.between(1, 100))
+      expect are_alike(map, kept)
+    }
+  }
+}
+
 // This needs no model, so it would catch a mistake that the model shared.
 test "each reading is counted in one square, and no squares overlap" (seed: u64) {
   var rng = random.new(seed)

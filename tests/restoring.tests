@@ -10,6 +10,13 @@ fn small_survey() -> SignalMap {
   map
 }
 
+// A test that calls this runs twice, with a save of each version.
+fn each_version_of_save() -> List<u8> {
+  var map = small_survey()
+  map.set_starting_side(each(1, 2))
+  save_of(map)
+}
+
 fn refusal_of(save: Save) -> BadSave? {
   _ = restore(save.bytes(), max_capacity: 8) catch reason { return reason }
   none
@@ -58,7 +65,7 @@ test "a save that's too large is refused as soon as its header has come" {
 }
 
 test "a save that's cut short or runs on is damaged" {
-  bytes = save_of(small_survey())
+  bytes = each_version_of_save()
   piece_size = each(1, 200)
   for size in 0..bytes.size { expect restore(bytes[..size], 3, piece_size) fails :damaged }
   expect restore(bytes + [0], 3, piece_size) fails :damaged
@@ -66,12 +73,12 @@ test "a save that's cut short or runs on is damaged" {
 }
 
 test "a save with any one byte changed is refused" {
-  sound = save_of(small_survey())
+  sound = each_version_of_save()
   for at in 0..sound.size {
     for change in 1..=255 {
       var bytes = copy sound
       bytes[at] ^= u8(change)
-      expected: BadSave = if 4 <= at < 8 {
+      expected: BadSave = if not (1 <= bytes.load_le32(4) <= 2) {
         :unknown_version
       } else if bytes.load_le32(8) > 3 {
         :too_large
@@ -103,7 +110,7 @@ test "a refusal stands, even if the caller carries on" {
 }
 
 test "another version is unknown, whatever follows it" {
-  later = Save { version: each(0, 2, 0xffff_ffff) }
+  later = Save { version: each(0, 3, 0xffff_ffff) }
   expect refusal_of(later) == :unknown_version
   expect restore(later.bytes()[..8], 3) fails :unknown_version
 }
@@ -114,6 +121,12 @@ test "settings that no map could have are damaged" {
   expect refusal_of(Save { capacity: each(0, 0xffff_ffff) }) == :damaged
   expect refusal_of(Save { limit_level: 32 }) == :damaged
   expect refusal_of(Save { smallest_level: 3, limit_level: 2 }) == :damaged
+}
+
+test "a starting side has to be from the smallest side to the limit" {
+  starting_level = each(0, 1, 2, 3, 32, 255)
+  save = Save { version: 2, smallest_level: 1, limit_level: 2, starting_level }
+  expect refusal_of(save) == if 1 <= starting_level <= 2 { none } else { some(BadSave.damaged) }
 }
 
 test "squares that overlap are damaged, in either order" {
@@ -181,6 +194,29 @@ test "a random save is refused just if it breaks the README's rules" (seed: u64)
 
     if save.is_sound() {
       expect save_of(restore(save.bytes(), 5, rng.between(1, 50))) == save.bytes()
+    } else {
+      expect refusal_of(save) == :damaged
+    }
+  }
+}
+
+test "a random save of version 2 is refused just if it breaks those rules" (seed: u64) {
+  var rng = random.new(seed)
+  for _ in 0..20 {
+    save = Save {
+      version: 2,
+      capacity: rng.between(1, 5),
+      smallest_level: rng.below(2),
+      limit_level: rng.below(4),
+      starting_level: rng.below(3),
+      squares: List.filled_by(rng.below(4), _ => random_square(edit rng)),
+    }
+
+    if save.is_sound() {
+      older = Save { ..save, version: 1 }
+      fits_older = save.starting_level == save.smallest_level and older.is_sound()
+      expected = if fits_older { older.bytes() } else { save.bytes() }
+      expect save_of(restore(save.bytes(), 5, rng.between(1, 50))) == expected
     } else {
       expect refusal_of(save) == :damaged
     }

@@ -19,12 +19,14 @@ pub data Save {
   weak_below: Int = -100,
   smallest_level: Int = 0,
   limit_level: Int = 31,
+  starting_level: Int = 0,
   squares: List<SavedSquare> = [],
 }
 
 pub fn Save.bytes(self) -> List<u8> {
   var fields: List<(Int, Int)> = [(@version, 4), (@capacity, 4), (@squares.size, 4)]
   fields.extend([(@weak_below, 2), (@smallest_level, 1), (@limit_level, 1)])
+  if @version == 2 { fields.push((@starting_level, 1)) }
   for square in @squares {
     fields.extend([(square.x, 4), (square.y, 4), (square.level, 2), (square.count, 4)])
     fields.extend([(square.sum, 6), (square.min, 2), (square.max, 2)])
@@ -38,6 +40,7 @@ pub fn Save.bytes(self) -> List<u8> {
 
 // Whether it keeps the README's rules, apart from those that only large numbers can break.
 pub fn Save.is_sound(self) -> Bool {
+  if @version == 2 and not (@smallest_level <= @starting_level <= @limit_level) { return false }
   @squares.size <= @capacity and @smallest_level <= @limit_level and @squares.all(square => {
     SavedSquare { x, y, level, count, sum, min: low, max: high } = square
     x >= 0
@@ -45,7 +48,7 @@ pub fn Save.is_sound(self) -> Bool {
       and x % (1 << level) == 0
       and y % (1 << level) == 0
       and @smallest_level <= level <= @limit_level
-      and count >= (if level > @smallest_level { 2 } else { 1 })
+      and count >= (if @version == 1 and level > @smallest_level { 2 } else { 1 })
       and low <= high
       and (count - 1) * low + high <= sum <= (count - 1) * high + low
       and @squares.count(other => (other.x >> level, other.y >> level) == (x >> level, y >> level))
@@ -83,6 +86,7 @@ pub fn restore(bytes: [u8], max_capacity: Int, piece_size: Size = 1 << 40) -> Si
 // Whether two maps give the same answers, and the same save.
 pub fn are_alike(a: SignalMap, b: SignalMap) -> Bool {
   (a.capacity, a.weak_below, a.side_limit) == (b.capacity, b.weak_below, b.side_limit)
+    and a.starting_side == b.starting_side
     and (a.reading_count, a.square_count()) == (b.reading_count, b.square_count())
     and a.squares() == b.squares()
     and a.squares().all(square => b.at(square.x + square.side - 1, square.y) == square)

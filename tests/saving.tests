@@ -42,6 +42,21 @@ test "a save has the README's layout at the far corner, with other settings" {
     == Save { capacity: 70_000, weak_below: 300, smallest_level: 4, squares: [square] }.bytes()
 }
 
+test "a save has version 2 while the starting side is wider, or a wider square has one reading" {
+  var map = SignalMap(3, weak_below: -100)
+  map.set_starting_side(4)
+  expect save_of(map) == Save { version: 2, starting_level: 2 }.bytes()
+
+  map.record(0, 0, -80)
+  map.set_starting_side(1)
+  single = SavedSquare { level: 2, count: 1, sum: -80, min: -80 }
+  expect save_of(map) == Save { version: 2, squares: [single] }.bytes()
+  expect save_of(map).size == 24 + 25
+
+  map.record(0, 0, -130)
+  expect save_of(map) == Save { version: 1, squares: [SavedSquare { level: 2 }] }.bytes()
+}
+
 test "a save comes in pieces of at most 4,096 bytes, and takes 24 a square plus 24" {
   count = each(0, 1, 169, 170, 171, 340, 1000)
   var bytes = List<u8>()

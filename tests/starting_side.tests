@@ -1,7 +1,8 @@
 // How wide new squares start.
 
+import codec
 import signalmap { BadSide, Capacity, Side, SignalMap, map_side }
-import ./saves { are_alike }
+import ./saves { are_alike, restore, save_of }
 
 fn empty_map(capacity: Capacity = 200, side_limit: Side = map_side) -> SignalMap {
   SignalMap(capacity, weak_below: -100, smallest_side: 8, side_limit: side_limit)
@@ -98,6 +99,27 @@ test "a square in the far corner narrows one that would be the whole map" {
   map.record(map_side - 1, map_side - 1, -110)
   drive(edit map, map_side, [(0, -80)])
   expect squares_of(map) == [(0, 1 << 30, 1, -80), (map_side - 8, 8, 1, -110)]
+}
+
+test "a save keeps the starting side, and the smallest side too" {
+  var original = empty_map()
+  drive(edit original, 32, [(70, -110), (95, -120)])
+  var map = restore(save_of(original), 200)
+  expect map.starting_side == 32
+  map.record(130, 0, -80)
+  expect squares_of(map) == [(64, 32, 2, -230), (128, 32, 1, -80)]
+  map.set_starting_side(8)
+  expect map.set_starting_side(4) fails :below_smallest_side
+  expect map.starting_side == 8 and are_alike(restore(save_of(map), 200), map)
+}
+
+test "a save from before there was a starting side restores, and is written the same way" {
+  hex = "534d41500100000004000000010000009cff03060000000000000000030001000000"
+    + "b0ffffffffffb0ffb0ff2944d5d7"
+  bytes = codec.from_hex(hex) else panic("not hexadecimal")
+  map = restore(bytes, 4)
+  expect (map.capacity, map.side_limit, map.starting_side) == (4, 64, 8)
+  expect squares_of(map) == [(0, 8, 1, -80)] and save_of(map) == bytes
 }
 
 test "combined maps have the smaller starting side" {
