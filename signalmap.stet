@@ -219,6 +219,8 @@ pub fn SignalMap.record(edit self, x: Int, y: Int, signal: Int) fails Refusal {
       proof summaries.summaries_chain(@store.in_use(), full, @history + [taken])
       proof summaries.squares_only_grow(@store.in_use(), full, @smallest_level)
       proof singles.stay_small(@store.in_use(), full, @smallest_level)
+    } else if @starts_wide() {
+      @store.sort_if_due()
     }
   }
 

@@ -11,11 +11,12 @@ pub spec fn are_sorted(rows: [Row], from: Int, to: Int) -> Bool {
   }
 }
 
-// Returns how many rows at the front are already sorted.
-pub fn sorted_run(rows: [Row]) -> Size {
+// Returns how many rows at the front are already sorted, given that the first `known` are.
+pub fn sorted_run(rows: [Row], known: Size) -> Size {
+  proved require are_sorted(rows, 0, known)
   claim are_sorted(rows, 0, result)
 
-  for at in 1..rows.size {
+  for at in max(known, 1)..rows.size {
     if rows[at - 1].key > rows[at].key { return at }
   }
 

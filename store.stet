@@ -26,7 +26,7 @@ pub type Store {
   // it has a say in which merges are best.
   rows: List<Row>,
   pub readonly size: Size,
-  // How many rows the last rewrite left in Z order, and room to sort the newer ones into them.
+  // How many rows are known to be in Z order, and room to sort the newer ones into them.
   sorted_size: Size,
   spare_rows: List<Row>,
   index: Index,
@@ -82,7 +82,7 @@ pub fn Store.of_rows(take rows: List<Row>, capacity: Capacity, usual_batch: Size
   if rows.any(row => is_nested(row.key, rows, index, levels)) { return none }
 
   size = rows.size
-  sorted_size = sorting.sorted_run(rows)
+  sorted_size = sorting.sorted_run(rows, 0)
   rows.grow_to(capacity + 1, unused)
   spare_rows = List.filled(usual_batch, unused)
   Store { rows, size, sorted_size, spare_rows, index, levels, latest: 0 }
@@ -184,10 +184,36 @@ pub fn Store.find_cover_nearby(self, square: Key) -> Size? {
 
 // Returns the widest square, up to a level, that holds an uncovered point and overlaps no row.
 pub fn Store.widest_clear_square(self, point: Key, highest: Level) -> Key {
-  var level = highest
-  for row in @in_use() { level = min(level, key.common_level(point, row.key) - 1) }
+  // A square that misses the sorted rows on each side of the point misses all the sorted rows.
+  sorted = @rows[..@sorted_size]
+  next = sorted.partition_point(row => row.key < point)
+  level = clear_level(point, highest, sorted[max(next - 1, 0)..min(next + 1, sorted.size)])
+  key.ancestor(point, clear_level(point, level, @rows[@sorted_size..@size]))
+}
 
-  key.ancestor(point, level)
+fn clear_level(point: Key, highest: Level, rows: [Row]) -> Level {
+  var level = highest
+  for row in rows {
+    if key.covers(key.ancestor(point, level), row.key) {
+      level = key.common_level(point, row.key) - 1
+    }
+  }
+
+  level
+}
+
+// Keeps widest_clear_square fast. Each search goes through the unsorted rows, and a sort goes
+// through them all, so it's due when the unsorted ones are about eight times the square root of the
+// size.
+pub fn Store.sort_if_due(edit self) {
+  // Only the rows decide when, so a restored table is sorted just when the saved one would be.
+  @sorted_size = sorting.sorted_run(@rows[..@size], @sorted_size)
+  eighth = (@size - @sorted_size) / 8
+  if eighth * eighth <= @size { return }
+
+  sort_rows(edit @rows[..@size], @sorted_size, edit @spare_rows)
+  @sorted_size = @size
+  @levels = reindex(@rows[..@size], edit @index)
 }
 
 // Adds readings to a square that's already in the table.

@@ -44,3 +44,35 @@ test "a list of rows makes a table just if none overlap, and it keeps their orde
     for at, row in rows { expect store.find_cover(row.key) == at }
   }
 }
+
+test "the widest clear square is found whether or not the table has been sorted" (seed: u32) {
+  var rng = random.new(seed), store = Store(200, usual_batch: each(1, 200))
+  for _ in 0..200 {
+    point = key.of_point(rng.below(128), rng.below(128))
+    if store.find_cover(point) is not none { continue }
+
+    highest = rng.below(4)
+    squares = List.filled_by(highest + 1, level => key.ancestor(point, level))
+    found = store.widest_clear_square(point, highest)
+    expect found
+      == squares.last_where(square => not store.in_use().any(row => key.covers(square, row.key)))
+    store.insert(Row { key: found, tally: tally.single(-90) })
+    store.sort_if_due()
+  }
+}
+
+test "a table that's made from another's rows is sorted just when that one is" {
+  var kept = Store(300, usual_batch: 1)
+  for x in 1000..1050 { kept.insert(row_at(x, 0, 0)) }
+
+  var made = Store.of_rows(copy kept.in_use(), 300, usual_batch: 1) else panic("they overlap")
+  for x in reverse 0..200 {
+    kept.insert(row_at(x, 0, 0))
+    kept.sort_if_due()
+    made.insert(row_at(x, 0, 0))
+    made.sort_if_due()
+    expect made.in_use() == kept.in_use()
+  }
+
+  expect kept.sorted_size > 100
+}

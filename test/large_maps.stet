@@ -10,10 +10,18 @@ data Difference { capacity: Int, side_limit: Int, signals: (Int, Int), round: In
 data CombinedDifferently { capacity: Int, side_limit: Int, signals: (Int, Int) }
 data TooFewRounds { capacity: Int }
 
-fn compare(capacity: Int, side_limit: Int, weak_below: i16, extent: Int, signals: (Int, Int)) {
+fn compare(
+  capacity: Int,
+  side_limit: Int,
+  weak_below: i16,
+  extent: Int,
+  signals: (Int, Int),
+  changes_side: Bool,
+) {
   var rng = random.new(capacity + signals.1), round = 0
   var both = Trial(capacity, weak_below, smallest_side: 1, side_limit: side_limit)
   for reading in trial.drive(edit rng, 100 * capacity, extent, signals) {
+    if changes_side and rng.chance(0.1) { both.set_starting_side(1 << rng.below(2)) }
     count_before = both.square_count()
     both.record(reading)
     if both.square_count() >= count_before { continue }
@@ -57,7 +65,11 @@ fn main() {
   ] {
     for signals in trial.signal_ranges(weak_below) {
       for side_limit in [1 << 31, 2] {
-        compare(capacity, side_limit, i16(weak_below), extent, signals)
+        compare(capacity, side_limit, i16(weak_below), extent, signals, changes_side: false)
+
+        // Wider squares need more land, or the table would stop overflowing.
+        wider = min(2 * extent, 1 << 31)
+        compare(capacity, side_limit, i16(weak_below), wider, signals, changes_side: true)
       }
     }
   }

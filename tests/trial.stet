@@ -52,11 +52,15 @@ pub fn Trial.record(edit self, reading: Reading) {
   @model.record(reading)
 }
 
+pub fn Trial.set_starting_side(edit self, side: Int) {
+  @map.set_starting_side(side)
+  @model.starting_side = side
+}
+
 // Picks a starting side that's allowed, and usually near the smallest.
 pub fn Trial.change_starting_side(edit self, edit rng: random.Rng) {
   side = min(@model.smallest_side << [0, 1, 1, 2, 2, 3, 5, 27][rng.below(8)], @model.side_limit)
-  @map.set_starting_side(side)
-  @model.starting_side = side
+  @set_starting_side(side)
 }
 
 // Returns none if the count of hidden squares isn't the model's, or the maps' order matters.
