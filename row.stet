@@ -79,6 +79,22 @@ pub spec fn is_covered(square: Key, rows: [Row]) -> Bool {
   any row in rows { key.holds(row.key, square) }
 }
 
+// Whether a square overlaps none of the rows.
+pub spec fn is_clear(square: Key, rows: [Row]) -> Bool {
+  every row in rows { key.are_apart(row.key, square) }
+}
+
+// The widest square, up to a level, that holds a point and is clear.
+pub spec fn widest_clear(point: Key, highest: key.Level, rows: [Row]) -> Key {
+  opaque
+
+  decreases highest
+
+  square = key.ancestor(point, highest)
+  if highest == 0 or is_clear(square, rows) { return square }
+  widest_clear(point, highest - 1, rows)
+}
+
 // Each of the parts lies within a row, and each row has the totals of just the parts within it.
 pub spec fn summarizes(rows: [Row], parts: [Row]) -> Bool {
   opaque

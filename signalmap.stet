@@ -16,6 +16,7 @@ import ./key { Coordinate }
 import ./layout { Header }
 import ./merge_order { Partway, Round }
 import ./proofs/areas
+import ./proofs/new_squares
 import ./proofs/singles
 import ./proofs/stand_ins
 import ./proofs/summaries
@@ -115,7 +116,7 @@ pub type SignalMap {
   claim row.have_level_at_least(@store.in_use(), @smallest_level)
   // No square is wider than the limit, and nor is a new one.
   claim row.have_level_at_most(@store.in_use(), level_of(@side_limit))
-  claim 1 << @smallest_level <= @starting_side <= @side_limit
+  claim @smallest_level <= level_of(@starting_side) <= level_of(@side_limit)
 
 // Whether it shows no sign of a wider starting side. Without one, only a merge makes a wider
 // square.
@@ -200,7 +201,6 @@ pub fn SignalMap.record(edit self, x: Int, y: Int, signal: Int) fails Refusal {
   point = point_key(x, y) else fail :off_map
   reading = tally.single(i16.of(signal) else fail :signal_out_of_range)
   if @reading_count >= tally.max_readings { fail :too_many_readings }
-  @reading_count += 1
 
   spec taken = Row { key: point, tally: reading }
   spec before = @store.in_use()
@@ -208,28 +208,46 @@ pub fn SignalMap.record(edit self, x: Int, y: Int, signal: Int) fails Refusal {
     @store.add_to(row, reading)
     proof summaries.reading_joins_row(before, @store.in_use(), row, @history, taken)
   } else {
+    starts_wide = @starts_wide()
     added = Row { key: @new_square(point), tally: reading }
     proof summaries.reading_starts_row(before, added, @history, taken)
     @store.insert(added)
+    spec full = @store.in_use()
     if @store.size > @capacity {
-      spec full = @store.in_use()
       var limit: key.Level = level_of(@side_limit)
       @store.free_rows(batch_size(@capacity), edit limit, @weak_below, edit @scratch)
       @side_limit = side_of(limit)
       proof summaries.summaries_chain(@store.in_use(), full, @history + [taken])
       proof summaries.squares_only_grow(@store.in_use(), full, @smallest_level)
       proof singles.stay_small(@store.in_use(), full, @smallest_level)
-    } else if @starts_wide() {
+    } else if starts_wide {
       @store.sort_if_due()
+      proof sorting_keeps_the_rules(
+        @store.in_use(),
+        full,
+        @history + [taken],
+        @smallest_level,
+        level_of(@side_limit),
+      )
     }
   }
 
+  @reading_count += 1
   @history = proof_only(@history + [taken])
 }
 
 // Returns the square that a reading starts, at a point that no square covers. It's narrowed to miss
 // any smaller squares, since taking them in would be a merge with room to spare.
 fn SignalMap.new_square(self, point: key.Key) -> key.Key {
+  spec rows = @store.in_use()
+  proved require key.level(point) == 0 and not row.is_covered(point, rows)
+  claim never panics
+  claim terminates
+  claim result == row.widest_clear(point, level_of(@starting_side), rows)
+  claim key.holds(result, point) and row.is_clear(result, rows)
+  claim @smallest_level <= key.level(result) <= level_of(@starting_side)
+
+  proof new_squares.widest_fits(rows, point, @smallest_level, level_of(@starting_side))
   if @starts_wide() {
     return @store.widest_clear_square(point, level_of(@starting_side))
   }
@@ -250,8 +268,12 @@ spec fn merges_by_the_rules(map: SignalMap, reading: Row, after: [Row], side_lim
       and every at, row in before { after[at].key == row.key }
   }
 
-  grown = before + [Row { ..reading, key: key.ancestor(reading.key, map.smallest_level) }]
-  if grown.size <= map.capacity { return side_limit == map.side_limit and after == grown }
+  started = row.widest_clear(reading.key, level_of(map.starting_side), before)
+  grown = before + [Row { ..reading, key: started }]
+  if grown.size <= map.capacity {
+    return side_limit == map.side_limit
+      and if map.starts_wide() { is_permutation(after, grown) } else { after == grown }
+  }
 
   target = map.capacity - map.capacity / 8
   round = Round { rows: grown, limit: level_of(map.side_limit), target, weak_below: map.weak_below }

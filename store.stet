@@ -9,11 +9,13 @@ import ./level_set {
   Levels, added_level, from_level, has_level, lowest, lowest_level, with_level, without_lowest,
 }
 import ./merge_order { Round }
+import ./proofs/new_squares { are_beyond }
 import ./proofs/overlaps { have_different_keys, is_inside_another }
 import ./proofs/singles
 import ./proofs/summaries
 import ./row {
-  Row, adds_no_singles, are_apart, count_in, have_level_at_most, is_covered, summarizes,
+  Row, adds_no_singles, are_apart, count_in, have_level_at_most, is_clear, is_covered, summarizes,
+  widest_clear,
 }
 import ./sorting { are_sorted, sort_rows }
 import ./tally { Signal, Tally, max_readings }
@@ -184,16 +186,36 @@ pub fn Store.find_cover_nearby(self, square: Key) -> Size? {
 
 // Returns the widest square, up to a level, that holds an uncovered point and overlaps no row.
 pub fn Store.widest_clear_square(self, point: Key, highest: Level) -> Key {
+  proved require key.level(point) == 0 and not is_covered(point, @in_use())
+  claim never panics
+  claim terminates
+  claim result == widest_clear(point, highest, @in_use())
+
   // A square that misses the sorted rows on each side of the point misses all the sorted rows.
   sorted = @rows[..@sorted_size]
   next = sorted.partition_point(row => row.key < point)
-  level = clear_level(point, highest, sorted[max(next - 1, 0)..min(next + 1, sorted.size)])
-  key.ancestor(point, clear_level(point, level, @rows[@sorted_size..@size]))
+  beside = sorted[max(next - 1, 0)..min(next + 1, sorted.size)]
+  unsorted = @rows[@sorted_size..@size]
+  level = clear_level(point, clear_level(point, highest, beside), unsorted)
+  proof new_squares.clear_if_beyond(beside, point, level)
+  proof new_squares.clear_if_beyond(unsorted, point, level)
+  proof new_squares.neighbors_decide(sorted, next, point, key.ancestor(point, level))
+  proof new_squares.is_widest(@in_use(), point, level, highest)
+  key.ancestor(point, level)
 }
 
 fn clear_level(point: Key, highest: Level, rows: [Row]) -> Level {
+  proved require key.level(point) == 0 and not is_covered(point, rows)
+  claim never panics
+  claim result <= highest and are_beyond(rows, point, result)
+  claim result == highest or not are_beyond(rows, point, result + 1)
+
   var level = highest
-  for row in rows {
+  for at, row in rows {
+    invariant 0 <= level <= highest and are_beyond(rows[..at], point, level)
+    invariant level == highest or not are_beyond(rows, point, level + 1)
+
+    proof new_squares.is_apart_below_parent(point, row.key, level)
     if key.covers(key.ancestor(point, level), row.key) {
       level = key.common_level(point, row.key) - 1
     }
@@ -206,12 +228,18 @@ fn clear_level(point: Key, highest: Level, rows: [Row]) -> Level {
 // through them all, so it's due when the unsorted ones are about eight times the square root of the
 // size.
 pub fn Store.sort_if_due(edit self) {
+  claim never panics
+  claim terminates
+  claim @room() == (old self).room() and is_permutation(@in_use(), (old self).in_use())
+
   // Only the rows decide when, so a restored table is sorted just when the saved one would be.
   @sorted_size = sorting.sorted_run(@rows[..@size], @sorted_size)
   eighth = (@size - @sorted_size) / 8
   if eighth * eighth <= @size { return }
 
+  spec before = @rows[..@size]
   sort_rows(edit @rows[..@size], @sorted_size, edit @spare_rows)
+  proof summaries.sorted_rows_are_in_order(@rows[..@size], before)
   @sorted_size = @size
   @levels = reindex(@rows[..@size], edit @index)
 }

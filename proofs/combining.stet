@@ -45,9 +45,8 @@ proof fn settling_ignores_order(rows: [Row], sorted: [Row], parts: [Row]) {
 proof fn settling_keeps_levels(rows: [Row], parts: [Row], lowest: Int, highest: Int) {
   require is_settled(rows, parts)
   require row.have_level_at_least(parts, lowest), row.have_level_at_most(parts, highest)
-  require row.have_two_above(parts, lowest)
   claim row.have_level_at_least(rows, lowest) and row.have_level_at_most(rows, highest)
-  claim row.have_two_above(rows, lowest) by {
+  claim if row.have_two_above(parts, lowest) { row.have_two_above(rows, lowest) } by {
     prove every outer in rows { outer.tally.count >= 2 or row.is_single_in(outer.key, parts) } by {
       singles.same_key_has_no_fewer(outer, parts)
     }

@@ -9,8 +9,8 @@ pub proof fn chain(after: [Row], between: [Row], before: [Row]) {
 }
 
 pub proof fn stay_small(after: [Row], before: [Row], level: Int) {
-  require adds_no_singles(after, before), have_two_above(before, level)
-  claim have_two_above(after, level)
+  require adds_no_singles(after, before)
+  claim if have_two_above(before, level) { have_two_above(after, level) }
 }
 
 pub proof fn order_is_ignored(after: [Row], sorted: [Row], before: [Row]) {
