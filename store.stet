@@ -211,10 +211,7 @@ fn clear_level(point: Key, highest: Level, rows: [Row]) -> Level {
   claim result == highest or not are_beyond(rows, point, result + 1)
 
   var level = highest
-  for at, row in rows {
-    invariant 0 <= level <= highest and are_beyond(rows[..at], point, level)
-    invariant level == highest or not are_beyond(rows, point, level + 1)
-
+  for row in rows {
     proof new_squares.is_apart_below_parent(point, row.key, level)
     if key.covers(key.ancestor(point, level), row.key) {
       level = key.common_level(point, row.key) - 1

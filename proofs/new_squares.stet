@@ -54,6 +54,7 @@ pub proof fn neighbors_decide(rows: [Row], next: Int, point: Key, square: Key) {
   require is_clear(square, rows[max(next - 1, 0)..min(next + 1, rows.size)])
   claim is_clear(square, rows)
 
+  // The square lies between those two rows, and the others are further out.
   prove next == 0 or key.is_before(rows[next - 1].key, square)
   prove next == rows.size or key.is_before(square, rows[next].key)
 }

@@ -71,6 +71,4 @@ proof fn sorting_keeps_the_rules(
   require row.have_level_at_least(rows, lowest), row.have_level_at_most(rows, highest)
   claim summarizes(sorted, history) and count_in(sorted) == count_in(rows)
   claim row.have_level_at_least(sorted, lowest) and row.have_level_at_most(sorted, highest)
-
-  permutation_has_same_items(sorted, rows)
 }
