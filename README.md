@@ -2,7 +2,7 @@
 
 A Stet package that maps mobile signal strength in a fixed amount of memory, for a logger that's driven around for weeks.
 
-Each reading is filed under a square of the map, which keeps a count, a sum, a minimum and a maximum. When the table overflows, neighboring squares are merged into their parent, starting with those that agree best. Weak squares are merged with good ones only when no other merge is available, so the detail stays where the signal changes. You can also limit how far a merge may reach, save a map and restore it, and combine two cars' maps.
+Each reading is filed under a square of the map, which keeps a count, a sum, a minimum and a maximum. When the table overflows, neighboring squares are merged into their parent, starting with those that agree best. Weak squares are merged with good ones only when no other merge is available, so the detail stays where the signal changes. You can also limit how far a merge may reach, start wider squares on fast roads, save a map and restore it, and combine two cars' maps.
 
 ## Using it
 Add it to your project with `stet add PATH_TO_THIS_FOLDER local/signalmap`. It needs no permissions.
@@ -46,6 +46,8 @@ The demo surveys a county and draws its map. Build it with `stet build demo/main
 | `record(x, y, signal)` | Counts a reading, or fails with a `Refusal` |
 | `at(x, y)` | Returns the square that covers a point, or none |
 | `side_limit` | Is the limit as it now stands, which says how coarse the survey has become. It's a field that you can read at any time |
+| `starting_side` | Is how wide new squares start. It's a field that you can read at any time, and it begins as `smallest_side` |
+| `set_starting_side(side)` | Sets it, without changing a square or allocating. Or it changes nothing and fails with a `BadSide`, which is `:not_a_power_of_two`, `:below_smallest_side` or `:above_side_limit` |
 | `squares()` | Lists every square |
 | `weak_stretches()` | Lists the runs of weak squares that touch at edges or corners, largest area first. A square is weak if its mean is below `weak_below` |
 | `revisits(min_readings)` | Lists the squares that have readings on both sides of the threshold, or too few readings, worst reading first |
@@ -55,7 +57,7 @@ The demo surveys a county and draws its map. Build it with `stet build demo/main
 | `combine(other, capacity)` | Returns a new `map` with the readings of both, and a count of `hidden_weak_squares`. Or it fails with a `Mismatch` |
 
 - Coordinates are whole numbers from 0 to 2³¹ − 1, in any unit, such as meters east and north of a corner of your area. Signals run from −32,768 to 32,767. A map takes up to 2³² − 1 readings.
-- Make `smallest_side` at least the distance between two readings, or the gaps will cut a weak road into many stretches.
+- Keep the starting side at least the distance between two readings, or the gaps will cut a weak road into many stretches.
 - A merged square is never split, and may cover land that nobody drove. If a dead spot turns up later inside a good square, `revisits` lists that square as mixed, but it isn't a weak stretch while the mean stays good. With no side limit, good land becomes a few huge squares, which can hide whole weak roads this way.
 - Give `Restorer` the room that you really have. It sets aside the table as soon as it has read the capacity, before it can tell whether that number was damaged.
 - A `Tally`, a `Square`, a `Stretch` and a `Revisit` can each be printed with all of their fields, as in `"{square}"`.
@@ -67,6 +69,51 @@ Squares are neighbors only if their parent's side is at most `side_limit`. So a 
 
 - A low limit blurs the edges of large weak areas. Uniform land takes more squares, so weak and good ones along an edge are merged sooner.
 - A merged square can still hide a spot that's much smaller than itself.
+
+## From town to motorway, and back
+Set `smallest_side` for the slowest streets, and change the starting side as the road changes. It can be any power of two from `smallest_side` to `side_limit` as that now stands. Merging leaves it alone, and a save keeps it.
+
+```stet
+import local/signalmap { SignalMap }
+
+fn main() {
+  var map = SignalMap(capacity: 200, weak_below: -100, smallest_side: 8)
+  for x in 0..64 by 8 { map.record(x, y: 0, signal: -80) }  // In town, readings are 8 m apart.
+
+  map.set_starting_side(32)  // On the motorway, they're 31 m apart.
+  for x in 64..3064 by 31 { map.record(x, y: 0, signal: -110) }
+
+  map.set_starting_side(8)  // This is the next town.
+  for x in 3072..3136 by 8 { map.record(x, y: 0, signal: -80) }
+
+  for x in [0, 1000, 3100] {
+    if map.at(x, 0) is some(square) { Console.print("side {square.side} at x = {x}") }
+  }
+
+  for stretch in map.weak_stretches() {
+    Console.print("weak for {stretch.width} m from x = {stretch.x}")
+  }
+}
+```
+```
+side 8 at x = 0
+side 32 at x = 1000
+side 8 at x = 3100
+weak for 3008 m from x = 64
+```
+
+**Multiply the car's speed by the time between readings, and round up to a power of two.** For coordinates in meters, and a reading a second:
+
+| Speed up to | Starting side |
+|-|-:|
+| 8 m/s, or 28 km/h | 8 |
+| 16 m/s, or 57 km/h | 16 |
+| 32 m/s, or 115 km/h | 32 |
+| 64 m/s, or 230 km/h | 64 |
+
+- Widen it before the car speeds up, and narrow it once the car has slowed down.
+- A reading at a covered place is counted in that square, whatever the starting side. So a street that's driven later gets no detail inside a motorway's square.
+- If a square of the starting side would overlap smaller ones, the reading starts the widest square that overlaps none. That keeps the town's detail, but a fast weak road can be cut into several stretches where it passes through.
 
 ## Saving at night, and restoring in the morning
 Power can fail during a write, so keep two saves and write them in turn. Each morning, restore the sound one with more readings, and that night write over the *other*. A torn save is refused, and loses only a day. Each run of this program is one day:
@@ -136,10 +183,10 @@ readings this morning: 3
 `north.combine(south, capacity: 50_000)` leaves both maps as they were. It's meant for the office, and takes temporary memory. It fails with `:thresholds_differ`, else `:smallest_sides_differ`, else `:too_many_readings` if together they have more than 2³² − 1.
 
 1. Overlaps are settled. Equal squares are added, and a larger square takes in those inside it, even across the threshold and even with room to spare.
-2. The side limit starts as the larger of the two.
+2. The side limit starts as the larger of the two, and the starting side is the smaller of the two.
 3. If the squares don't fit the capacity, one round merges them by the usual rules, until an eighth of it is free.
 
-`hidden_weak_squares` counts the weak squares of either map that are now part or all of a good square. To move a survey to a larger or smaller logger, combine it with an empty map. Give that map a low `side_limit`, since with none the result has none.
+`hidden_weak_squares` counts the weak squares of either map that are now part or all of a good square. To move a survey to a larger or smaller logger, combine it with an empty map. Give that map a low `side_limit`, since with none the result has none, and set the starting side again afterward.
 
 **Don't combine maps that share readings,** such as two saves of one survey, or a combined map and one that went into it. Those readings would be counted twice, and nothing can detect it.
 
@@ -186,25 +233,29 @@ The reading that overflows the table frees an eighth of it, so that one call tak
 
 With a side limit, `record` takes up to about 15 ns more on that drive. A call that raises the limit goes over the table again for each rise. One that was made to raise it 22 times took 230 ms at a capacity of 1,000,000.
 
+While the starting side is wider than `smallest_side`, a reading that starts a square has to look for smaller ones in its way. That averages about 0.5 µs at a capacity of 1,000, 2 µs at 30,000 and 13 µs at 1,000,000. Now and then such a call sorts the table, which takes up to 25 ms at 1,000,000.
+
 For maps of 1,000,000 squares, test/large_saves.stet takes about 20 ms to save one to memory, 60 ms to restore it, and 300 to 650 ms to combine two. Squares of many sizes take longer, since each is looked for inside every larger size. Heavily merged maps took 0.3 s to restore and 1 s to combine at that capacity, and 38 s and 90 s at 25,000,000.
 
 ## What's proved, and what's tested
-These are proved, for every capacity, threshold, side limit and sequence of readings. Their claims are in signalmap.stet, merge_order.stet, saving.stet, layout.stet and combining.stet, and most of the lemmas are in proofs/.
+These are proved, for every capacity, threshold, side limit and sequence of readings and starting sides. Their claims are in signalmap.stet, merge_order.stet, saving.stet, layout.stet and combining.stet, and most of the lemmas are in proofs/.
 - **No reading is lost.** One is refused only if it's outside the limits above, and then it changes nothing. Every other is counted in exactly one square, which covers the place where it was taken.
 - **Squares never overlap,** and each has exactly the count, sum, minimum and maximum of the readings taken within its sides, however often it has been merged. That's proved of what `squares` and `at` return, and `at` returns none only if no square covers the point.
 - **The squares always fit.** Nothing is merged until a reading needs one square more than the capacity. That leaves an eighth of the capacity free, rounded down, and at most two squares more.
 - **No square is wider than `side_limit`.**
+- **The starting side stays between the smallest side and the limit.** `set_starting_side` accepts just the powers of two in that range, and changes nothing else. A refusal changes nothing at all. No other call changes a map's starting side, and a combined map has the smaller of the two.
+- **A new square has the starting side,** unless it would overlap another. Then it's the widest that overlaps none. While the starting side is the smallest side, every new square has that side.
 - **The limit rises only when it must,** and never falls. It rises only in a call that overflows the table, and only if making every merge within half of the new limit would free too little.
 - **The threshold is crossed last.** If a call of `record` merges a weak square with a good one, it also merges every parent within the limit whose squares were all on one side. If the call raises the limit, this rule and the next are about the squares as they stood at the last rise, when every merge below the new limit had been made.
 - **The best agreement goes first.** If it merges a parent whose squares are on one side, it also merges every other such parent within the limit whose readings have a narrower range.
 - **No doubtful square is left out.** `revisits` lists each square that's mixed or has too few readings once, with the right reason, and lists no other.
-- **The logger doesn't stop.** `record`, `at`, `squares`, `weak_stretches` and `revisits` never panic or loop forever.
+- **The logger doesn't stop.** `record`, `set_starting_side`, `at`, `squares`, `weak_stretches` and `revisits` never panic or loop forever.
 - **No bytes can restore a broken map.** `add` and `finish` never panic or loop forever. A map that they return has squares that don't overlap, fit its capacity, lie between its smallest side and its limit, and have totals that some readings would give. A save doesn't hold the readings, so the rules above go on from such stand-ins.
 - **Each part of a save reads back.** Any map's settings, and any one of its squares, are read back exactly from their bytes and pass restoring's checks. Putting those parts together into a whole save, and taking it apart, are only tested.
 - **Combining loses no reading.** Every reading of both maps is counted in exactly one square of the result, with exact counts, sums and extremes. `combine` is refused in just the three cases above, and never panics or loops forever.
 - **Combining merges only what it must.** The overlaps are settled, and if the squares then fit, those are the result, with the larger limit. Otherwise an eighth is left free, and at most two squares more, under the three rules above on the limit, the threshold and agreement. The count of hidden weak squares is exact.
 
-The compiler also checks that `record` and `at` never allocate. What `save` and the three `each_` calls do depends on your closure. For simple ones, test/users_claims.sh shows that they never allocate, panic or loop forever, and you can claim the same for yours.
+The compiler also checks that `record`, `set_starting_side` and `at` never allocate. What `save` and the three `each_` calls do depends on your closure. For simple ones, test/users_claims.sh shows that they never allocate, panic or loop forever, and you can claim the same for yours.
 
 These are only tested:
 - The order among merges that cross the threshold, and of the merges that those make possible. That includes making such a merge, if it's on one side, before crossing again.
@@ -212,12 +263,12 @@ These are only tested:
 - What's in the weak stretches, including that every weak square is in one.
 - The order of the three lists, that the `each_` calls visit the same items, and `mean()`.
 - That a restored map can't be told from the one that was saved, and that a save has the layout above and comes in small pieces.
-- That a save which is cut short, changed or too long is refused, and which reason a bad save or a mismatch is given.
+- That a save which is cut short, changed or too long is refused, and which reason a bad save, a bad starting side or a mismatch is given.
 - That it makes no difference which of two combined maps comes first.
-- That restoring stays fast for a save whose squares were forged to collide in the hash table.
+- That restoring stays fast for a save whose squares were forged to collide in the hash table, and that recording does when wide squares start among small ones.
 - The text of each refusal, and how the answers are printed.
 
-The tests compare random drives with a plain model that keeps every reading, at thresholds from −32,768 to 32,767, with a side limit and without. They compare the squares, the limit and the places to drive again after every reading at capacities up to 33, and after each of six overflows at five capacities from 64 to 700. Combined maps are compared with it too, at capacities up to 400. The long drive checks totals and sides at capacities up to 1,000,000. Times and memory are only measured, and slow/resident_memory.stet checks that a map holds all of its memory from the start, and that restoring it takes no more.
+The tests compare random drives with a plain model that keeps every reading, at thresholds from −32,768 to 32,767, with a side limit and without, and with the starting side changing and left alone. They compare the squares, the limit and the places to drive again after every reading at capacities up to 33, and after each of six overflows at five capacities from 64 to 700. Combined maps are compared with it too, at capacities up to 400. The long drive checks totals and sides at capacities up to 1,000,000. Times and memory are only measured, and slow/resident_memory.stet checks that a map holds all of its memory from the start, and that restoring it takes no more.
 
 Some things are checked at run time, and panic if they're wrong: the arguments of `SignalMap(…)`, the capacity for `combine`, that `min_readings` is a valid size, and that tallies which you add yourself with `plus` have at most 2³² − 1 readings. The proofs don't cover your closures, or running out of memory while making, restoring or combining a map, or making a list.
 

@@ -14,12 +14,14 @@ code_block() {
 stet new "$work/user" tool empty
 cd "$work/user"
 stet add "$package" local/signalmap
-code_block 1 > src/main.stet
-stet release
-out/main > "$work/printed"
-code_block 2 | diff - "$work/printed"
+for block in 1 3; do
+  code_block "$block" > src/main.stet
+  stet release
+  out/main > "$work/printed"
+  code_block $((block + 1)) | diff - "$work/printed"
+done
 
-code_block 3 > src/main.stet
+code_block 5 > src/main.stet
 stet needs src/main.stet --fix
 stet release
 for day in 1 2 3 4 5; do
@@ -29,4 +31,4 @@ for day in 1 2 3 4 5; do
     mv torn survey-0.map
   fi
 done > "$work/printed"
-code_block 4 | diff - "$work/printed"
+code_block 6 | diff - "$work/printed"

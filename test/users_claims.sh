@@ -14,12 +14,13 @@ stet add "$package" local/signalmap
 cat > src/main.stet <<'END'
 import local/signalmap { Restorer, SignalMap }
 
-fn log_reading(edit map: SignalMap, x: Int, y: Int, signal: Int) -> Bool {
+fn log_reading(edit map: SignalMap, x: Int, y: Int, signal: Int, side: Int) -> Bool {
   claim never allocates
   claim never panics
   claim terminates
 
   var is_notable = map.at(x, y) is none
+  map.set_starting_side(side)
   map.record(x, y, signal)
   map.each_square(square => { is_notable = is_notable or square.side > 1000 })
   map.each_weak_stretch(_ => { is_notable = true })
@@ -46,7 +47,7 @@ fn restore_and_combine(map: SignalMap, bytes: [u8]) -> SignalMap {
 
 fn main() {
   var map = SignalMap(capacity: 3, weak_below: -100, side_limit: 64)
-  if log_reading(edit map, 5, 5, -110) { Console.print("{count_all(map)}") }
+  if log_reading(edit map, 5, 5, -110, 32) { Console.print("{count_all(map)}") }
   map.each_weak_stretch(stretch => Console.print("{stretch}"))
   Console.print("{map.side_limit} {map.squares()} {map.revisits(2)}")
 
