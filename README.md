@@ -241,29 +241,30 @@ For maps of 1,000,000 squares, test/large_saves.stet takes about 20 ms to save o
 These are proved, for every capacity, threshold, side limit and sequence of readings and starting sides. Their claims are in signalmap.stet, merge_order.stet, saving.stet, layout.stet and combining.stet, and most of the lemmas are in proofs/.
 - **No reading is lost.** One is refused only if it's outside the limits above, and then it changes nothing. Every other is counted in exactly one square, which covers the place where it was taken.
 - **Squares never overlap,** and each has exactly the count, sum, minimum and maximum of the readings taken within its sides, however often it has been merged. That's proved of what `squares` and `at` return, and `at` returns none only if no square covers the point.
-- **The squares always fit.** Nothing is merged until a reading needs one square more than the capacity. That leaves an eighth of the capacity free, rounded down, and at most two squares more.
+- **The squares always fit.** Nothing is merged until a reading needs one square more than the capacity. Then a *round* of merging leaves an eighth of the capacity free, rounded down, and at most two squares more.
 - **No square is wider than `side_limit`.**
 - **The starting side stays between the smallest side and the limit.** `set_starting_side` accepts just the powers of two in that range, and changes nothing else. A refusal changes nothing at all. No other call changes a map's starting side, and a combined map has the smaller of the two.
-- **A new square has the starting side,** unless it would overlap another. Then it's the widest that overlaps none. While the starting side is the smallest side, every new square has that side.
-- **The limit rises only when it must,** and never falls. It rises only in a call that overflows the table, and only if making every merge within half of the new limit would free too little.
-- **The threshold is crossed last.** If a call of `record` merges a weak square with a good one, it also merges every parent within the limit whose squares were all on one side. If the call raises the limit, this rule and the next are about the squares as they stood at the last rise, when every merge below the new limit had been made.
-- **The best agreement goes first.** If it merges a parent whose squares are on one side, it also merges every other such parent within the limit whose readings have a narrower range.
+- **A new square has the starting side,** unless it would overlap another. Then it's the widest that overlaps none, which is never less than the smallest side. If it overflows the table, it may be merged at once.
+- **The limit rises only when it must,** and never falls. It rises only in a round, and only if no lower limit would let that round free its eighth.
+- **The threshold is crossed last.** A round that merges a weak square with a good one also merges every group that's all weak or all good. A *group* is all the squares in one parent that's no wider than the limit.
+- **The best agreement goes first.** A round that merges an all-weak or all-good group also merges every other such group whose readings have a narrower range. If a round raises the limit, this rule and the one before apply from its last rise.
 - **No doubtful square is left out.** `revisits` lists each square that's mixed or has too few readings once, with the right reason, and lists no other.
 - **The logger doesn't stop.** `record`, `set_starting_side`, `at`, `squares`, `weak_stretches` and `revisits` never panic or loop forever.
-- **No bytes can restore a broken map.** `add` and `finish` never panic or loop forever. A map that they return has squares that don't overlap, fit its capacity, lie between its smallest side and its limit, and have totals that some readings would give. A save doesn't hold the readings, so the rules above go on from such stand-ins.
-- **Each part of a save reads back.** Any map's settings, and any one of its squares, are read back exactly from their bytes and pass restoring's checks. Putting those parts together into a whole save, and taking it apart, are only tested.
+- **No bytes can restore a broken map.** `add` and `finish` never panic or loop forever, though a save can ask for as much memory as `max_capacity` allows. A map that they return has squares that don't overlap, fit its capacity, lie between its smallest side and its limit, and have totals that some readings would give. The rules above hold from then on, taking those totals as true.
+- **Each part of a save reads back.** Any map's settings, and any one of its squares, are read back exactly from their bytes and pass restoring's checks. That a whole save restores at all, and to the same map, is only tested.
 - **Combining loses no reading.** Every reading of both maps is counted in exactly one square of the result, with exact counts, sums and extremes. `combine` is refused in just the three cases above, and never panics or loops forever.
-- **Combining merges only what it must.** The overlaps are settled, and if the squares then fit, those are the result, with the larger limit. Otherwise an eighth is left free, and at most two squares more, under the three rules above on the limit, the threshold and agreement. The count of hidden weak squares is exact.
+- **Combining merges only if the squares don't fit,** once their overlaps are settled. If they fit, those are the result, with the larger limit. Otherwise there's one round, under the rules above. The count of hidden weak squares is exact.
 
 The compiler also checks that `record`, `set_starting_side` and `at` never allocate. What `save` and the three `each_` calls do depends on your closure. For simple ones, test/users_claims.sh shows that they never allocate, panic or loop forever, and you can claim the same for yours.
 
 These are only tested:
-- The order among merges that cross the threshold, and of the merges that those make possible. That includes making such a merge, if it's on one side, before crossing again.
-- How ties are broken, and that a merged square is no larger than it has to be.
+- That a round stops as soon as it has freed its eighth. The proofs would let it free up to two squares more than it needed to, even across the threshold.
+- Which merges go first once a round has to cross the threshold. For example, if one crossing leaves a group all good, that group is merged before the next crossing.
+- How ties are broken, and that a round makes no square wider than it has to.
 - What's in the weak stretches, including that every weak square is in one.
 - The order of the three lists, that the `each_` calls visit the same items, and `mean()`.
 - That a restored map can't be told from the one that was saved, and that a save has the layout above and comes in small pieces.
-- That a save which is cut short, changed or too long is refused, and which reason a bad save, a bad starting side or a mismatch is given.
+- That a save is refused if it's cut short, changed, followed by more bytes or too large for `max_capacity`, and which reason a bad save, a bad starting side or a mismatch is given.
 - That it makes no difference which of two combined maps comes first.
 - That restoring stays fast for a save whose squares were forged to collide in the hash table, and that recording does when wide squares start among small ones.
 - The text of each refusal, and how the answers are printed.
