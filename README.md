@@ -159,14 +159,20 @@ fn newest_slot() -> Int? {
   newest
 }
 
-fn main() {
+fn run_day<E>(drive: fn(edit SignalMap) fails E) {
   newest = newest_slot()
   var map = if newest is some(slot) { restore(slot) } else { SignalMap(capacity, weak_below: -100) }
   Console.print("readings this morning: {map.reading_count}")
 
-  map.record(x: 5, y: 5, signal: -80)  // The day's driving goes here.
+  drive(edit map)
 
   save(map, slot: if newest == 0 { 1 } else { 0 })
+}
+
+fn main() {
+  run_day(map => {
+    map.record(x: 5, y: 5, signal: -80)  // The day's driving goes here.
+  })
 }
 ```
 Run `stet needs src/main.stet --fix` to let your program use those two files. If the third night's save is torn, five days print:

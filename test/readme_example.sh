@@ -11,6 +11,10 @@ code_block() {
   awk -v wanted="$1" '/^```/ { fences += 1; next } fences == 2 * wanted - 1' "$package/README.md"
 }
 
+# The saving example is tested further as demo/logger.stet, which differs only in how it begins.
+code_block 5 | sed 's|^import local/signalmap|import signalmap|' > "$work/logger.stet"
+tail -n +3 demo/logger.stet | diff "$work/logger.stet" -
+
 stet new "$work/user" tool empty
 cd "$work/user"
 stet add "$package" local/signalmap

@@ -1,0 +1,55 @@
+import system { FakeDisk, FakeStdout }
+
+with Fs, Disk, FileInfo, FileControl = FakeDisk.new(), Stdout, Console = FakeStdout {}
+
+fn bytes_of(map: SignalMap) -> List<u8> {
+  var bytes = List<u8>()
+  map.save(piece => bytes.extend(piece))
+  bytes
+}
+
+// A save of a weak road, with a square for each reading.
+fn save_of(readings: Int, room: Int = 10_000, weak_below: i16 = -100) -> List<u8> {
+  var map = SignalMap(room, weak_below)
+  for at in 0..readings { map.record(10 * at, 0, -110) }
+  bytes_of(map)
+}
+
+fn cut_short(bytes: [u8]) -> List<u8> { copy bytes[..30] }
+
+fn put(slot: Int, bytes: [u8]) { io.save(path_of(slot), bytes) }
+
+fn contents(slot: Int) -> List<u8>? {
+  if io.exists(path_of(slot)) { io.read(path_of(slot)) } else { none }
+}
+
+// Returns the lines that have been printed since the last call.
+fn printed() -> Text { replace(edit Stdout.out, []).utf8_lossy() }
+
+// Expects the day to end with a failure before any driving, and with the disk untouched.
+fn expect_stop() {
+  changes = Disk.changes_tried
+  expect run_day(_ => panic("the day's driving began")) fails _
+  expect Disk.changes_tried == changes
+}
+
+test "a save that's cut short is reported and written over, and the other is kept" {
+  put(0, cut_short(save_of(1000)))
+  put(1, save_of(10))
+  expect main() == 0
+  expect printed() == "slot 0: the save is damaged\nreadings this morning: 10\n"
+  expect restore(0).reading_count == 11 and contents(1) == save_of(10)
+}
+
+test "a new survey starts if the only save is cut short" {
+  put(0, cut_short(save_of(1000)))
+  expect main() == 0
+  expect printed() == "slot 0: the save is damaged\nreadings this morning: 0\n"
+  expect restore(0).reading_count == 1 and contents(1) is none
+}
+
+test "the day stops if both saves are cut short" {
+  for slot in 0..2 { put(slot, cut_short(save_of(1000))) }
+  expect_stop()
+  expect printed() == "slot 0: the save is damaged\nslot 1: the save is damaged\n"
+}
