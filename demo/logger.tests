@@ -17,6 +17,11 @@ fn save_of(readings: Int, room: Int = 10_000, weak_below: i16 = -100) -> List<u8
 
 fn cut_short(bytes: [u8]) -> List<u8> { copy bytes[..30] }
 
+fn with_version(take bytes: List<u8>, version: u32) -> List<u8> {
+  bytes.store_le32(4, version)
+  bytes
+}
+
 fn put(slot: Int, bytes: [u8]) { io.save(path_of(slot), bytes) }
 
 fn contents(slot: Int) -> List<u8>? {
@@ -52,4 +57,20 @@ test "the day stops if both saves are cut short" {
   for slot in 0..2 { put(slot, cut_short(save_of(1000))) }
   expect_stop()
   expect printed() == "slot 0: the save is damaged\nslot 1: the save is damaged\n"
+}
+
+test "the day stops at a save that's too large, alone or beside an older one" {
+  slot = each(0, 1)
+  if slot == 1 { put(0, save_of(10)) }
+  put(slot, save_of(1000, room: 50_000))
+  expect_stop()
+  expect printed() == "slot {slot}: the saved map is too large for the room that was given\n"
+}
+
+test "the day stops at a save of an unknown version, alone or beside an older one" {
+  slot = each(0, 1)
+  if slot == 1 { put(0, save_of(10)) }
+  put(slot, with_version(save_of(1000), 3))
+  expect_stop()
+  expect printed() == "slot {slot}: the save has an unknown version\n"
 }
