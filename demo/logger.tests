@@ -74,3 +74,47 @@ test "the day stops at a save of an unknown version, alone or beside an older on
   expect_stop()
   expect printed() == "slot {slot}: the save has an unknown version\n"
 }
+
+// A place in a save of two readings.
+type Offset = Int where 0 <= it < 72
+
+type Held = nothing | sound | larger(u16) | of_version(u32) | changed(Offset, u8) | cut(Offset)
+
+fn Held.bytes(self) -> List<u8>? {
+  var bytes = save_of(2)
+  match self {
+    :nothing => return none
+    :sound => {}
+    :larger(extra) => bytes = save_of(2, room: 10_001 + Int(extra))
+    :of_version(version) => bytes = with_version(bytes, version)
+    :changed(at, bits) => bytes[at] ^= bits
+    :cut(at) => bytes.truncate(at)
+  }
+
+  bytes
+}
+
+fn refusal_of(bytes: [u8]) -> BadSave? {
+  var restorer = Restorer(max_capacity: 10_000)
+  restorer.add(bytes) catch reason { return reason }
+  _ = restorer.finish() catch reason { return reason }
+  none
+}
+
+test "the day goes on only if a power cut could explain every refusal" (held: [Held; 2]) {
+  var refusals = List<(Int, BadSave)>()
+  for slot, each_held in held {
+    bytes = each_held.bytes() else continue
+    put(slot, bytes)
+    if refusal_of(bytes) is some(reason) { refusals.push((slot, reason)) }
+  }
+
+  if refusals.first_where(((_, reason)) => reason != :damaged) is some((slot, reason)) {
+    expect_stop()
+    expect printed().contains("slot {slot}: {reason}\n")
+  } else if refusals.size == 2 {
+    expect_stop()
+  } else {
+    expect main() == 0
+  }
+}
