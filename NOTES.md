@@ -18,6 +18,7 @@
 12. Every reading of two combined maps is counted in exactly one square of the result. Which map is given first makes no difference.
 13. A survey whose starting side is never set gives the answers that it gave before there was one.
 14. The starting side is always between the smallest side and the side limit, and only the caller changes it.
+15. The README's saving example never writes over a save that was refused as too large or of an unknown version. When it stops at the start of a day, both slots are as they were.
 
 ## Other rules
 - A square's mean decides its side of the threshold in a merge too, so a good square with a dead spot in it merges like any other good one.

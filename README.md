@@ -148,6 +148,9 @@ fn newest_slot() -> Int? {
   for slot in slots {
     map = restore(slot) catch BadSave(reason) {
       Console.print("slot {slot}: {reason}")
+
+      // Only a damaged save may be written over. Any other could be the only copy of a survey.
+      if reason is not :damaged { fail reason }
       continue
     }
 
@@ -184,6 +187,12 @@ slot 0: the save is damaged
 readings this morning: 2
 readings this morning: 3
 ```
+
+**If a save is refused as too large or of an unknown version,** the program gives the slot and the reason, and fails before the day's driving, with both slots as they were. The save may be sound, but damage can look the same, so find out which it is:
+1. Copy both slots off the logger, and keep the copies.
+2. In the office, try to restore the refused save, with more room or a newer version of this package.
+3. If it restores, it's sound. Carry on with a logger that has that room or that version. Or, if it's just too large, move the survey to this logger's capacity, as under "Combining two maps".
+4. If nothing restores it, take it as damaged, and remove just that slot from the logger. The next day carries on from the other slot, or starts a new survey if that has no sound save.
 
 ## Combining two maps
 `north.combine(south, capacity: 50_000)` leaves both maps as they were. It's meant for the office, and takes temporary memory. It fails with `:thresholds_differ`, else `:smallest_sides_differ`, else `:too_many_readings` if together they have more than 2³² − 1.

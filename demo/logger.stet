@@ -29,6 +29,9 @@ fn newest_slot() -> Int? {
   for slot in slots {
     map = restore(slot) catch BadSave(reason) {
       Console.print("slot {slot}: {reason}")
+
+      // Only a damaged save may be written over. Any other could be the only copy of a survey.
+      if reason is not :damaged { fail reason }
       continue
     }
 
