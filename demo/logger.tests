@@ -118,3 +118,17 @@ test "the day goes on only if a power cut could explain every refusal" (held: [H
     expect main() == 0
   }
 }
+
+test "the day stops if the slots have different thresholds or capacities" {
+  put(0, save_of(1000))
+  put(1, each(save_of(2000, weak_below: -95), save_of(2000, room: 5000)))
+  expect_stop()
+}
+
+test "slots with the same threshold and capacity are taken as one survey" {
+  put(0, save_of(1000))
+  put(1, save_of(2000))
+  expect main() == 0
+  expect printed() == "readings this morning: 2000\n"
+  expect restore(0).reading_count == 2001 and contents(1) == save_of(2000)
+}
