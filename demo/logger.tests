@@ -132,3 +132,34 @@ test "slots with the same threshold and capacity are taken as one survey" {
   expect printed() == "readings this morning: 2000\n"
   expect restore(0).reading_count == 2001 and contents(1) == save_of(2000)
 }
+
+// There are few choices of each setting, so that two surveys often agree.
+data Survey { is_small: Bool, is_strict: Bool, is_coarse: Bool, has_limit: Bool, readings: u8 }
+
+fn Survey.bytes(self) -> List<u8> {
+  var map = SignalMap(
+    capacity: if @is_small { 9999 } else { 10_000 },
+    weak_below: if @is_strict { -99 } else { -100 },
+    smallest_side: if @is_coarse { 8 } else { 1 },
+    side_limit: if @has_limit { 512 } else { 1 << 31 },
+  )
+  for at in 0..Int(@readings) { map.record(10 * at, 0, -110) }
+  bytes_of(map)
+}
+
+test "two saves are one survey just if their capacities and thresholds agree" (
+  a: Survey,
+  b: Survey,
+) {
+  put(0, a.bytes())
+  put(1, b.bytes())
+  if a.is_small != b.is_small or a.is_strict != b.is_strict {
+    expect_stop()
+    expect printed() == "the slots hold different surveys: their capacities or thresholds differ\n"
+    return
+  }
+
+  expect main() == 0
+  expect printed() == "readings this morning: {max(a.readings, b.readings)}\n"
+  expect if a.readings >= b.readings { contents(0) == a.bytes() } else { contents(1) == b.bytes() }
+}
