@@ -33,3 +33,4 @@
 - A weak square that both combined maps have counts as two hidden squares, if it's hidden.
 - Two weak stretches with the same area, x and y are listed in an order that depends on how the map was filled. A restored map keeps that order, and a combined one may not.
 - A starting side that's out of range and isn't a power of two is refused for not being a power of two.
+- The saving example stops at the first slot that's too large or of an unknown version, so if both are, it names only slot 0.

@@ -125,6 +125,7 @@ import local/signalmap { BadSave, Restorer, SignalMap }
 const capacity = 10_000
 
 data BothSavesRefused {}
+data DifferentSurveys {}
 
 fn path_of(slot: Int) -> Path { "survey-{slot}.map" }
 
@@ -144,7 +145,7 @@ fn restore(slot: Int) -> SignalMap {
 // Each map is dropped before the next is restored, since there's only room for one.
 fn newest_slot() -> Int? {
   slots = [0, 1].filter(slot => io.exists(path_of(slot)))
-  var newest: Int? = none, most_readings = -1
+  var newest: Int? = none, most_readings = -1, first_settings: (Int, Int)? = none
   for slot in slots {
     map = restore(slot) catch BadSave(reason) {
       Console.print("slot {slot}: {reason}")
@@ -154,6 +155,13 @@ fn newest_slot() -> Int? {
       continue
     }
 
+    settings = (map.capacity, Int(map.weak_below))
+    if first_settings is some(first) and first != settings {
+      Console.print("the slots hold different surveys: their capacities or thresholds differ")
+      fail DifferentSurveys {}
+    }
+
+    first_settings = settings
     if map.reading_count > most_readings { (newest, most_readings) = (slot, map.reading_count) }
   }
 
@@ -191,8 +199,14 @@ readings this morning: 3
 **If a save is refused as too large or of an unknown version,** the program gives the slot and the reason, and fails before the day's driving, with both slots as they were. The save may be sound, but damage can look the same, so find out which it is:
 1. Copy both slots off the logger, and keep the copies.
 2. In the office, try to restore the refused save, with more room or a newer version of this package.
-3. If it restores, it's sound. Carry on with a logger that has that room or that version. Or, if it's just too large, move the survey to this logger's capacity, as under "Combining two maps".
+3. If it restores, it's sound. Carry on with a logger that has that room or that version. Or, if it's just too large, shrink it as under "Combining two maps", and put the result on the logger by the steps below.
 4. If nothing restores it, take it as damaged, and remove just that slot from the logger. The next day carries on from the other slot, or starts a new survey if that has no sound save.
+
+### Changing surveys
+**A save doesn't say which survey it belongs to.** If both slots restore, and their capacities or thresholds differ, the program says so and stops in the same way. Otherwise it takes them as one survey, even if they aren't: it carries on with the one that has more readings, and writes over the other without a word. So after that stop, or to start a new survey or put another on a logger:
+1. While the program isn't running, copy both slots off the logger, and check that the survey restores from the copies. Its latest save is the sound one with more readings, or slot 0 if they tie.
+2. Remove **both** slots from the logger.
+3. For a new survey, leave them empty. Otherwise put the save that you want in slot 0, and nothing in slot 1. Its capacity has to be at most the program's `capacity`.
 
 ## Combining two maps
 `north.combine(south, capacity: 50_000)` leaves both maps as they were. It's meant for the office, and takes temporary memory. It fails with `:thresholds_differ`, else `:smallest_sides_differ`, else `:too_many_readings` if together they have more than 2³² − 1.
@@ -201,7 +215,9 @@ readings this morning: 3
 2. The side limit starts as the larger of the two, and the starting side is the smaller of the two.
 3. If the squares don't fit the capacity, one round merges them by the usual rules, until an eighth of it is free.
 
-`hidden_weak_squares` counts the weak squares of either map that are now part or all of a good square. To move a survey to a larger or smaller logger, combine it with an empty map. Give that map a low `side_limit`, since with none the result has none, and set the starting side again afterward.
+`hidden_weak_squares` counts the weak squares of either map that are now part or all of a good square.
+
+To move a survey to a larger or smaller logger, combine it with an empty map. Give that map a low `side_limit`, since with none the result has none, and set the starting side again afterward. **Copy both of that logger's slots off it and remove them, before you put the result in slot 0,** as under "Changing surveys". The saving example tells surveys apart only by capacity and threshold. If a save that's left behind matches in both, the one with fewer readings is written over.
 
 **Don't combine maps that share readings,** such as two saves of one survey, or a combined map and one that went into it. Those readings would be counted twice, and nothing can detect it.
 

@@ -6,6 +6,7 @@ import signalmap { BadSave, Restorer, SignalMap }
 const capacity = 10_000
 
 data BothSavesRefused {}
+data DifferentSurveys {}
 
 fn path_of(slot: Int) -> Path { "survey-{slot}.map" }
 
@@ -25,7 +26,7 @@ fn restore(slot: Int) -> SignalMap {
 // Each map is dropped before the next is restored, since there's only room for one.
 fn newest_slot() -> Int? {
   slots = [0, 1].filter(slot => io.exists(path_of(slot)))
-  var newest: Int? = none, most_readings = -1
+  var newest: Int? = none, most_readings = -1, first_settings: (Int, Int)? = none
   for slot in slots {
     map = restore(slot) catch BadSave(reason) {
       Console.print("slot {slot}: {reason}")
@@ -35,6 +36,13 @@ fn newest_slot() -> Int? {
       continue
     }
 
+    settings = (map.capacity, Int(map.weak_below))
+    if first_settings is some(first) and first != settings {
+      Console.print("the slots hold different surveys: their capacities or thresholds differ")
+      fail DifferentSurveys {}
+    }
+
+    first_settings = settings
     if map.reading_count > most_readings { (newest, most_readings) = (slot, map.reading_count) }
   }
 
