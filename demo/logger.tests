@@ -163,3 +163,33 @@ test "two saves are one survey just if their capacities and thresholds agree" (
   expect printed() == "readings this morning: {max(a.readings, b.readings)}\n"
   expect if a.readings >= b.readings { contents(0) == a.bytes() } else { contents(1) == b.bytes() }
 }
+
+// No night in these tests makes more changes to the disk, so a cut can come at any of them.
+const most_changes = 16
+
+// Returns the count of readings and the starting side that the next day would begin with.
+fn next_morning() -> (Int, Int) {
+  map = restore(newest_slot() else panic("no sound save"))
+  (map.reading_count, map.starting_side)
+}
+
+test "a day with no readings keeps its starting side" {
+  expect main() == 0
+  for side in [32, 16] {
+    run_day(map => map.set_starting_side(side))
+    expect next_morning() == (1, side)
+  }
+}
+
+test "a power cut on a night with no readings leaves that day's side or the one before" {
+  expect main() == 0
+  run_day(map => map.set_starting_side(32))
+  changes_before_cut = each(0..=most_changes)
+  Disk.power_loss_after = changes_before_cut
+  run_day(map => map.set_starting_side(16)) catch io.Error(_) {
+    expect changes_before_cut < most_changes
+  }
+
+  Disk.restart(each(0..8))
+  expect next_morning() is (1, 32) | (1, 16)
+}
