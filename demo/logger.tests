@@ -193,3 +193,45 @@ test "a power cut on a night with no readings leaves that day's side or the one 
   Disk.restart(each(0..8))
   expect next_morning() is (1, 32) | (1, 16)
 }
+
+// A long drive makes a save that can tear in several places.
+table Driving | readings: Int {
+  parked      | 0
+  short       | 1
+  long        | 30
+}
+
+type Level = Int where 0 <= it <= 3
+type Changes = Int where 0 <= it <= most_changes
+
+data PowerCut { after: Changes, seed: u8 }
+data Day { driving: Driving, starting_level: Level, cut: PowerCut? }
+
+type Days = List<Day> where it.size <= 6
+
+test "each morning has last night's map, or after a power cut that of the morning before" (
+  days: Days,
+  garbles: Bool,
+) {
+  Disk.garbles_torn_writes = garbles
+  var possible = [save_of(0), save_of(0)]
+  for day in days + [Day { driving: :parked, starting_level: 0, cut: none }] {
+    Disk.power_loss_after = day.cut?.after else -1
+    var is_saved = true
+    run_day(map => {
+      morning = bytes_of(map)
+      expect possible.has(morning)
+      map.set_starting_side(1 << day.starting_level)
+      for _ in 0..day.driving.readings { map.record(10 * map.reading_count, 0, -110) }
+      possible = [morning, bytes_of(map)]
+    }) catch io.Error(_) {
+      expect day.cut is some(cut) and cut.after < most_changes
+      is_saved = false
+    }
+
+    if is_saved { possible[0] = possible[1] }
+
+    // The logger is switched off each night, which loses anything that wasn't synced.
+    Disk.restart(day.cut?.seed else 0)
+  }
+}
