@@ -19,6 +19,7 @@
 13. A survey whose starting side is never set gives the answers that it gave before there was one.
 14. The starting side is always between the smallest side and the side limit, and only the caller changes it.
 15. The README's saving example never writes over a save that was refused as too large or of an unknown version. When it stops at the start of a day, both slots are as they were.
+16. In that example, a power cut at any moment loses at most that day, and a night's save that finished is what the next morning has.
 
 ## Other rules
 - A square's mean decides its side of the threshold in a merge too, so a good square with a dead spot in it merges like any other good one.
@@ -34,3 +35,4 @@
 - Two weak stretches with the same area, x and y are listed in an order that depends on how the map was filled. A restored map keeps that order, and a combined one may not.
 - A starting side that's out of range and isn't a power of two is refused for not being a power of two.
 - The saving example stops at the first slot that's too large or of an unknown version, so if both are, it names only slot 0.
+- If the saving example's slots tie but differ, as after a power cut between a night's two writes, slot 0 is taken even if slot 1 is newer. Nothing in a save says which is.

@@ -116,7 +116,7 @@ weak for 3008 m from x = 64
 - If a square of the starting side would overlap smaller ones, the reading starts the widest square that overlaps none. That keeps the town's detail, but a fast weak road can be cut into several stretches where it passes through.
 
 ## Saving at night, and restoring in the morning
-Power can fail during a write, so keep two saves and write them in turn. Each morning, restore the sound one with more readings, and that night write over the *other*. A torn save is refused, and loses only a day. Each run of this program is one day:
+Power can fail during a write, so keep two saves and write them in turn. Each morning, restore the sound one with more readings, or slot 0 if they tie, and that night write over the *other*. If the day took no readings, then write over the first as well, so that a new starting side isn't lost in the tie. A torn save is refused, and loses only a day. Each run of this program is one day:
 
 ```stet
 import io
@@ -173,11 +173,16 @@ fn newest_slot() -> Int? {
 fn run_day<E>(drive: fn(edit SignalMap) fails E) {
   newest = newest_slot()
   var map = if newest is some(slot) { restore(slot) } else { SignalMap(capacity, weak_below: -100) }
-  Console.print("readings this morning: {map.reading_count}")
+  morning_count = map.reading_count
+  Console.print("readings this morning: {morning_count}")
 
   drive(edit map)
 
   save(map, slot: if newest == 0 { 1 } else { 0 })
+
+  // With no new readings the slots tie, and the older could be taken tomorrow. It's replaced last,
+  // so that a power cut always leaves one sound save.
+  if newest is some(slot) and map.reading_count == morning_count { save(map, slot) }
 }
 
 fn main() {

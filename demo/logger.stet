@@ -54,11 +54,16 @@ fn newest_slot() -> Int? {
 fn run_day<E>(drive: fn(edit SignalMap) fails E) {
   newest = newest_slot()
   var map = if newest is some(slot) { restore(slot) } else { SignalMap(capacity, weak_below: -100) }
-  Console.print("readings this morning: {map.reading_count}")
+  morning_count = map.reading_count
+  Console.print("readings this morning: {morning_count}")
 
   drive(edit map)
 
   save(map, slot: if newest == 0 { 1 } else { 0 })
+
+  // With no new readings the slots tie, and the older could be taken tomorrow. It's replaced last,
+  // so that a power cut always leaves one sound save.
+  if newest is some(slot) and map.reading_count == morning_count { save(map, slot) }
 }
 
 fn main() {
