@@ -1,5 +1,6 @@
 // Follows README.md's advice on sides, taking the numbers from README.md itself.
 
+import random
 import signalmap { SignalMap }
 
 const readme: [u8] = embed "../README.md"
@@ -46,4 +47,42 @@ test "an error of 1 m cuts up a weak road at a side with no margin, but not at t
   stretch = stretches[0]
   expect (stretch.square_count, stretch.width, stretch.height) == (188, 3008, 16)
   expect (stretch.readings.count, stretch.readings.sum) == (375, -41_250)
+}
+
+// The greatest error in a coordinate that the table is for.
+const max_error = 3
+
+// A straight weak road. Its heading is in tenths of a degree, and its seed chooses the errors.
+data Road { x: u8, y: u8, heading: u16, seed: u32 }
+
+type Car { map: SignalMap, road: Road, along: Int = 0, errors: random.Rng }
+
+fn Car.new(road: Road) -> Car {
+  Car { map: empty_map(10_000, 8), road, errors: random.new(road.seed) }
+}
+
+// Takes a reading every second, until it has gone at least this far.
+fn Car.drive(edit self, speed: Int, distance: Int) {
+  angle = (F64(@road.heading) / 10.0).to_radians()
+  for _ in 0..distance.ceil_div(speed) {
+    @along += speed
+    x = @measure(F64(@road.x) + F64(@along) * angle.cos())
+    y = @measure(F64(@road.y) + F64(@along) * angle.sin())
+    @map.record(100_000 + x, 100_000 + y, -110)
+  }
+}
+
+// Two errors in three are as large as they can be, since those open the widest gaps.
+fn Car.measure(edit self, coordinate: F64) -> Int {
+  share = [-1.0, 1.0, 2.0 * @errors.float() - 1.0][@errors.below(3)]
+  (coordinate + share * F64(max_error)).floor().to_int() else panic("the road is short")
+}
+
+test "at each speed in the table, a weak road is one stretch on any heading" (road: Road) {
+  for Advice { speed, side } in table_of_speeds() {
+    var car = Car(road)
+    car.map.set_starting_side(side)
+    car.drive(speed, distance: 3000)
+    expect car.map.weak_stretches().size == 1
+  }
 }
