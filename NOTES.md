@@ -20,6 +20,7 @@
 14. The starting side is always between the smallest side and the side limit, and only the caller changes it.
 15. The README's saving example never writes over a save that was refused as too large or of an unknown version. When it stops at the start of a day, both slots are as they were.
 16. In that example, a power cut at any moment loses at most that day, and a night's save that finished is what the next morning has.
+17. On fresh land, with room to spare, a weak road that's driven at the side that README.md advises is one stretch, on any heading.
 
 ## Other rules
 - A square's mean decides its side of the threshold in a merge too, so a good square with a dead spot in it merges like any other good one.

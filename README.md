@@ -38,7 +38,7 @@ drive x = 48 again: few_readings
 drive x = 32 again: few_readings
 ```
 
-The demo surveys a county and draws its map. Build it with `stet build demo/main.stet -o tmp/demo`, and run `tmp/demo`.
+This example and the demo assume exact positions. The demo surveys a county and draws its map. Build it with `stet build demo/main.stet -o tmp/demo`, and run `tmp/demo`.
 
 | Call | What it does |
 |-|-|
@@ -57,7 +57,7 @@ The demo surveys a county and draws its map. Build it with `stet build demo/main
 | `combine(other, capacity)` | Returns a new `map` with the readings of both, and a count of `hidden_weak_squares`. Or it fails with a `Mismatch` |
 
 - Coordinates are whole numbers from 0 to 2³¹ − 1, in any unit, such as meters east and north of a corner of your area. Signals run from −32,768 to 32,767. A map takes up to 2³² − 1 readings.
-- Keep the starting side at least the distance between two readings, or the gaps will cut a weak road into many stretches.
+- Keep the starting side at least the distance between two readings plus twice the greatest error in a coordinate, or the gaps will cut a weak road into many stretches. "From town to motorway, and back" has a table.
 - A merged square is never split, and may cover land that nobody drove. If a dead spot turns up later inside a good square, `revisits` lists that square as mixed, but it isn't a weak stretch while the mean stays good. With no side limit, good land becomes a few huge squares, which can hide whole weak roads this way.
 - Give `Restorer` the room that you really have. It sets aside the table as soon as it has read the capacity, before it can tell whether that number was damaged.
 - A `Tally`, a `Square`, a `Stretch` and a `Revisit` can each be printed with all of their fields, as in `"{square}"`.
@@ -67,16 +67,20 @@ Squares are neighbors only if their parent's side is at most `side_limit`. So a 
 
 **Choose a limit a little wider than the dead spots that matter, with enough capacity to cover the roads in squares of that side.** Merging frees an eighth of the table, so those squares have to fit in the other seven eighths, or the limit may rise. For dead spots of 400 m in an area of 40 km by 40 km, try `SignalMap(capacity: 10_000, weak_below: -100, side_limit: 512)`, since 6,400 such squares cover it all.
 
+- The starting side can't be set above the limit, so keep the limit at least the side that your fastest road needs.
 - A low limit blurs the edges of large weak areas. Uniform land takes more squares, so weak and good ones along an edge are merged sooner.
 - A merged square can still hide a spot that's much smaller than itself.
 
 ## From town to motorway, and back
-Set `smallest_side` for the slowest streets, and change the starting side as the road changes. It can be any power of two from `smallest_side` to `side_limit` as that now stands. Merging leaves it alone, and a save keeps it.
+Set `smallest_side` to the side that the slowest streets need, by the rule below, and change the starting side as the road changes. It can be any power of two from `smallest_side` to `side_limit` as that now stands. Merging leaves it alone, and a save keeps it.
+
+This example assumes exact positions. With an error of 3 m, it would need sides of 16 and 64 in place of 8 and 32.
 
 ```stet
 import local/signalmap { SignalMap }
 
 fn main() {
+  // These sides assume exact positions. Real ones need a margin for error.
   var map = SignalMap(capacity: 200, weak_below: -100, smallest_side: 8)
   for x in 0..64 by 8 { map.record(x, y: 0, signal: -80) }  // In town, readings are 8 m apart.
 
@@ -102,14 +106,16 @@ side 8 at x = 3100
 weak for 3008 m from x = 64
 ```
 
-**Multiply the car's speed by the time between readings, and round up to a power of two.** For coordinates in meters, and a reading a second:
+**Take the distance between readings, add twice the greatest error in a coordinate, and round up to a power of two.** The distance is the car's speed times the time between readings. The error counts twice since one position can fall short and the next run long. On fresh land, with room to spare, a weak road that's driven at that side is one stretch, on any heading.
+
+For coordinates in meters, a reading a second, and **an error of up to 3 m** in each coordinate:
 
 | Speed up to | Starting side |
 |-|-:|
-| 8 m/s, or 28 km/h | 8 |
-| 16 m/s, or 57 km/h | 16 |
-| 32 m/s, or 115 km/h | 32 |
-| 64 m/s, or 230 km/h | 64 |
+| 2 m/s, or 7 km/h | 8 |
+| 10 m/s, or 36 km/h | 16 |
+| 26 m/s, or 93 km/h | 32 |
+| 58 m/s, or 208 km/h | 64 |
 
 - Widen it before the car speeds up, and narrow it once the car has slowed down.
 - A reading at a covered place is counted in that square, whatever the starting side. So a street that's driven later gets no detail inside a motorway's square.
@@ -191,7 +197,9 @@ fn main() {
   })
 }
 ```
-Run `stet needs src/main.stet --fix` to let your program use those two files. If the third night's save is torn, five days print:
+Run `stet needs src/main.stet --fix` to let your program use those two files. Its new survey has a smallest side of 1, which is too small for a real road in meters, so choose your sides as under "From town to motorway, and back".
+
+If the third night's save is torn, five days print:
 ```
 readings this morning: 0
 readings this morning: 1

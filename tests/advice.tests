@@ -86,3 +86,9 @@ test "at each speed in the table, a weak road is one stretch on any heading" (ro
     expect car.map.weak_stretches().size == 1
   }
 }
+
+test "the table gives the highest speed that each side allows" {
+  rows = table_of_speeds()
+  expect rows.map(row => (row.speed, row.side)) == [(2, 8), (10, 16), (26, 32), (58, 64)]
+  expect rows.all(row => row.speed + 2 * max_error == row.side)
+}
