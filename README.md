@@ -117,7 +117,8 @@ For coordinates in meters, a reading a second, and **an error of up to 3 m** in 
 | 26 m/s, or 93 km/h | 32 |
 | 58 m/s, or 208 km/h | 64 |
 
-- Widen it before the car speeds up, and narrow it once the car has slowed down.
+- Widen it well before the car speeds up: keep to the old side's speed until you've taken a reading twice the new side further on. Until then, the road's own small squares can narrow the new ones, and cut it.
+- Narrow it once the car has slowed down, and has taken a reading at the lower speed.
 - A reading at a covered place is counted in that square, whatever the starting side. So a street that's driven later gets no detail inside a motorway's square.
 - If a square of the starting side would overlap smaller ones, the reading starts the widest square that overlaps none. That keeps the town's detail, but a fast weak road can be cut into several stretches where it passes through.
 

@@ -92,3 +92,30 @@ test "the table gives the highest speed that each side allows" {
   expect rows.map(row => (row.speed, row.side)) == [(2, 8), (10, 16), (26, 32), (58, 64)]
   expect rows.all(row => row.speed + 2 * max_error == row.side)
 }
+
+test "a weak road is cut if its side is widened only as the car speeds up" {
+  var map = empty_map(1000, 16)
+  map.record(0, 0, -110)
+  map.set_starting_side(64)
+  map.record(58, 0, -110)
+  expect map.weak_stretches().size == 2
+}
+
+type TableRow = Int where 0 <= it < 4
+
+test "a weak road is one stretch if its side changes as advised" (
+  road: Road,
+  rows: List<TableRow>,
+) {
+  advice = table_of_speeds()
+  var car = Car(road), current = advice[0]
+  car.drive(current.speed, distance: 1)
+  for next in rows.map(row => advice[row]) {
+    car.map.set_starting_side(next.side)
+    if next.side > current.side { car.drive(current.speed, distance: 2 * next.side) }
+    car.drive(next.speed, distance: 1)
+    current = next
+  }
+
+  expect car.map.weak_stretches().size == 1
+}
