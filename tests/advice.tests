@@ -119,3 +119,33 @@ test "a weak road is one stretch if its side changes as advised" (
 
   expect car.map.weak_stretches().size == 1
 }
+
+// What was driven at side 8, before the motorway. A street has its y, and is good.
+type Earlier = nothing | street(Int) | motorway
+
+// Counts the weak stretches after 3 km of weak motorway at this side, starting from this x.
+fn motorway_stretches(earlier: Earlier, side: Int, from: Int = 0) -> Int {
+  var map = empty_map(1000, 8)
+  match earlier {
+    :nothing => {}
+    :street(y) => for x in 0..=3000 by 8 { map.record(x, y, -70) }
+    :motorway => for x in 0..=2976 by 31 { map.record(x, 0, -110) }
+  }
+
+  map.set_starting_side(side)
+  for x in 0..=2976 by 31 { map.record(from + x, 0, -110) }
+  map.weak_stretches().size
+}
+
+test "the README says how badly smaller squares cut up a weak motorway" {
+  side = each(32, 64)
+  counts = [
+    motorway_stretches(:nothing, side),
+    motorway_stretches(:street(8), side),
+    motorway_stretches(:street(24), side),
+    motorway_stretches(:motorway, side),
+    motorway_stretches(:motorway, side, from: 15),
+  ]
+  expect counts == [1, 97, 91, 97, 91]
+  expect readme_table("Driven earlier, at side 8").map(row => number_in(row[1])) == counts
+}
