@@ -1,7 +1,7 @@
 # Notes
 
 ## Open questions about the spec
-- **What should a reading start, if a square of the starting side would overlap smaller ones?** The ticket for the starting side says that an uncovered reading starts a square of that side, but that would break rule 2, and taking the smaller squares in would break rules 4 and 5. So it starts the widest square that overlaps none. With a square of side 8 at x = 0 and a starting side of 32, a reading at x = 20 starts a square of side 16, and one at x = 10 starts a square of side 8.
+None.
 
 ## Rules that must always hold
 1. Every reading that was accepted is counted in exactly one square, the one that covers the place where it was taken. A refused reading changes nothing.

@@ -120,7 +120,19 @@ For coordinates in meters, a reading a second, and **an error of up to 3 m** in 
 - Widen it well before the car speeds up: keep to the old side's speed until you've taken a reading twice the new side further on. Until then, the road's own small squares can narrow the new ones, and cut it.
 - Narrow it once the car has slowed down, and has taken a reading at the lower speed.
 - A reading at a covered place is counted in that square, whatever the starting side. So a street that's driven later gets no detail inside a motorway's square.
-- If a square of the starting side would overlap smaller ones, the reading starts the widest square that overlaps none. That keeps the town's detail, but a fast weak road can be cut into several stretches where it passes through.
+- If a square of the starting side would overlap smaller ones, the reading starts the widest square that overlaps none. That keeps the town's detail, at the cost below.
+
+**Beside or over smaller squares, a fast weak road can come out as a stretch for every reading,** for as long as it runs by them. It happens beside a street that was driven at a smaller side, and on a road that was itself first driven at one. These are for 3 km of weak motorway along y = 0, driven at side 32, with 97 readings at exact positions 31 m apart:
+
+| Driven earlier, at side 8 | Weak stretches |
+|-|-:|
+| Nothing | 1 |
+| A good street along y = 8 | 97 |
+| A good street along y = 24 | 91 |
+| The motorway itself, with readings at the same places | 97 |
+| The motorway itself, with each reading 15 m further back | 91 |
+
+A wider starting side doesn't mend it, and at 64 the counts are the same. The readings are all still counted, but the road is listed as many small stretches, which can rank below a shorter weak road that's in one piece.
 
 ## Saving at night, and restoring in the morning
 Power can fail during a write, so keep two saves and write them in turn. Each morning, restore the sound one with more readings, or slot 0 if they tie, and that night write over the *other*. If the day took no readings, then write over the first as well, so that a new starting side isn't lost in the tie. A torn save is refused, and loses only a day. Each run of this program is one day:
