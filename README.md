@@ -325,6 +325,8 @@ These are only tested:
 - That it makes no difference which of two combined maps comes first.
 - That restoring stays fast for a save whose squares were forged to collide in the hash table, and that recording does when wide squares start among small ones.
 - The text of each refusal, and how the answers are printed.
+- The saving example, which demo/logger.tests runs on a fake disk, with spoiled saves, different surveys and power cuts.
+- That the advice on sides keeps a weak road in one stretch. tests/advice.tests drives straight roads at the table's speeds, on random headings and with random errors.
 
 The tests compare random drives with a plain model that keeps every reading, at thresholds from −32,768 to 32,767, with a side limit and without, and with the starting side changing and left alone. They compare the squares, the limit and the places to drive again after every reading at capacities up to 33, and after each of six overflows at five capacities from 64 to 700. Combined maps are compared with it too, at capacities up to 400. The long drive checks totals and sides at capacities up to 1,000,000. Times and memory are only measured, and slow/resident_memory.stet checks that a map holds all of its memory from the start, and that restoring it takes no more.
 
