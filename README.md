@@ -230,9 +230,9 @@ readings this morning: 3
 
 ### Changing surveys
 **A save doesn't say which survey it belongs to.** If both slots restore, and their capacities or thresholds differ, the program says so and stops in the same way. Otherwise it takes them as one survey, even if they aren't: it carries on with the one that has more readings, and writes over the other without a word. So after that stop, or to start a new survey or put another on a logger:
-1. While the program isn't running, copy both slots off the logger, and check that the survey restores from the copies. Its latest save is the sound one with more readings, or slot 0 if they tie.
-2. Remove **both** slots from the logger.
-3. For a new survey, leave them empty. Otherwise put the save that you want in slot 0, and nothing in slot 1. Its capacity has to be at most the program's `capacity`.
+1. While the program isn't running, copy both slots off the logger, check that the copies restore, and keep them. If they're of one survey, its latest save is the sound one with more readings, or slot 0 if they tie.
+2. Remove **both** slots' files from the logger.
+3. For a new survey, that's all. Otherwise put the save that you want in slot 0, and nothing in slot 1. Its capacity has to be at most the program's `capacity`.
 
 ## Combining two maps
 `north.combine(south, capacity: 50_000)` leaves both maps as they were. It's meant for the office, and takes temporary memory. It fails with `:thresholds_differ`, else `:smallest_sides_differ`, else `:too_many_readings` if together they have more than 2³² − 1.
