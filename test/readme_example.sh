@@ -36,3 +36,12 @@ for day in 1 2 3 4 5; do
   fi
 done > "$work/printed"
 code_block 6 | diff - "$work/printed"
+
+# On a real disk too, a save of version 3 ends the day with a failure, and neither slot changes.
+printf '\003' | dd of=survey-1.map bs=1 seek=4 conv=notrunc 2> /dev/null
+cksum survey-*.map > "$work/slots"
+status=0
+out/main > "$work/printed" || status=$?
+[ "$status" = 1 ]
+echo "slot 1: the save has an unknown version" | diff - "$work/printed"
+cksum survey-*.map | diff "$work/slots" -
