@@ -1,3 +1,5 @@
+import ./tests/maps { map_of, outlines }
+
 test "readings in one square are counted together" {
   var map = SignalMap(8, weak_below: -100, smallest_side: 16)
   map.record(32, 16, -90)
@@ -84,17 +86,6 @@ test "each_revisit stops at its closure's first failure" {
   }) fails :off_map
 
   expect visits == 2
-}
-
-// Records readings of (x, y, signal), where weak means below -100.
-fn map_of(capacity: Capacity, readings: [(Int, Int, Int)]) -> SignalMap {
-  var map = SignalMap(capacity, weak_below: -100)
-  for (x, y, signal) in readings { map.record(x, y, signal) }
-  map
-}
-
-fn outlines(map: SignalMap) -> List<(Int, Int, Int)> {
-  map.squares().map(square => (square.x, square.y, square.side))
 }
 
 test "nothing is merged while there's room" {

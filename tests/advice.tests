@@ -2,6 +2,7 @@
 
 import random
 import signalmap { SignalMap }
+import ./maps { empty_map }
 
 const readme: [u8] = embed "../README.md"
 
@@ -22,15 +23,10 @@ fn table_of_speeds() -> List<Advice> {
     .map(row => { Advice { speed: number_in(row[0]), side: number_in(row[1]) } })
 }
 
-fn empty_map(capacity: Int, side: Int) -> SignalMap {
-  var map = SignalMap(capacity, weak_below: -100, smallest_side: 8)
-  map.set_starting_side(side)
-  map
-}
-
 // Drives 3 km of weak road at 8 m/s, with positions that are 1 m short and 1 m long in turn.
 fn uneven_road(side: Int) -> SignalMap {
-  var map = empty_map(1000, side)
+  var map = empty_map(1000)
+  map.set_starting_side(side)
   for k in 1..=375 {
     map.record(if k % 2 == 1 { 8 * k - 1 } else { 8 * k + 1 }, 0, -110)
   }
@@ -58,7 +54,7 @@ data Road { x: u8, y: u8, heading: u16, seed: u32 }
 type Car { map: SignalMap, road: Road, along: Int = 0, errors: random.Rng }
 
 fn Car.new(road: Road) -> Car {
-  Car { map: empty_map(10_000, 8), road, errors: random.new(road.seed) }
+  Car { map: empty_map(10_000), road, errors: random.new(road.seed) }
 }
 
 // Takes a reading every second, until it has gone at least this far.
@@ -94,7 +90,8 @@ test "the table gives the highest speed that each side allows" {
 }
 
 test "a weak road is cut if its side is widened only as the car speeds up" {
-  var map = empty_map(1000, 16)
+  var map = empty_map(1000)
+  map.set_starting_side(16)
   map.record(0, 0, -110)
   map.set_starting_side(64)
   map.record(58, 0, -110)
@@ -125,7 +122,7 @@ type Earlier = nothing | street(Int) | motorway
 
 // Counts the weak stretches after 3 km of weak motorway at this side, starting from this x.
 fn motorway_stretches(earlier: Earlier, side: Int, from: Int = 0) -> Int {
-  var map = empty_map(1000, 8)
+  var map = empty_map(1000)
   match earlier {
     :nothing => {}
     :street(y) => for x in 0..=3000 by 8 { map.record(x, y, -70) }

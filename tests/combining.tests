@@ -1,23 +1,12 @@
 // Making one map of two.
 
-import signalmap { Capacity, Combined, Mismatch, Side, SignalMap, map_side }
+import signalmap { Capacity, Combined, Mismatch, SignalMap }
+import ./maps { map_of, outlines }
 import ./saves { Save, SavedSquare, are_alike, restore, save_of }
-
-// Records readings of (x, signal) along y = 0, where weak means below -100.
-fn map_of(capacity: Capacity, readings: [(Int, Int)], side_limit: Side = map_side) -> SignalMap {
-  var map = SignalMap(capacity, weak_below: -100, side_limit: side_limit)
-  for (x, signal) in readings { map.record(x, 0, signal) }
-  map
-}
 
 // A test that calls this runs twice, with each map first.
 fn each_way(a: SignalMap, b: SignalMap, capacity: Capacity) -> Combined {
   if each(false, true) { a.combine(b, capacity) } else { b.combine(a, capacity) }
-}
-
-// Returns each square's x and side.
-fn outlines(map: SignalMap) -> List<(Int, Int)> {
-  map.squares().map(square => (square.x, square.side))
 }
 
 // Returns the count, sum, minimum and maximum.
@@ -27,27 +16,35 @@ fn totals_at(map: SignalMap, x: Int) -> (Int, Int, Int, Int) {
 }
 
 test "equal squares are added, and weak ones from each map make one stretch" {
-  a = map_of(4, [(0, -80), (8, -110)])
-  b = map_of(2, [(0, -90), (9, -120)])
+  a = map_of(4, [(0, 0, -80), (8, 0, -110)])
+  b = map_of(2, [(0, 0, -90), (9, 0, -120)])
   Combined { map, hidden_weak_squares } = each_way(a, b, capacity: 3)
-  expect map.reading_count == 4 and outlines(map) == [(0, 1), (8, 1), (9, 1)]
+  expect map.reading_count == 4 and outlines(map) == [(0, 0, 1), (8, 0, 1), (9, 0, 1)]
   expect totals_at(map, 0) == (2, -170, -90, -80) and hidden_weak_squares == 0
   expect map.weak_stretches().map(stretch => (stretch.x, stretch.width)) == [(8, 2)]
 }
 
 test "a larger square takes in those inside it, across the threshold and with room to spare" {
-  a = map_of(1, [(0, -80), (3, -80)], side_limit: 4)
-  b = map_of(3, [(1, -120), (2, -110), (4, -120)], side_limit: 2)
+  a = map_of(1, [(0, 0, -80), (3, 0, -80)], side_limit: 4)
+  b = map_of(3, [(1, 0, -120), (2, 0, -110), (4, 0, -120)], side_limit: 2)
   Combined { map, hidden_weak_squares } = each_way(a, b, capacity: 8)
-  expect map.side_limit == 4 and outlines(map) == [(0, 4), (4, 1)]
+  expect map.side_limit == 4 and outlines(map) == [(0, 0, 4), (4, 0, 1)]
   expect totals_at(map, 0) == (4, -390, -120, -80) and hidden_weak_squares == 2
   expect map.revisits(0).map(revisit => (revisit.square.x, revisit.reason)) == [(0, :mixed)]
   expect map.weak_stretches().map(stretch => (stretch.x, stretch.width)) == [(4, 1)]
 }
 
 fn five_pairs(capacity: Capacity) -> Combined {
-  a = map_of(8, [(0, -80), (16, -80), (32, -80), (48, -80), (64, -99)], side_limit: 2)
-  b = map_of(8, [(1, -81), (17, -85), (33, -90), (49, -95), (65, -101)], side_limit: 2)
+  a = map_of(
+    8,
+    [(0, 0, -80), (16, 0, -80), (32, 0, -80), (48, 0, -80), (64, 0, -99)],
+    side_limit: 2,
+  )
+  b = map_of(
+    8,
+    [(1, 0, -81), (17, 0, -85), (33, 0, -90), (49, 0, -95), (65, 0, -101)],
+    side_limit: 2,
+  )
   each_way(a, b, capacity)
 }
 
@@ -58,30 +55,32 @@ test "squares that just fit aren't merged" {
 
 test "squares that don't fit are merged until an eighth is free" {
   Combined { map, hidden_weak_squares } = five_pairs(capacity: 8)
-  expect outlines(map) == [(0, 2), (16, 2), (32, 2), (48, 1), (49, 1), (64, 1), (65, 1)]
+  expect outlines(map)
+    == [(0, 0, 2), (16, 0, 2), (32, 0, 2), (48, 0, 1), (49, 0, 1), (64, 0, 1), (65, 0, 1)]
   expect map.side_limit == 2 and hidden_weak_squares == 0
 }
 
 test "that round crosses the threshold and raises the limit if it has to" {
   Combined { map, hidden_weak_squares } = five_pairs(capacity: 4)
-  expect outlines(map) == [(0, 32), (32, 2), (48, 2), (64, 2)]
+  expect outlines(map) == [(0, 0, 32), (32, 0, 2), (48, 0, 2), (64, 0, 2)]
   expect totals_at(map, 0) == (4, -326, -85, -80)
   expect map.side_limit == 32 and hidden_weak_squares == 1
 }
 
 test "a weak square is hidden if it becomes good, and counts once for each map that had it" {
-  weak = map_of(1, [(0, -101)])
-  expect each_way(weak, map_of(1, [(0, -99)]), capacity: 1).hidden_weak_squares == 1
-  expect each_way(weak, map_of(1, [(0, -100)]), capacity: 1).hidden_weak_squares == 0
-  expect each_way(weak, map_of(2, [(0, -101), (1, -60)]), capacity: 1).hidden_weak_squares == 2
+  weak = map_of(1, [(0, 0, -101)])
+  expect each_way(weak, map_of(1, [(0, 0, -99)]), capacity: 1).hidden_weak_squares == 1
+  expect each_way(weak, map_of(1, [(0, 0, -100)]), capacity: 1).hidden_weak_squares == 0
+  expect each_way(weak, map_of(2, [(0, 0, -101), (1, 0, -60)]), capacity: 1).hidden_weak_squares
+    == 2
 }
 
 test "combining with an empty map moves a survey to another capacity" {
-  survey = map_of(2, [(0, -80), (1, -90)])
+  survey = map_of(2, [(0, 0, -80), (1, 0, -90)])
   var larger = each_way(survey, map_of(1, []), capacity: 3).map
   larger.record(8, 0, -70)
-  expect larger.capacity == 3 and outlines(larger) == [(0, 1), (1, 1), (8, 1)]
-  expect outlines(each_way(survey, map_of(1, []), capacity: 1).map) == [(0, 2)]
+  expect larger.capacity == 3 and outlines(larger) == [(0, 0, 1), (1, 0, 1), (8, 0, 1)]
+  expect outlines(each_way(survey, map_of(1, []), capacity: 1).map) == [(0, 0, 2)]
   expect are_alike(map_of(1, []).combine(map_of(2, []), capacity: 5).map, map_of(5, []))
 }
 
@@ -103,9 +102,9 @@ test "maps are refused for their thresholds, else their smallest sides, else the
 }
 
 test "a map can be combined with itself 31 times, and is then saved and restored" {
-  var map = map_of(1, [(0, -32768)])
+  var map = map_of(1, [(0, 0, -32768)])
   for _ in 0..31 { map = map.combine(map, capacity: 1).map }
-  expect outlines(map) == [(0, 1)] and totals_at(map, 0) == (1 << 31, -(1 << 46), -32768, -32768)
+  expect outlines(map) == [(0, 0, 1)] and totals_at(map, 0) == (1 << 31, -(1 << 46), -32768, -32768)
   expect are_alike(restore(save_of(map), 1), map)
   expect map.combine(map, capacity: 1) fails :too_many_readings
 }

@@ -2,13 +2,8 @@
 
 import random
 import signalmap { BadSave, Restorer, SignalMap, map_side }
+import ./maps { small_survey }
 import ./saves { Save, SavedSquare, are_alike, restore, save_of }
-
-fn small_survey() -> SignalMap {
-  var map = SignalMap(3, weak_below: -100, side_limit: 2)
-  for (x, signal) in [(0, -80), (2, -130), (16, -80), (20, -80)] { map.record(x, 0, signal) }
-  map
-}
 
 // A test that calls this runs twice, with a save of each version.
 fn each_version_of_save() -> List<u8> {

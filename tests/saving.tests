@@ -1,20 +1,17 @@
 // What a save holds, and how it's handed over.
 
 import signalmap { SignalMap, map_side }
+import ./maps { map_of, small_survey }
 import ./saves { Save, SavedSquare, save_of }
 
 data DiskFull {}
 
 fn map_with_squares(count: Size) -> SignalMap {
-  var map = SignalMap(1000, weak_below: -100)
-  for x in 0..count { map.record(x, 7, -90) }
-  map
+  map_of(1000, List.filled_by(count, x => (x, 7, -90)))
 }
 
 test "a save has the README's layout, with the limit as it stands" {
-  var map = SignalMap(3, weak_below: -100, side_limit: 2)
-  for (x, signal) in [(0, -80), (2, -130), (16, -80), (20, -80)] { map.record(x, 0, signal) }
-
+  map = small_survey()
   single = SavedSquare { count: 1, sum: -80, min: -80 }
   squares: List<SavedSquare> = [
     SavedSquare { level: 2 },

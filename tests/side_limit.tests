@@ -1,20 +1,9 @@
 // How far a merge may reach, and when that limit rises.
 
-import signalmap { Capacity, Side, SignalMap, map_side }
+import signalmap { Side, SignalMap, map_side }
 import sim
 import tasks
-
-// Records readings of (x, signal) along y = 0, where weak means below -100.
-fn map_of(capacity: Capacity, side_limit: Side, readings: [(Int, Int)]) -> SignalMap {
-  var map = SignalMap(capacity, weak_below: -100, side_limit: side_limit)
-  for (x, signal) in readings { map.record(x, 0, signal) }
-  map
-}
-
-// Returns each square's x and side.
-fn outlines(map: SignalMap) -> List<(Int, Int)> {
-  map.squares().map(square => (square.x, square.side))
-}
+import ./maps { map_of, outlines }
 
 // The first two readings agree exactly but are far apart, and the last two are side by side.
 fn record_far_and_near(edit map: SignalMap, last_signal: Int) {
@@ -27,7 +16,8 @@ fn record_far_and_near(edit map: SignalMap, last_signal: Int) {
 test "squares beyond the limit aren't neighbors, however well they agree" {
   var map = SignalMap(3, weak_below: -100, smallest_side: 16, side_limit: 64)
   record_far_and_near(edit map, -85)
-  expect outlines(map) == [(0, 16), (65_536, 32), (60_000, 16)] and map.side_limit == 64
+  expect outlines(map) == [(0, 0, 16), (65_536, 0, 32), (60_000, 60_000, 16)]
+    and map.side_limit == 64
   readings = map.at(65_536, 0)?.readings else panic("no square")
   expect (readings.count, readings.sum) == (2, -165)
 }
@@ -35,13 +25,15 @@ test "squares beyond the limit aren't neighbors, however well they agree" {
 test "with the limit left out, squares are neighbors at any distance" {
   var map = SignalMap(3, weak_below: -100, smallest_side: 16)
   record_far_and_near(edit map, -85)
-  expect outlines(map) == [(0, 65_536), (65_536, 16), (65_552, 16)] and map.side_limit == 1 << 31
+  expect outlines(map) == [(0, 0, 65_536), (65_536, 0, 16), (65_552, 0, 16)]
+    and map.side_limit == 1 << 31
 }
 
 test "a merge across the threshold within the limit comes before one on one side beyond it" {
   var map = SignalMap(3, weak_below: -100, smallest_side: 16, side_limit: 32)
   record_far_and_near(edit map, -130)
-  expect outlines(map) == [(0, 16), (65_536, 32), (60_000, 16)] and map.side_limit == 32
+  expect outlines(map) == [(0, 0, 16), (65_536, 0, 32), (60_000, 60_000, 16)]
+    and map.side_limit == 32
   square = map.at(65_536, 0) else panic("no square")
   expect square.readings.is_weak(-100)
   expect "{square}"
@@ -50,28 +42,27 @@ test "a merge across the threshold within the limit comes before one on one side
 }
 
 test "the limit doubles only until a merge is available, even one across the threshold" {
-  var map = map_of(3, side_limit: 2, readings: [(0, -80), (2, -130), (16, -80)])
+  var map = map_of(3, [(0, 0, -80), (2, 0, -130), (16, 0, -80)], side_limit: 2)
   expect map.side_limit == 2
   map.record(20, 0, -80)
-  expect outlines(map) == [(0, 4), (16, 1), (20, 1)] and map.side_limit == 4
+  expect outlines(map) == [(0, 0, 4), (16, 0, 1), (20, 0, 1)] and map.side_limit == 4
 }
 
 test "the limit can rise partway through a round, and later rounds use the raised one" {
-  var map = map_of(8, side_limit: 2, readings: [
-    (0, -80),
-    (1, -80),
-    (16, -80),
-    (20, -82),
-    (32, -80),
-    (36, -90),
-  ])
+  var map = map_of(
+    8,
+    [(0, 0, -80), (1, 0, -80), (16, 0, -80), (20, 0, -82), (32, 0, -80), (36, 0, -90)],
+    side_limit: 2,
+  )
   for x in [64, 128, 256] { map.record(x, 0, -80) }
-  expect outlines(map) == [(0, 2), (16, 8), (32, 1), (36, 1), (64, 1), (128, 1), (256, 1)]
+  expect outlines(map)
+    == [(0, 0, 2), (16, 0, 8), (32, 0, 1), (36, 0, 1), (64, 0, 1), (128, 0, 1), (256, 0, 1)]
   expect map.side_limit == 8
 
   map.record(65, 0, -120)
   map.record(132, 0, -81)
-  expect outlines(map) == [(0, 2), (16, 8), (32, 8), (64, 1), (65, 1), (128, 8), (256, 1)]
+  expect outlines(map)
+    == [(0, 0, 2), (16, 0, 8), (32, 0, 8), (64, 0, 1), (65, 0, 1), (128, 0, 8), (256, 0, 1)]
   expect map.side_limit == 8
   expect map.at(32, 0)?.readings.sum == -170 and map.at(128, 0)?.readings.sum == -161
   expect map.weak_stretches().map(stretch => (stretch.x, stretch.area)) == [(65, 1)]
@@ -81,20 +72,20 @@ test "the limit can rise partway through a round, and later rounds use the raise
 // third.
 test "once the limit has risen, a merge isn't charged for those that were made inside it" {
   var map =
-    map_of(8, side_limit: 2, readings: [(0, -101), (1, -95), (2, -95), (16, -80), (18, -90)])
+    map_of(8, [(0, 0, -101), (1, 0, -95), (2, 0, -95), (16, 0, -80), (18, 0, -90)], side_limit: 2)
   for x in [32, 64, 128, 256] { map.record(x, 0, -80) }
-  expect outlines(map)[..3] == [(0, 4), (16, 1), (18, 1)] and map.side_limit == 4
+  expect outlines(map)[..3] == [(0, 0, 4), (16, 0, 1), (18, 0, 1)] and map.side_limit == 4
 }
 
 test "the limit stays if the last merge within it frees just enough" {
-  map = map_of(2, side_limit: 2, readings: [(0, -32768), (1, 32767), (2, -80)])
-  expect outlines(map) == [(0, 2), (2, 1)] and map.side_limit == 2
+  map = map_of(2, [(0, 0, -32768), (1, 0, 32767), (2, 0, -80)], side_limit: 2)
+  expect outlines(map) == [(0, 0, 2), (2, 0, 1)] and map.side_limit == 2
 }
 
 test "the lowest limit rises to the whole map before a reading is turned away" {
-  var map = map_of(1, side_limit: 1, readings: [(0, -80)])
+  var map = map_of(1, [(0, 0, -80)], side_limit: 1)
   map.record(map_side - 1, map_side - 1, -130)
-  expect outlines(map) == [(0, 1 << 31)] and map.side_limit == 1 << 31
+  expect outlines(map) == [(0, 0, 1 << 31)] and map.side_limit == 1 << 31
   expect map.at(0, 0)?.readings.count == 2
 }
 

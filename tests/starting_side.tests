@@ -1,38 +1,24 @@
 // How wide new squares start.
 
 import codec
-import signalmap { BadSide, Capacity, Side, SignalMap, map_side }
+import signalmap { BadSide, map_side }
+import ./maps { drive, empty_map, squares_of }
 import ./saves { are_alike, restore, save_of }
 
-fn empty_map(capacity: Capacity = 200, side_limit: Side = map_side) -> SignalMap {
-  SignalMap(capacity, weak_below: -100, smallest_side: 8, side_limit: side_limit)
-}
-
-// Sets the starting side, and then records readings of (x, signal) along y = 0.
-fn drive(edit map: SignalMap, side: Int, readings: [(Int, Int)]) {
-  map.set_starting_side(side)
-  for (x, signal) in readings { map.record(x, 0, signal) }
-}
-
-// Returns each square's x, side, count and sum.
-fn squares_of(map: SignalMap) -> List<(Int, Int, Int, Int)> {
-  map.squares().map(each => (each.x, each.side, Int(each.readings.count), each.readings.sum))
-}
-
 test "new squares have the starting side, and old ones go on taking readings" {
-  var map = empty_map()
+  var map = empty_map(200)
   expect map.starting_side == 8
   map.record(3, 0, -80)
-  drive(edit map, 32, [(70, -110), (95, -120), (5, -90)])
-  drive(edit map, 8, [(64, -100), (100, -105)])
+  drive(edit map, 32, [(70, 0, -110), (95, 0, -120), (5, 0, -90)])
+  drive(edit map, 8, [(64, 0, -100), (100, 0, -105)])
   expect squares_of(map) == [(0, 8, 2, -170), (64, 32, 3, -330), (96, 8, 1, -105)]
   expect map.weak_stretches().map(each => (each.width, each.height, each.area)) == [(40, 32, 1088)]
 }
 
 test "a weak motorway is one stretch if its squares start wide enough" {
-  readings = List.filled_by(97, at => (31 * at, -110))
-  var narrow = empty_map(), wide = empty_map()
-  for (x, signal) in readings { narrow.record(x, 0, signal) }
+  readings = List.filled_by(97, at => (31 * at, 0, -110))
+  var narrow = empty_map(200), wide = empty_map(200)
+  for (x, y, signal) in readings { narrow.record(x, y, signal) }
   expect narrow.weak_stretches().size == 97
 
   drive(edit wide, 32, readings)
@@ -42,8 +28,8 @@ test "a weak motorway is one stretch if its squares start wide enough" {
 }
 
 test "a starting side that's refused says why, and changes nothing" {
-  var map = empty_map(side_limit: 32)
-  drive(edit map, 16, [(0, -80)])
+  var map = empty_map(200, side_limit: 32)
+  drive(edit map, 16, [(0, 0, -80)])
   before = copy map
   for side in [0, -8, 3, 24, 48, Int.min_value(), Int.max_value()] {
     expect map.set_starting_side(side) fails :not_a_power_of_two
@@ -71,15 +57,15 @@ test "each bad side says what was wrong" {
 }
 
 test "with no limit, the first square can be the whole map" {
-  var map = empty_map()
-  drive(edit map, 1 << 31, [(70, -80)])
+  var map = empty_map(200)
+  drive(edit map, 1 << 31, [(70, 0, -80)])
   expect squares_of(map) == [(0, 1 << 31, 1, -80)]
 }
 
 test "merging leaves the starting side, and a limit that has risen allows a wider one" {
-  var map = empty_map(capacity: 2, side_limit: 32)
+  var map = empty_map(2, side_limit: 32)
   expect map.set_starting_side(64) fails :above_side_limit
-  drive(edit map, 32, [(0, -80), (40, -82), (200, -110)])
+  drive(edit map, 32, [(0, 0, -80), (40, 0, -82), (200, 0, -110)])
   expect squares_of(map) == [(0, 64, 2, -162), (192, 32, 1, -110)]
   expect map.side_limit == 64 and map.starting_side == 32
   map.set_starting_side(64)
@@ -87,23 +73,23 @@ test "merging leaves the starting side, and a limit that has risen allows a wide
 }
 
 test "a new square is narrowed to miss a smaller one, and doesn't hide its weak reading" {
-  var map = empty_map()
+  var map = empty_map(200)
   map.record(3, 0, -105)
-  drive(edit map, 32, [(20, -60), (10, -70), (40, -80)])
+  drive(edit map, 32, [(20, 0, -60), (10, 0, -70), (40, 0, -80)])
   expect squares_of(map) == [(0, 8, 1, -105), (8, 8, 1, -70), (16, 16, 1, -60), (32, 32, 1, -80)]
   expect map.weak_stretches().map(stretch => (stretch.x, stretch.width)) == [(0, 8)]
 }
 
 test "a square in the far corner narrows one that would be the whole map" {
-  var map = empty_map()
+  var map = empty_map(200)
   map.record(map_side - 1, map_side - 1, -110)
-  drive(edit map, map_side, [(0, -80)])
+  drive(edit map, map_side, [(0, 0, -80)])
   expect squares_of(map) == [(0, 1 << 30, 1, -80), (map_side - 8, 8, 1, -110)]
 }
 
 test "a save keeps the starting side, and the smallest side too" {
-  var original = empty_map()
-  drive(edit original, 32, [(70, -110), (95, -120)])
+  var original = empty_map(200)
+  drive(edit original, 32, [(70, 0, -110), (95, 0, -120)])
   var map = restore(save_of(original), 200)
   expect map.starting_side == 32
   map.record(130, 0, -80)
@@ -123,9 +109,9 @@ test "a save from before there was a starting side restores, and is written the 
 }
 
 test "combined maps have the smaller starting side" {
-  var a = empty_map(), b = empty_map()
-  drive(edit a, 16, [(0, -80)])
-  drive(edit b, 32, [(70, -110)])
+  var a = empty_map(200), b = empty_map(200)
+  drive(edit a, 16, [(0, 0, -80)])
+  drive(edit b, 32, [(70, 0, -110)])
   var map = if each(false, true) { a.combine(b, 8).map } else { b.combine(a, 8).map }
   expect squares_of(map) == [(0, 16, 1, -80), (64, 32, 1, -110)] and map.starting_side == 16
   map.record(130, 0, -90)
