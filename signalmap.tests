@@ -1,4 +1,5 @@
 import ./tests/maps { map_of, outlines }
+import ./tests/saves { map_with_count }
 
 test "readings in one square are counted together" {
   var map = SignalMap(8, weak_below: -100, smallest_side: 16)
@@ -32,20 +33,20 @@ test "a reading that's out of range is refused, and changes nothing" {
   expect map.at(outside, 0) is none
 }
 
-// No test could record this many, so it starts just short of the limit.
 test "a reading is refused before a count can overflow" {
-  var map = SignalMap(8, weak_below: -100)
-  map.reading_count = 0xffff_fffe
-  map.record(0, 0, -90)
-  expect map.record(0, 0, -90) fails :too_many_readings
-  expect map.at(0, 0)?.readings.count == 1
+  var map = map_with_count(0xffff_fffe)
+  x = each(0, 1)  // The last reading joins the map's square, or starts another.
+  map.record(x, 0, -90)
+  expect map.record(x, 0, -90) fails :too_many_readings
+  expect map.at(x, 0)?.readings.count == if x == 0 { 0xffff_ffff } else { 1 }
+  expect map.reading_count == 0xffff_ffff
 }
 
 test "each refusal says what was wrong" {
   var map = SignalMap(8, weak_below: -100)
   expect refusal_text(edit map, -1, -80) == "a coordinate isn't between 0 and 2147483647"
   expect refusal_text(edit map, 0, 40_000) == "the signal isn't between -32768 and 32767"
-  map.reading_count = 0xffff_ffff
+  map = map_with_count(0xffff_ffff)
   expect refusal_text(edit map, 0, -80) == "the map already has 4294967295 readings"
 }
 

@@ -1,18 +1,13 @@
 import system { FakeDisk, FakeStdout }
+import ../tests/saves { refusal_of, save_of }
 
 with Fs, Disk, FileInfo, FileControl = FakeDisk.new(), Stdout, Console = FakeStdout {}
 
-fn bytes_of(map: SignalMap) -> List<u8> {
-  var bytes = List<u8>()
-  map.save(piece => bytes.extend(piece))
-  bytes
-}
-
 // A save of a weak road, with a square for each reading.
-fn save_of(readings: Int, room: Int = 10_000, weak_below: i16 = -100) -> List<u8> {
+fn road_save(readings: Int, room: Int = 10_000, weak_below: i16 = -100) -> List<u8> {
   var map = SignalMap(room, weak_below)
   for at in 0..readings { map.record(10 * at, 0, -110) }
-  bytes_of(map)
+  save_of(map)
 }
 
 fn cut_short(bytes: [u8]) -> List<u8> { copy bytes[..30] }
@@ -39,38 +34,38 @@ fn expect_stop() {
 }
 
 test "a save that's cut short is reported and written over, and the other is kept" {
-  put(0, cut_short(save_of(1000)))
-  put(1, save_of(10))
+  put(0, cut_short(road_save(1000)))
+  put(1, road_save(10))
   expect main() == 0
   expect printed() == "slot 0: the save is damaged\nreadings this morning: 10\n"
-  expect restore(0).reading_count == 11 and contents(1) == save_of(10)
+  expect restore(0).reading_count == 11 and contents(1) == road_save(10)
 }
 
 test "a new survey starts if the only save is cut short" {
-  put(0, cut_short(save_of(1000)))
+  put(0, cut_short(road_save(1000)))
   expect main() == 0
   expect printed() == "slot 0: the save is damaged\nreadings this morning: 0\n"
   expect restore(0).reading_count == 1 and contents(1) is none
 }
 
 test "the day stops if both saves are cut short" {
-  for slot in 0..2 { put(slot, cut_short(save_of(1000))) }
+  for slot in 0..2 { put(slot, cut_short(road_save(1000))) }
   expect_stop()
   expect printed() == "slot 0: the save is damaged\nslot 1: the save is damaged\n"
 }
 
 test "the day stops at a save that's too large, alone or beside an older one" {
   slot = each(0, 1)
-  if slot == 1 { put(0, save_of(10)) }
-  put(slot, save_of(1000, room: 50_000))
+  if slot == 1 { put(0, road_save(10)) }
+  put(slot, road_save(1000, room: 50_000))
   expect_stop()
   expect printed() == "slot {slot}: the saved map is too large for the room that was given\n"
 }
 
 test "the day stops at a save of an unknown version, alone or beside an older one" {
   slot = each(0, 1)
-  if slot == 1 { put(0, save_of(10)) }
-  put(slot, with_version(save_of(1000), 3))
+  if slot == 1 { put(0, road_save(10)) }
+  put(slot, with_version(road_save(1000), 3))
   expect_stop()
   expect printed() == "slot {slot}: the save has an unknown version\n"
 }
@@ -81,11 +76,11 @@ type Offset = Int where 0 <= it < 72
 type Held = nothing | sound | larger(u16) | of_version(u32) | changed(Offset, u8) | cut(Offset)
 
 fn Held.bytes(self) -> List<u8>? {
-  var bytes = save_of(2)
+  var bytes = road_save(2)
   match self {
     :nothing => return none
     :sound => {}
-    :larger(extra) => bytes = save_of(2, room: 10_001 + Int(extra))
+    :larger(extra) => bytes = road_save(2, room: 10_001 + Int(extra))
     :of_version(version) => bytes = with_version(bytes, version)
     :changed(at, bits) => bytes[at] ^= bits
     :cut(at) => bytes.truncate(at)
@@ -94,19 +89,12 @@ fn Held.bytes(self) -> List<u8>? {
   bytes
 }
 
-fn refusal_of(bytes: [u8]) -> BadSave? {
-  var restorer = Restorer(max_capacity: 10_000)
-  restorer.add(bytes) catch reason { return reason }
-  _ = restorer.finish() catch reason { return reason }
-  none
-}
-
 test "the day goes on only if a power cut could explain every refusal" (held: [Held; 2]) {
   var refusals = List<(Int, BadSave)>()
   for slot, each_held in held {
     bytes = each_held.bytes() else continue
     put(slot, bytes)
-    if refusal_of(bytes) is some(reason) { refusals.push((slot, reason)) }
+    if refusal_of(bytes, capacity) is some(reason) { refusals.push((slot, reason)) }
   }
 
   if refusals.first_where(((_, reason)) => reason != :damaged) is some((slot, reason)) {
@@ -120,17 +108,17 @@ test "the day goes on only if a power cut could explain every refusal" (held: [H
 }
 
 test "the day stops if the slots have different thresholds or capacities" {
-  put(0, save_of(1000))
-  put(1, each(save_of(2000, weak_below: -95), save_of(2000, room: 5000)))
+  put(0, road_save(1000))
+  put(1, each(road_save(2000, weak_below: -95), road_save(2000, room: 5000)))
   expect_stop()
 }
 
 test "slots with the same threshold and capacity are taken as one survey" {
-  put(0, save_of(1000))
-  put(1, save_of(2000))
+  put(0, road_save(1000))
+  put(1, road_save(2000))
   expect main() == 0
   expect printed() == "readings this morning: 2000\n"
-  expect restore(0).reading_count == 2001 and contents(1) == save_of(2000)
+  expect restore(0).reading_count == 2001 and contents(1) == road_save(2000)
 }
 
 // There are few choices of each setting, so that two surveys often agree.
@@ -144,7 +132,7 @@ fn Survey.bytes(self) -> List<u8> {
     side_limit: if @has_limit { 512 } else { 1 << 31 },
   )
   for at in 0..Int(@readings) { map.record(10 * at, 0, -110) }
-  bytes_of(map)
+  save_of(map)
 }
 
 test "two saves are one survey just if their capacities and thresholds agree" (
@@ -214,16 +202,16 @@ test "each morning has last night's map, or after a power cut that of the mornin
   garbles: Bool,
 ) {
   Disk.garbles_torn_writes = garbles
-  var possible = [save_of(0), save_of(0)]
+  var possible = [road_save(0), road_save(0)]
   for day in days + [Day { driving: :parked, starting_level: 0, cut: none }] {
     Disk.power_loss_after = day.cut?.after else -1
     var is_saved = true
     run_day(map => {
-      morning = bytes_of(map)
+      morning = save_of(map)
       expect possible.has(morning)
       map.set_starting_side(1 << day.starting_level)
       for _ in 0..day.driving.readings { map.record(10 * map.reading_count, 0, -110) }
-      possible = [morning, bytes_of(map)]
+      possible = [morning, save_of(map)]
     }) catch io.Error(_) {
       expect day.cut is some(cut) and cut.after < most_changes
       is_saved = false

@@ -3,7 +3,7 @@
 
 import random
 import signalmap { SignalMap, map_side }
-import ../tests/saves { Save, SavedSquare, are_alike, restore, save_of }
+import ../tests/saves { Save, SavedSquare, are_alike, refusal_of, restore, save_of }
 
 const million = 1_000_000
 
@@ -59,14 +59,9 @@ fn run(side_limit: Int) {
   }
 }
 
-fn is_damaged(bytes: [u8]) -> Bool {
-  _ = restore(bytes, million) catch reason { return reason is :damaged }
-  false
-}
-
 fn refuse_repeats() {
   bytes = Save { capacity: million, squares: List.filled(million, SavedSquare {}) }.bytes()
-  if not timed("refuse one square a million times", () => is_damaged(bytes)) {
+  if timed("refuse one square a million times", () => refusal_of(bytes, million)) != :damaged {
     fail Wrong { what: "repeated square" }
   }
 }

@@ -2,7 +2,7 @@
 
 import signalmap { Capacity, Combined, Mismatch, SignalMap }
 import ./maps { map_of, outlines }
-import ./saves { Save, SavedSquare, are_alike, restore, save_of }
+import ./saves { are_alike, map_with_count, restore, save_of }
 
 // A test that calls this runs twice, with each map first.
 fn each_way(a: SignalMap, b: SignalMap, capacity: Capacity) -> Combined {
@@ -82,11 +82,6 @@ test "combining with an empty map moves a survey to another capacity" {
   expect larger.capacity == 3 and outlines(larger) == [(0, 0, 1), (1, 0, 1), (8, 0, 1)]
   expect outlines(each_way(survey, map_of(1, []), capacity: 1).map) == [(0, 0, 2)]
   expect are_alike(map_of(1, []).combine(map_of(2, []), capacity: 5).map, map_of(5, []))
-}
-
-fn map_with_count(count: Int, weak_below: Int = -100, level: Int = 0) -> SignalMap {
-  square = SavedSquare { level, count, sum: 0, min: 0, max: 0 }
-  restore(Save { weak_below, smallest_level: level, squares: [square] }.bytes(), 3)
 }
 
 test "maps are refused for their thresholds, else their smallest sides, else their readings" {

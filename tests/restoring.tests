@@ -3,18 +3,13 @@
 import random
 import signalmap { BadSave, Restorer, SignalMap, map_side }
 import ./maps { small_survey }
-import ./saves { Save, SavedSquare, are_alike, restore, save_of }
+import ./saves { Save, SavedSquare, are_alike, refusal_of, restore, save_of }
 
 // A test that calls this runs twice, with a save of each version.
 fn each_version_of_save() -> List<u8> {
   var map = small_survey()
   map.set_starting_side(each(1, 2))
   save_of(map)
-}
-
-fn refusal_of(save: Save) -> BadSave? {
-  _ = restore(save.bytes(), max_capacity: 8) catch reason { return reason }
-  none
 }
 
 test "a map is restored whole or in pieces, and goes on as the original does" {
@@ -81,12 +76,7 @@ test "a save with any one byte changed is refused" {
         :damaged
       }
 
-      _ = restore(bytes, max_capacity: 3) catch reason {
-        expect reason == expected
-        continue
-      }
-
-      panic("byte {at} was changed, and the save was accepted")
+      expect refusal_of(bytes, max_capacity: 3) == expected
     }
   }
 }
@@ -106,54 +96,56 @@ test "a refusal stands, even if the caller carries on" {
 
 test "another version is unknown, whatever follows it" {
   later = Save { version: each(0, 3, 0xffff_ffff) }
-  expect refusal_of(later) == :unknown_version
+  expect refusal_of(later.bytes()) == :unknown_version
   expect restore(later.bytes()[..8], 3) fails :unknown_version
 }
 
 test "settings that no map could have are damaged" {
-  expect refusal_of(Save {}) is none
-  expect refusal_of(Save { magic: "SMAQ" }) == :damaged
-  expect refusal_of(Save { capacity: each(0, 0xffff_ffff) }) == :damaged
-  expect refusal_of(Save { limit_level: 32 }) == :damaged
-  expect refusal_of(Save { smallest_level: 3, limit_level: 2 }) == :damaged
+  expect refusal_of(Save {}.bytes()) is none
+  expect refusal_of(Save { magic: "SMAQ" }.bytes()) == :damaged
+  expect refusal_of(Save { capacity: each(0, 0xffff_ffff) }.bytes()) == :damaged
+  expect refusal_of(Save { limit_level: 32 }.bytes()) == :damaged
+  expect refusal_of(Save { smallest_level: 3, limit_level: 2 }.bytes()) == :damaged
 }
 
 test "a starting side has to be from the smallest side to the limit" {
   starting_level = each(0, 1, 2, 3, 32, 255)
   save = Save { version: 2, smallest_level: 1, limit_level: 2, starting_level }
-  expect refusal_of(save) == if 1 <= starting_level <= 2 { none } else { some(BadSave.damaged) }
+  expect refusal_of(save.bytes())
+    == if 1 <= starting_level <= 2 { none } else { some(BadSave.damaged) }
 }
 
 test "squares that overlap are damaged, in either order" {
   large = SavedSquare { level: each(2, 31) }
   small = SavedSquare { x: each(0, 3), y: each(0, 3) }
-  expect refusal_of(Save { squares: [large] }) is none
-  expect refusal_of(Save { squares: [large, small] }) == :damaged
-  expect refusal_of(Save { squares: [small, large] }) == :damaged
-  expect refusal_of(Save { squares: [small, SavedSquare { x: 8 }, small] }) == :damaged
-  expect refusal_of(Save { squares: [large, large] }) == :damaged
+  expect refusal_of(Save { squares: [large] }.bytes()) is none
+  expect refusal_of(Save { squares: [large, small] }.bytes()) == :damaged
+  expect refusal_of(Save { squares: [small, large] }.bytes()) == :damaged
+  expect refusal_of(Save { squares: [small, SavedSquare { x: 8 }, small] }.bytes()) == :damaged
+  expect refusal_of(Save { squares: [large, large] }.bytes()) == :damaged
 }
 
 test "a square has to be from the smallest side to the limit" {
   level = each(0, 1, 2, 3, 32, 0x101)
   save = Save { smallest_level: 1, limit_level: 2, squares: [SavedSquare { level }] }
-  expect refusal_of(save) == if 1 <= level <= 2 { none } else { some(BadSave.damaged) }
+  expect refusal_of(save.bytes()) == if 1 <= level <= 2 { none } else { some(BadSave.damaged) }
 }
 
 test "a square has to be on the grid" {
   (x, y, level) = each((2, 0, 2), (0, 1, 1), (map_side, 0, 0), (0, map_side, 0))
-  expect refusal_of(Save { squares: [SavedSquare { x, y, level }] }) == :damaged
+  expect refusal_of(Save { squares: [SavedSquare { x, y, level }] }.bytes()) == :damaged
 }
 
 test "the squares can be in any order, but have to fit the capacity" {
   squares = [9, 0, 4, 2].map(x => SavedSquare { x })
-  expect refusal_of(Save { capacity: 3, squares }) == :damaged
-  expect refusal_of(Save { capacity: 4, squares }) is none
+  expect refusal_of(Save { capacity: 3, squares }.bytes()) == :damaged
+  expect refusal_of(Save { capacity: 4, squares }.bytes()) is none
 }
 
 test "totals that no readings could give are damaged" {
-  expect refusal_of(Save { squares: [SavedSquare { count: 2, min: -130, max: -80, sum: -210 }] })
-    is none
+  expect refusal_of(
+    Save { squares: [SavedSquare { count: 2, min: -130, max: -80, sum: -210 }] }.bytes()
+  ) is none
   square = each(
     SavedSquare { sum: -200 },
     SavedSquare { count: 1, sum: -100 },
@@ -161,7 +153,7 @@ test "totals that no readings could give are damaged" {
     SavedSquare { min: -80, max: -130 },
     SavedSquare { level: 1, count: 1, sum: -80, min: -80 },
   )
-  expect refusal_of(Save { squares: [square] }) == :damaged
+  expect refusal_of(Save { squares: [square] }.bytes()) == :damaged
 }
 
 test "a save can have as many readings as a map, and no more" {
@@ -173,7 +165,7 @@ test "a save can have as many readings as a map, and no more" {
   expect map.record(0, 0, -80) fails :too_many_readings
 
   one_more = SavedSquare { x: 1, count: 1, sum: -80, min: -80 }
-  expect refusal_of(Save { squares: [most, one_more] }) == :damaged
+  expect refusal_of(Save { squares: [most, one_more] }.bytes()) == :damaged
 }
 
 // The check values are right, so these get past it to the rules about squares.
@@ -190,7 +182,7 @@ test "a random save is refused just if it breaks the README's rules" (seed: u64)
     if save.is_sound() {
       expect save_of(restore(save.bytes(), 5, rng.between(1, 50))) == save.bytes()
     } else {
-      expect refusal_of(save) == :damaged
+      expect refusal_of(save.bytes()) == :damaged
     }
   }
 }
@@ -213,7 +205,7 @@ test "a random save of version 2 is refused just if it breaks those rules" (seed
       expected = if fits_older { older.bytes() } else { save.bytes() }
       expect save_of(restore(save.bytes(), 5, rng.between(1, 50))) == expected
     } else {
-      expect refusal_of(save) == :damaged
+      expect refusal_of(save.bytes()) == :damaged
     }
   }
 }

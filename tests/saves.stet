@@ -1,6 +1,6 @@
 // Helpers for saves. `Save` writes one from README.md's layout, with none of the package's code.
 
-import signalmap { Restorer, SignalMap }
+import signalmap { BadSave, Restorer, SignalMap }
 
 pub data SavedSquare {
   x: Int = 0,
@@ -81,6 +81,18 @@ pub fn restore(bytes: [u8], max_capacity: Int, piece_size: Size = 1 << 40) -> Si
   var restorer = Restorer(max_capacity)
   for piece in bytes.chunks(piece_size) { restorer.add(piece) }
   restorer.finish()
+}
+
+// Returns none if the save restores. The default has room for any of the tests' small saves.
+pub fn refusal_of(bytes: [u8], max_capacity: Int = 8) -> BadSave? {
+  _ = restore(bytes, max_capacity) catch reason { return reason }
+  none
+}
+
+// No test could record billions of readings, so this restores a square at (0, 0) that has them.
+pub fn map_with_count(count: Int, weak_below: Int = -100, level: Int = 0) -> SignalMap {
+  square = SavedSquare { level, count, sum: 0, min: 0, max: 0 }
+  restore(Save { weak_below, smallest_level: level, squares: [square] }.bytes(), 3)
 }
 
 // Whether two maps give the same answers, and the same save.
