@@ -50,20 +50,33 @@ test "the weak stretches are the model's, and asking doesn't disturb the drive" 
   }
 }
 
+// A long drive has room for its table to be sorted between rounds. To save time, its maps are
+// compared only when one has just been restored.
+table Outing | max_capacity: Int | length: Size | side_chance: F64 | save_chance: F64 {
+  short      | 33                | 80           | 0.0              | 0.2
+  long       | 200               | 400          | 0.2              | 0.02
+}
+
 test "a map that's saved and restored along the way is like one that never was" (seed: u64) {
   var rng = random.new(seed)
+  outing = each(Outing.all)
   smallest_side = [1, 1, 4][rng.below(3)]
   side_limit = each_side_limit(edit rng, smallest_side)
-  var kept = SignalMap(rng.between(1, 33), random_threshold(edit rng), smallest_side, side_limit)
-  var map = restore(save_of(kept), kept.capacity)
-  for reading in random_drive(edit rng, 80, kept.weak_below) {
-    kept.record(reading.x, reading.y, reading.signal)
-    map.record(reading.x, reading.y, reading.signal)
-    if rng.chance(0.2) {
-      map = restore(save_of(map), map.capacity, rng.between(1, 100))
+  capacity = rng.between(1, outing.max_capacity)
+  var kept = SignalMap(capacity, random_threshold(edit rng), smallest_side, side_limit)
+  var map = restore(save_of(kept), capacity)
+  for reading in random_drive(edit rng, outing.length, kept.weak_below) {
+    if rng.chance(outing.side_chance) {
+      side = min(smallest_side << rng.below(3), kept.side_limit)
+      kept.set_starting_side(side)
+      map.set_starting_side(side)
     }
 
-    expect are_alike(map, kept)
+    kept.record(reading.x, reading.y, reading.signal)
+    map.record(reading.x, reading.y, reading.signal)
+    is_restored = rng.chance(outing.save_chance)
+    if is_restored { map = restore(save_of(map), capacity, rng.between(1, 100)) }
+    if is_restored or outing == :short { expect are_alike(map, kept) }
   }
 }
 
@@ -104,27 +117,6 @@ test "maps whose starting sides change are the model's, alone and combined" (see
     car.record(reading)
     expect car.has_same_squares()
     if at % 8 == 7 { expect car.has_same_stretches() and car.has_same_revisits(2) }
-  }
-}
-
-test "saving and restoring make no difference while the starting side changes" (seed: u64) {
-  var rng = random.new(seed)
-  side_limit = each_side_limit(edit rng, smallest_side: 1)
-  var kept = SignalMap(rng.between(1, 200), weak_below: -100, side_limit: side_limit)
-  var map = copy kept
-  for reading in random_drive(edit rng, 400, kept.weak_below) {
-    if rng.chance(0.2) {
-      side = min(1 << rng.below(3), kept.side_limit)
-      kept.set_starting_side(side)
-      map.set_starting_side(side)
-    }
-
-    kept.record(reading.x, reading.y, reading.signal)
-    map.record(reading.x, reading.y, reading.signal)
-    if rng.chance(0.02) {
-      map = restore(save_of(map), map.capacity, rng.between(1, 100))
-      expect are_alike(map, kept)
-    }
   }
 }
 

@@ -171,27 +171,10 @@ test "a save can have as many readings as a map, and no more" {
 // The check values are right, so these get past it to the rules about squares.
 test "a random save is refused just if it breaks the README's rules" (seed: u64) {
   var rng = random.new(seed)
+  version = each(1, 2)
   for _ in 0..20 {
     save = Save {
-      capacity: rng.between(1, 5),
-      smallest_level: rng.below(2),
-      limit_level: rng.below(4),
-      squares: List.filled_by(rng.below(4), _ => random_square(edit rng)),
-    }
-
-    if save.is_sound() {
-      expect save_of(restore(save.bytes(), 5, rng.between(1, 50))) == save.bytes()
-    } else {
-      expect refusal_of(save.bytes()) == :damaged
-    }
-  }
-}
-
-test "a random save of version 2 is refused just if it breaks those rules" (seed: u64) {
-  var rng = random.new(seed)
-  for _ in 0..20 {
-    save = Save {
-      version: 2,
+      version,
       capacity: rng.between(1, 5),
       smallest_level: rng.below(2),
       limit_level: rng.below(4),
@@ -200,6 +183,7 @@ test "a random save of version 2 is refused just if it breaks those rules" (seed
     }
 
     if save.is_sound() {
+      // It's written back as it was, but in version 1 if that will do.
       older = Save { ..save, version: 1 }
       fits_older = save.starting_level == save.smallest_level and older.is_sound()
       expected = if fits_older { older.bytes() } else { save.bytes() }
