@@ -106,6 +106,11 @@ test "of two merges that agree equally, the smaller is made" {
   expect outlines(map) == [(0, 0, 1), (3, 0, 1), (4, 0, 2)]
 }
 
+test "of two merges that tie on size too, the first in Z order is made" {
+  map = map_of(3, [(0, 2, -80), (1, 2, -80), (2, 0, -80), (3, 0, -80)])
+  expect outlines(map) == [(2, 0, 2), (0, 2, 1), (1, 2, 1)]
+}
+
 test "the worst merge on one side comes before the best across the threshold" {
   map = map_of(3, [(0, 0, -100), (1, 0, -101), (4, 0, -100), (5, 0, 32767)])
   expect outlines(map) == [(0, 0, 1), (1, 0, 1), (4, 0, 2)]

@@ -70,6 +70,18 @@ test "the day stops at a save of an unknown version, alone or beside an older on
   expect printed() == "slot {slot}: the save has an unknown version\n"
 }
 
+test "if both saves are too large, the day stops at the first" {
+  for slot in 0..2 { put(slot, road_save(10, room: 50_000)) }
+  expect_stop()
+  expect printed() == "slot 0: the saved map is too large for the room that was given\n"
+}
+
+test "the day stops if either slot can't be read, though the other is sound" {
+  for slot in 0..2 { put(slot, road_save(10 + slot)) }
+  Fs.denied = ["survey-{each(0, 1)}.map"]
+  expect_stop()
+}
+
 // A place in a save of two readings.
 type Offset = Int where 0 <= it < 72
 
@@ -119,6 +131,16 @@ test "slots with the same threshold and capacity are taken as one survey" {
   expect main() == 0
   expect printed() == "readings this morning: 2000\n"
   expect restore(0).reading_count == 2001 and contents(1) == road_save(2000)
+}
+
+test "if the slots tie but differ, slot 0 is taken" {
+  put(0, road_save(10))
+  var widened = restore(0)
+  widened.set_starting_side(32)
+  put(1, save_of(widened))
+
+  expect main() == 0 and contents(0) == road_save(10)
+  expect restore(1).reading_count == 11 and restore(1).starting_side == 1
 }
 
 // There are few choices of each setting, so that two surveys often agree.

@@ -1,7 +1,7 @@
 // Making one map of two.
 
 import signalmap { Capacity, Combined, Mismatch, SignalMap }
-import ./maps { map_of, outlines }
+import ./maps { drive, empty_map, map_of, outlines, squares_of }
 import ./saves { are_alike, map_with_count, restore, save_of }
 
 // A test that calls this runs twice, with each map first.
@@ -60,6 +60,15 @@ test "squares that don't fit are merged until an eighth is free" {
   expect map.side_limit == 2 and hidden_weak_squares == 0
 }
 
+test "that round leaves the squares that a round of recording would" {
+  readings = List.filled_by(17, at => (4 * (at / 2) + at % 2, 0, -80))
+  expected = [(0, 0, 2), (4, 0, 2), (8, 0, 2)][..] + readings[6..].map(((x, y, _)) => (x, y, 1))
+  expect expected.size == 14 and outlines(map_of(16, readings)) == expected
+
+  combined = each_way(map_of(17, readings), map_of(1, []), capacity: each(16, 15))
+  expect combined.map.squares() == map_of(16, readings).squares()
+}
+
 test "that round crosses the threshold and raises the limit if it has to" {
   Combined { map, hidden_weak_squares } = five_pairs(capacity: 4)
   expect outlines(map) == [(0, 0, 32), (32, 0, 2), (48, 0, 2), (64, 0, 2)]
@@ -73,6 +82,37 @@ test "a weak square is hidden if it becomes good, and counts once for each map t
   expect each_way(weak, map_of(1, [(0, 0, -100)]), capacity: 1).hidden_weak_squares == 0
   expect each_way(weak, map_of(2, [(0, 0, -101), (1, 0, -60)]), capacity: 1).hidden_weak_squares
     == 2
+}
+
+test "a combined map can lose the dead spots that each car found, with room to spare" {
+  var a = empty_map(4), b = empty_map(4)
+  a.record(64, 0, -110)
+  drive(edit a, 32, [(0, 0, -70)])
+  b.record(0, 0, -110)
+  drive(edit b, 32, [(64, 0, -70)])
+  expect a.weak_stretches().size == 1 and b.weak_stretches().size == 1
+
+  Combined { map, hidden_weak_squares } = each_way(a, b, capacity: 100)
+  expect map.weak_stretches().is_empty() and hidden_weak_squares == 2
+  expect squares_of(map) == [(0, 32, 2, -180), (64, 32, 2, -180)]
+  expect map.revisits(0).map(revisit => revisit.reason) == [:mixed, :mixed]
+}
+
+// Returns the side limit, the starting side, and the version and size of a save.
+fn settings_of(map: SignalMap) -> (Int, Int, Int, Int) {
+  bytes = save_of(map)
+  (map.side_limit, map.starting_side, bytes.load_le32(4), bytes.size)
+}
+
+test "a combined map has the larger limit and the smaller starting side, and is saved with them" {
+  var a = empty_map(4, side_limit: 512), b = empty_map(4, side_limit: 64)
+  drive(edit a, 32, [(0, 0, -80)])
+  b.record(20, 0, -90)
+  expect settings_of(a) == (512, 32, 2, 49)
+
+  both = each_way(a, b, capacity: 4).map
+  expect squares_of(both) == [(0, 32, 2, -170)] and settings_of(both) == (512, 8, 1, 48)
+  expect settings_of(each_way(a, empty_map(4), capacity: 4).map) == (1 << 31, 8, 2, 49)
 }
 
 test "combining with an empty map moves a survey to another capacity" {

@@ -2,7 +2,7 @@
 
 import random
 import signalmap { BadSave, Restorer, SignalMap, map_side }
-import ./maps { small_survey }
+import ./maps { map_of, small_survey }
 import ./saves { Save, SavedSquare, are_alike, refusal_of, restore, save_of }
 
 // A test that calls this runs twice, with a save of each version.
@@ -52,6 +52,15 @@ test "a save that's too large is refused as soon as its header has come" {
 
   var restorer = Restorer(max_capacity: 3)
   expect restorer.add(Save { capacity: 0xffff_fffe }.bytes()[..20]) fails :too_large
+}
+
+test "a save that's both too large and damaged is refused for whichever shows first" {
+  bytes = save_of(map_of(50_000, [(0, 0, -80)]))
+  var bad_start = copy bytes, bad_end = copy bytes
+  bad_start[0] ^= 1
+  bad_end[bytes.size - 1] ^= 1
+  expect refusal_of(bytes[..19], 10_000) == :damaged and refusal_of(bad_start, 10_000) == :damaged
+  expect refusal_of(bytes[..20], 10_000) == :too_large and refusal_of(bad_end, 10_000) == :too_large
 }
 
 test "a save that's cut short or runs on is damaged" {

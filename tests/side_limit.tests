@@ -1,6 +1,6 @@
 // How far a merge may reach, and when that limit rises.
 
-import signalmap { Side, SignalMap, map_side }
+import signalmap { Revisit, Side, SignalMap, map_side }
 import sim
 import tasks
 import ./maps { map_of, outlines }
@@ -104,6 +104,25 @@ fn finds_later_dead_spot(side_limit: Side) -> Bool {
 test "a limit keeps good land from swallowing a dead spot that's driven later" {
   expect finds_later_dead_spot(side_limit: 4)
   expect not finds_later_dead_spot(side_limit: map_side)
+}
+
+test "a limit keeps a weak road from swallowing good land that's driven later" {
+  weak_road = [(0, 0, -120), (1000, 0, -120)]
+  town = [(4992, 0, -70), (5000, 0, -70), (4992, 8, -70), (5000, 8, -72)]
+  readings = weak_road[..] + town + [(500, 900, -70)]
+
+  unlimited = map_of(5, readings, smallest_side: 8)
+  wide = unlimited.at(500, 900) else panic("no square")
+  expect (wide.x, wide.y, wide.side) == (0, 0, 1024) and wide.readings.is_weak(-100)
+  expect (wide.readings.count, wide.readings.sum) == (3, -310)
+  expect unlimited.weak_stretches().map(each => (each.x, each.y, each.area))
+    == [(0, 0, 1024 * 1024)]
+  expect unlimited.revisits(0) == [Revisit { square: wide, reason: :mixed }]
+
+  limited = map_of(5, readings, smallest_side: 8, side_limit: 512)
+  small = limited.at(500, 900) else panic("no square")
+  expect (small.x, small.y, small.side) == (496, 896, 8) and not small.readings.is_weak(-100)
+  expect limited.weak_stretches().map(each => each.area) == [64, 64] and limited.side_limit == 512
 }
 
 fn is_rejected(smallest_side: Int, side_limit: Int) -> Bool {
