@@ -8,7 +8,7 @@
 
 pub module
 
-part combining, saving, proofs/combining, proofs/signalmap
+part combining, revisits, saving, stretches, proofs/combining, proofs/signalmap
 
 import crc
 import ./index
@@ -43,24 +43,6 @@ pub type Side = Int where 1 <= it <= map_side and it.is_power_of_two()
 
 // A square covers x..x + side and y..y + side, and both x and y are multiples of its side.
 pub data Square { x: Int, y: Int, side: Int, readings: Tally }
-
-// A run of weak squares that touch at edges or corners. It lies within x..x + width and
-// y..y + height, of which its squares cover `area`.
-pub data Stretch {
-  x: Int,
-  y: Int,
-  width: Int,
-  height: Int,
-  area: Int,
-  square_count: Size,
-  readings: Tally,
-}
-
-// A square that deserves another drive.
-pub data Revisit { square: Square, reason: Doubt }
-
-// A square is mixed if it has readings on both sides of the threshold, however many it has.
-pub type Doubt = mixed | few_readings
 
 // Why a reading wasn't accepted.
 pub type Refusal = off_map | signal_out_of_range | too_many_readings
@@ -335,91 +317,6 @@ pub fn SignalMap.squares(self) -> List<Square> {
   squares.sorted_by(square => (square.y, square.x))
 }
 
-// Visits every weak stretch, in no particular order. It edits only the map's scratch space, which
-// saves it from allocating.
-pub fn SignalMap.each_weak_stretch<E>(edit self, visit: fn(Stretch) fails E) fails E {
-  claim identical(self, SignalMap { ..old self, scratch: @scratch })
-
-  each_stretch(@store, @weak_below, edit @scratch, visit)
-}
-
-// Lists the weak stretches, starting with the largest area.
-pub fn SignalMap.weak_stretches(self) -> List<Stretch> {
-  claim never panics
-  claim terminates
-
-  var found = List<Stretch>(), scratch = List.filled(@store.size, u32(0))
-  each_stretch(@store, @weak_below, edit scratch, stretch => found.push(stretch))
-
-  // Flipping the bits reverses the order, and can't overflow as negating could.
-  found.sort_by(stretch => (~stretch.area, stretch.y, stretch.x))
-  found
-}
-
-// Visits the squares that are mixed or have fewer than min_readings, in no particular order.
-pub fn SignalMap.each_revisit<E>(self, min_readings: Size, visit: fn(Revisit) fails E) fails E {
-  for row in @store.in_use() {
-    reason = doubt_about(row.tally, @weak_below, min_readings) else continue
-    visit(Revisit { square: square_of(row), reason })
-  }
-}
-
-// Lists the same squares, starting with the one that has the worst reading.
-pub fn SignalMap.revisits(self, min_readings: Size) -> List<Revisit> {
-  claim never panics
-  claim terminates
-
-  // It lists each doubtful square once, with the right reason, and nothing else.
-  spec doubtful = @store.in_use().filter(row => is_doubtful(row.tally, @weak_below, min_readings))
-  spec expected = doubtful.map(row => revisit_of(row, @weak_below))
-  claim is_permutation(result, expected)
-
-  var found = List<Revisit>()
-  @each_revisit(min_readings, revisit => found.push(revisit))
-  prove found == expected  // Sorting then only reorders them.
-  found.sort_by(revisit => (revisit.square.readings.min, revisit.square.y, revisit.square.x))
-  found
-}
-
-fn each_stretch<E>(
-  store: Store,
-  weak_below: Signal,
-  edit scratch: [u32],
-  visit: fn(Stretch) fails E,
-) fails E {
-  rows = store.in_use()
-  weak_groups.each_group(store, weak_below, edit scratch, (first, others) => {
-    visit(stretch_of_group(rows, first, others))
-  })
-}
-
-fn stretch_of_group(rows: [Row], first: Size, others: Members) -> Stretch {
-  proved require are_apart(rows) and count_in(rows) <= tally.max_readings
-  proved require first == others.root < rows.size and others.passed() == 0
-  claim never panics
-  claim terminates
-  claim result.is_on_map()
-
-  proof areas.fit_in_the_map(rows)
-  var stretch = stretch_of(square_of(rows[first]))
-  for row in others {
-    invariant _rest.root == first and _rest.passed() <= first and stretch.is_on_map()
-    invariant stretch.area <= key.area(rows[first].key) + area_in(rows[.._rest.passed()])
-    invariant stretch.readings.count <= rows[first].tally.count + count_in(rows[.._rest.passed()])
-    decreases first - _rest.passed()
-
-    prove key.area(rows[first].key) + area_in(rows[..row + 1]) <= area_in(rows)
-    prove rows[first].tally.count + count_in(rows[..row + 1]) <= count_in(rows)
-    prove stretch.area + key.area(rows[row].key)
-      <= key.area(rows[first].key) + area_in(rows[..row + 1])
-    prove stretch.readings.count + rows[row].tally.count
-      <= rows[first].tally.count + count_in(rows[..row + 1])
-    stretch.extend(square_of(rows[row]))
-  }
-
-  stretch
-}
-
 spec fn Square.has_point(self, point: (Int, Int)) -> Bool {
   @x <= point.0 < @x + @side and @y <= point.1 < @y + @side
 }
@@ -459,39 +356,6 @@ spec fn Stretch.is_on_map(self) -> Bool {
     and 0 <= @y < @y + @height <= map_side
     and @area >= 1
     and @square_count <= @readings.count
-}
-
-fn stretch_of(square: Square) -> Stretch {
-  Square { x, y, side, readings } = square
-  Stretch { x, y, width: side, height: side, area: side * side, square_count: 1, readings }
-}
-
-fn Stretch.extend(edit self, square: Square) {
-  proved require @is_on_map() and square.is_on_map()
-  proved require @area + square.side * square.side <= map_side * map_side
-  proved require @readings.count + square.readings.count <= tally.max_readings
-  claim never panics
-  claim @is_on_map() and @area == old @area + square.side * square.side
-  claim @readings.count == old @readings.count + square.readings.count
-
-  end_x = max(@x + @width, square.x + square.side)
-  end_y = max(@y + @height, square.y + square.side)
-  (@x, @y) = (min(@x, square.x), min(@y, square.y))
-  (@width, @height) = (end_x - @x, end_y - @y)
-  @area += square.side * square.side
-  @square_count += 1
-  @readings = @readings.plus(square.readings)
-}
-
-fn doubt_about(readings: Tally, weak_below: Signal, min_readings: Size) -> Doubt? {
-  // A weak reading can't hide behind a good mean.
-  claim if readings.min < weak_below { readings.is_weak(weak_below) or result == :mixed }
-  claim (result is not none) == is_doubtful(readings, weak_below, min_readings)
-  claim (result == :mixed) == is_mixed(readings, weak_below)
-
-  if readings.min < weak_below <= readings.max { return :mixed }
-  if readings.count < min_readings { return :few_readings }
-  none
 }
 
 fn level_of(side: Side) -> key.Level {
