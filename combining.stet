@@ -87,47 +87,6 @@ pub fn SignalMap.combine(self, other: SignalMap, capacity: Capacity) -> Combined
   Combined { map, hidden_weak_squares: count_hidden(parts, all, @weak_below) }
 }
 
-// Overlaps are settled, and then nothing is merged unless the squares don't fit. If they don't, one
-// round frees an eighth of the table and at most two squares more.
-spec fn combines_by_the_rules(parts: [Row], limit: Int, map: SignalMap) -> Bool {
-  after = map.store.in_use()
-  target = map.capacity - map.capacity / 8
-  any settled: Partway {
-    round = Round { rows: settled.rows, limit, target, weak_below: map.weak_below }
-    is_settled(settled.rows, parts)
-      and if settled.rows.size <= map.capacity {
-        after == settled.rows and level_of(map.side_limit) == limit
-      } else {
-        target - 2 <= after.size <= target and round.may_end_with(after, level_of(map.side_limit))
-      }
-  }
-}
-
-// Whether the rows are just the outermost of the parts, with the totals of all that are inside
-// them.
-spec fn is_settled(rows: [Row], parts: [Row]) -> Bool {
-  opaque
-
-  claim if result { summarizes(rows, parts) }
-
-  are_apart(rows) and summarizes(rows, parts) and have_keys_of(rows, parts)
-}
-
-spec fn have_keys_of(rows: [Row], parts: [Row]) -> Bool {
-  every row in rows {
-    any part in parts { part.key == row.key }
-  }
-}
-
-// This doesn't call `is_weak`, so it can't share a mistake there.
-spec fn is_hidden(part: Row, rows: [Row], weak_below: Signal) -> Bool {
-  opaque
-
-  part.tally.sum < weak_below * part.tally.count and any row in rows {
-    key.holds(row.key, part.key) and row.tally.sum >= weak_below * row.tally.count
-  }
-}
-
 // Returns a table in which each square has taken in those that it covers.
 fn settle_overlaps(parts: [Row]) -> Store {
   proved require count_in(parts) <= tally.max_readings

@@ -8,7 +8,7 @@
 
 pub module
 
-part combining, revisits, saving, stretches, proofs/combining, proofs/signalmap
+part claim_words, combining, revisits, saving, stretches, proofs/combining, proofs/signalmap
 
 import crc
 import ./index
@@ -99,13 +99,6 @@ pub type SignalMap {
   // No square is wider than the limit, and nor is a new one.
   claim row.have_level_at_most(@store.in_use(), level_of(@side_limit))
   claim @smallest_level <= level_of(@starting_side) <= level_of(@side_limit)
-
-// Whether it shows no sign of a wider starting side. Without one, only a merge makes a wider
-// square.
-spec fn SignalMap.is_unwidened(self) -> Bool {
-  level_of(@starting_side) == @smallest_level
-    and row.have_two_above(@store.in_use(), @smallest_level)
-}
 
 // Makes an empty map, and allocates all of its memory. The starting side begins as smallest_side,
 // and squares are neighbors only if their parent's side is at most side_limit.
@@ -239,29 +232,6 @@ fn SignalMap.new_square(self, point: key.Key) -> key.Key {
 
 fn SignalMap.starts_wide(self) -> Bool { level_of(@starting_side) > @smallest_level }
 
-// Squares are merged only when a reading needs one more than the capacity. That frees an eighth of
-// the table and at most two squares more, starting with those that agree best. Nothing else changes
-// the side limit.
-spec fn merges_by_the_rules(map: SignalMap, reading: Row, after: [Row], side_limit: Side) -> Bool {
-  before = map.store.in_use()
-  if row.is_covered(reading.key, before) {
-    return side_limit == map.side_limit
-      and after.size == before.size
-      and every at, row in before { after[at].key == row.key }
-  }
-
-  started = row.widest_clear(reading.key, level_of(map.starting_side), before)
-  grown = before + [Row { ..reading, key: started }]
-  if grown.size <= map.capacity {
-    return side_limit == map.side_limit
-      and if map.starts_wide() { is_permutation(after, grown) } else { after == grown }
-  }
-
-  target = map.capacity - map.capacity / 8
-  round = Round { rows: grown, limit: level_of(map.side_limit), target, weak_below: map.weak_below }
-  target - 2 <= after.size <= target and round.may_end_with(after, level_of(side_limit))
-}
-
 // Merging visits every square, so it frees an eighth of the table as well as the overflow.
 fn batch_size(capacity: Capacity) -> Size { 1 + capacity / 8 }
 
@@ -315,47 +285,6 @@ pub fn SignalMap.squares(self) -> List<Square> {
   proof points_are_in_one_square(@store.in_use(), @history)
   proof sides_are_within(@store.in_use(), @side_limit)
   squares.sorted_by(square => (square.y, square.x))
-}
-
-spec fn Square.has_point(self, point: (Int, Int)) -> Bool {
-  @x <= point.0 < @x + @side and @y <= point.1 < @y + @side
-}
-
-// Whether it has the count, sum and extremes of just the readings that were taken within its sides.
-spec fn Square.is_true_to(self, history: [Row]) -> Bool {
-  row.is_total_of(@readings, history.filter(reading => @has_point(key.corner(reading.key))))
-}
-
-spec fn is_mixed(readings: Tally, weak_below: Signal) -> Bool {
-  (readings.min < weak_below) != (readings.max < weak_below)
-}
-
-spec fn is_doubtful(readings: Tally, weak_below: Signal, min_readings: Int) -> Bool {
-  opaque
-
-  is_mixed(readings, weak_below) or readings.count < min_readings
-}
-
-spec fn revisit_of(row: Row, weak_below: Signal) -> Revisit {
-  Revisit {
-    square: outline(row),
-    reason: if is_mixed(row.tally, weak_below) { :mixed } else { :few_readings },
-  }
-}
-
-spec fn squares_at(squares: [Square], point: (Int, Int)) -> Int {
-  squares.count(square => square.has_point(point))
-}
-
-spec fn Square.is_on_map(self) -> Bool {
-  @side >= 1 and 0 <= @x <= map_side - @side and 0 <= @y <= map_side - @side
-}
-
-spec fn Stretch.is_on_map(self) -> Bool {
-  0 <= @x < @x + @width <= map_side
-    and 0 <= @y < @y + @height <= map_side
-    and @area >= 1
-    and @square_count <= @readings.count
 }
 
 fn level_of(side: Side) -> key.Level {

@@ -2,11 +2,6 @@
 
 part of signalmap
 
-spec fn outline(row: Row) -> Square {
-  (x, y) = key.corner(row.key)
-  Square { x, y, side: key.side(row.key), readings: row.tally }
-}
-
 proof fn squares_are_true(rows: [Row], history: [Row]) {
   require summarizes(rows, history), every reading in history { key.level(reading.key) == 0 }
   claim every each in rows { outline(each).is_true_to(history) } by {
