@@ -1,0 +1,128 @@
+// Takes readings, and sets how wide the squares that they start are.
+
+part of signalmap
+
+// Why a reading wasn't accepted.
+pub type Refusal = off_map | signal_out_of_range | too_many_readings
+
+pub Refusal is Shown {
+  fn text(self) -> Text {
+    match self {
+      :off_map => "a coordinate isn't between 0 and {map_side - 1}"
+      :signal_out_of_range => "the signal isn't between -32768 and 32767"
+      :too_many_readings => "the map already has {tally.max_readings} readings"
+    }
+  }
+}
+
+// Why a starting side wasn't accepted.
+pub type BadSide = not_a_power_of_two | below_smallest_side | above_side_limit
+
+pub BadSide is Shown {
+  fn text(self) -> Text {
+    match self {
+      :not_a_power_of_two => "the starting side isn't a power of two"
+      :below_smallest_side => "the starting side is less than the smallest side"
+      :above_side_limit => "the starting side is more than the side limit"
+    }
+  }
+}
+
+// Sets how wide new squares start, which has to be from the smallest side up to the side limit.
+pub fn SignalMap.set_starting_side(edit self, side: Int) fails BadSide {
+  claim never allocates
+  claim never panics
+  claim terminates
+  claim succeeds == (side.is_power_of_two() and 1 << @smallest_level <= side <= @side_limit)
+  claim @starting_side == if succeeds { side } else { old @starting_side }
+  claim identical(self, SignalMap { ..old self, starting_side: @starting_side })
+
+  if not side.is_power_of_two() { fail :not_a_power_of_two }
+  if side < side_of(@smallest_level) { fail :below_smallest_side }
+  if side > @side_limit { fail :above_side_limit }
+  @starting_side = side
+}
+
+// Counts a reading in the square that covers (x, y), and adds that square if there's none. If that
+// makes too many squares, it merges some.
+pub fn SignalMap.record(edit self, x: Int, y: Int, signal: Int) fails Refusal {
+  claim never allocates
+  claim never panics
+  claim terminates
+  claim fails
+    == not (0 <= x < map_side
+      and 0 <= y < map_side
+      and -32768 <= signal <= 32767
+      and old @reading_count < 0xffff_ffff)
+  claim if succeeds { @reading_count == old @reading_count + 1 } else { identical(self, old self) }
+  claim if succeeds {
+    @history == old @history + [Row { key: key.of_point(x, y), tally: tally.single(i16(signal)) }]
+  }
+
+  claim if succeeds {
+    merges_by_the_rules(old self, @history[old @history.size], @store.in_use(), @side_limit)
+  }
+
+  claim @side_limit >= old @side_limit
+  claim @capacity == old @capacity and @weak_below == old @weak_below
+  claim @smallest_level == old @smallest_level and @starting_side == old @starting_side
+  claim if (old self).is_unwidened() { @is_unwidened() }
+
+  point = point_key(x, y) else fail :off_map
+  reading = tally.single(i16.of(signal) else fail :signal_out_of_range)
+  if @reading_count >= tally.max_readings { fail :too_many_readings }
+
+  spec taken = Row { key: point, tally: reading }
+  spec before = @store.in_use()
+  if @store.find_cover_nearby(point) is some(row) {
+    @store.add_to(row, reading)
+    proof summaries.reading_joins_row(before, @store.in_use(), row, @history, taken)
+  } else {
+    starts_wide = @starts_wide()
+    added = Row { key: @new_square(point), tally: reading }
+    proof summaries.reading_starts_row(before, added, @history, taken)
+    @store.insert(added)
+    spec full = @store.in_use()
+    if @store.size > @capacity {
+      var limit: key.Level = level_of(@side_limit)
+      @store.free_rows(batch_size(@capacity), edit limit, @weak_below, edit @scratch)
+      @side_limit = side_of(limit)
+      proof summaries.summaries_chain(@store.in_use(), full, @history + [taken])
+      proof summaries.squares_only_grow(@store.in_use(), full, @smallest_level)
+      proof singles.stay_small(@store.in_use(), full, @smallest_level)
+    } else if starts_wide {
+      @store.sort_if_due()
+      proof sorting_keeps_the_rules(
+        @store.in_use(),
+        full,
+        @history + [taken],
+        @smallest_level,
+        level_of(@side_limit),
+      )
+    }
+  }
+
+  @reading_count += 1
+  @history = proof_only(@history + [taken])
+}
+
+// Returns the square that a reading starts, at a point that no square covers. It's narrowed to miss
+// any smaller squares, since taking them in would be a merge with room to spare.
+fn SignalMap.new_square(self, point: key.Key) -> key.Key {
+  spec rows = @store.in_use()
+  proved require key.level(point) == 0 and not row.is_covered(point, rows)
+  claim never panics
+  claim terminates
+  claim result == row.widest_clear(point, level_of(@starting_side), rows)
+  claim key.holds(result, point) and row.is_clear(result, rows)
+  claim @smallest_level <= key.level(result) <= level_of(@starting_side)
+
+  proof new_squares.widest_fits(rows, point, @smallest_level, level_of(@starting_side))
+  if @starts_wide() {
+    return @store.widest_clear_square(point, level_of(@starting_side))
+  }
+
+  key.ancestor(point, @smallest_level)
+}
+
+fn SignalMap.starts_wide(self) -> Bool { level_of(@starting_side) > @smallest_level }
