@@ -60,8 +60,7 @@ spec fn revisit_of(row: Row, weak_below: Signal) -> Revisit {
 // Whether it shows no sign of a wider starting side. Without one, only a merge makes a wider
 // square.
 spec fn SignalMap.is_unwidened(self) -> Bool {
-  level_of(@starting_side) == @smallest_level
-    and row.have_two_above(@store.in_use(), @smallest_level)
+  @starting_side == @smallest_side and row.have_two_above(@store.in_use(), level_of(@smallest_side))
 }
 
 // Squares are merged only when a reading needs one more than the capacity. That frees an eighth of
@@ -79,7 +78,11 @@ spec fn merges_by_the_rules(map: SignalMap, reading: Row, after: [Row], side_lim
   grown = before + [Row { ..reading, key: started }]
   if grown.size <= map.capacity {
     return side_limit == map.side_limit
-      and if map.starts_wide() { is_permutation(after, grown) } else { after == grown }
+      and if map.starting_side > map.smallest_side {
+        is_permutation(after, grown)
+      } else {
+        after == grown
+      }
   }
 
   target = map.capacity - map.capacity / 8

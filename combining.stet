@@ -25,7 +25,7 @@ pub fn SignalMap.combine(self, other: SignalMap, capacity: Capacity) -> Combined
   claim terminates
   claim fails
     == (@weak_below != other.weak_below
-      or @smallest_level != other.smallest_level
+      or @smallest_side != other.smallest_side
       or @reading_count + other.reading_count > 0xffff_ffff)
 
   // With the type's own claims, this puts every reading of both in exactly one square.
@@ -33,13 +33,13 @@ pub fn SignalMap.combine(self, other: SignalMap, capacity: Capacity) -> Combined
   claim if succeeds {
     result.map.capacity == capacity
       and result.map.weak_below == @weak_below
-      and result.map.smallest_level == @smallest_level
+      and result.map.smallest_side == @smallest_side
       and result.map.starting_side == min(@starting_side, other.starting_side)
   }
 
   claim if succeeds and @is_unwidened() and other.is_unwidened() { result.map.is_unwidened() }
   claim if succeeds {
-    combines_by_the_rules(both, max(level_of(@side_limit), level_of(other.side_limit)), result.map)
+    combines_by_the_rules(both, level_of(max(@side_limit, other.side_limit)), result.map)
   }
 
   claim if succeeds {
@@ -48,21 +48,33 @@ pub fn SignalMap.combine(self, other: SignalMap, capacity: Capacity) -> Combined
   }
 
   if @weak_below != other.weak_below { fail :thresholds_differ }
-  if @smallest_level != other.smallest_level { fail :smallest_sides_differ }
+  if @smallest_side != other.smallest_side { fail :smallest_sides_differ }
   reading_count = @reading_count + other.reading_count
   if reading_count > tally.max_readings { fail :too_many_readings }
 
+  (ours, theirs) = (@settings(), other.settings())
+  var settings = Settings {
+    ..ours,
+    capacity,
+    starting_level: min(ours.starting_level, theirs.starting_level),
+    limit_level: max(ours.limit_level, theirs.limit_level),
+  }
+
   parts = @store.in_use() + other.store.in_use()
   var all = settle_overlaps(parts)
-  var limit: key.Level = max(level_of(@side_limit), level_of(other.side_limit))
   spec settled = Partway { rows: all.in_use() }
-  proof settling_keeps_levels(settled.rows, parts, @smallest_level, limit)
+  proof settling_keeps_levels(settled.rows, parts, settings.smallest_level, settings.limit_level)
   if all.size > capacity {
     var scratch = List.filled(all.size, u32(0))
-    all.free_rows(all.size - capacity + capacity / 8, edit limit, @weak_below, edit scratch)
+    all.free_rows(
+      all.size - capacity + capacity / 8,
+      edit settings.limit_level,
+      @weak_below,
+      edit scratch,
+    )
     proof summaries.summaries_chain(all.in_use(), settled.rows, parts)
-    proof summaries.squares_only_grow(all.in_use(), settled.rows, @smallest_level)
-    proof singles.stay_small(all.in_use(), settled.rows, @smallest_level)
+    proof summaries.squares_only_grow(all.in_use(), settled.rows, settings.smallest_level)
+    proof singles.stay_small(all.in_use(), settled.rows, settings.smallest_level)
   }
 
   proof summaries.summaries_join(
@@ -72,18 +84,8 @@ pub fn SignalMap.combine(self, other: SignalMap, capacity: Capacity) -> Combined
     @history,
     other.history,
   )
-  map = SignalMap {
-    capacity,
-    weak_below: @weak_below,
-    side_limit: side_of(limit),
-    starting_side: min(@starting_side, other.starting_side),
-    reading_count,
-    smallest_level: @smallest_level,
-    store: all.with_capacity(capacity, usual_batch(capacity)),
-    scratch: new_scratch(capacity),
-    history: proof_only(@history + other.history),
-  }
-
+  resized = all.with_capacity(capacity, usual_batch(capacity))
+  map = assemble(settings, resized, reading_count, proof_only(@history + other.history))
   Combined { map, hidden_weak_squares: count_hidden(parts, all, @weak_below) }
 }
 

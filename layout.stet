@@ -6,8 +6,9 @@
 import crc
 import ./key { Coordinate, Level }
 import ./row { Row }
+import ./settings { Settings }
 import ./store { Capacity }
-import ./tally { Signal }
+import ./tally
 
 const magic = "SMAP"
 
@@ -35,24 +36,16 @@ pub BadSave is Shown {
   }
 }
 
-pub data Header {
-  version: Version,
-  capacity: Capacity,
-  square_count: u32,
-  weak_below: Signal,
-  smallest_level: Level,
-  limit: Level,
-  starting_level: Level,
-}
+pub data Header { version: Version, square_count: u32, settings: Settings }
 
 pub fn header_size(version: Version) -> Size {
   if version == 1 { 12 } else { max_header_size }
 }
 
 fn Header.is_possible(self) -> Bool {
-  @square_count <= @capacity
-    and @smallest_level <= @starting_level <= @limit
-    and (@version > 1 or @starting_level == @smallest_level)
+  @square_count <= @settings.capacity
+    and @settings.smallest_level <= @settings.starting_level <= @settings.limit_level
+    and (@version > 1 or not @settings.starts_wide())
 }
 
 // Whether a map with these settings could have this square.
@@ -60,8 +53,8 @@ pub fn Header.allows(self, row: Row) -> Bool {
   level = key.level(row.key)
 
   // In version 1, a wider square can only come from a merge, which takes two readings.
-  @smallest_level <= level <= @limit
-    and (@version > 1 or level == @smallest_level or row.tally.count >= 2)
+  @settings.smallest_level <= level <= @settings.limit_level
+    and (@version > 1 or level == @settings.smallest_level or row.tally.count >= 2)
 }
 
 pub spec fn Header.allows_all(self, rows: [Row]) -> Bool {
@@ -99,12 +92,12 @@ pub fn read_preamble(bytes: [u8]) -> Version fails BadSave {
 // Version 1 leaves off the last byte.
 fn header_bytes(header: Header) -> [u8; max_header_size] {
   var bytes = [u8(0); max_header_size]
-  bytes.store_le32(0, u32(header.capacity))
+  bytes.store_le32(0, u32(header.settings.capacity))
   bytes.store_le32(4, header.square_count)
-  bytes.store_le16(8, u16.wrap(header.weak_below))
-  bytes[10] = u8(header.smallest_level)
-  bytes[11] = u8(header.limit)
-  bytes[12] = u8(header.starting_level)
+  bytes.store_le16(8, u16.wrap(header.settings.weak_below))
+  bytes[10] = u8(header.settings.smallest_level)
+  bytes[11] = u8(header.settings.limit_level)
+  bytes[12] = u8(header.settings.starting_level)
   bytes
 }
 
@@ -112,16 +105,15 @@ fn header_bytes(header: Header) -> [u8; max_header_size] {
 pub fn read_header(bytes: [u8], version: Version) -> Header? {
   require bytes.size == header_size(version)
 
-  header = Header {
-    version,
+  settings = Settings {
     capacity: try Capacity.of(bytes.load_le32(0)),
-    square_count: bytes.load_le32(4),
     weak_below: i16.wrap(bytes.load_le16(8)),
     smallest_level: try Level.of(bytes[10]),
-    limit: try Level.of(bytes[11]),
+    limit_level: try Level.of(bytes[11]),
     starting_level: try Level.of(if version == 1 { bytes[10] } else { bytes[12] }),
   }
 
+  header = Header { version, square_count: bytes.load_le32(4), settings }
   if not header.is_possible() { return none }
   header
 }

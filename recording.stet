@@ -33,12 +33,12 @@ pub fn SignalMap.set_starting_side(edit self, side: Int) fails BadSide {
   claim never allocates
   claim never panics
   claim terminates
-  claim succeeds == (side.is_power_of_two() and 1 << @smallest_level <= side <= @side_limit)
+  claim succeeds == (side.is_power_of_two() and @smallest_side <= side <= @side_limit)
   claim @starting_side == if succeeds { side } else { old @starting_side }
   claim identical(self, SignalMap { ..old self, starting_side: @starting_side })
 
   if not side.is_power_of_two() { fail :not_a_power_of_two }
-  if side < side_of(@smallest_level) { fail :below_smallest_side }
+  if side < @smallest_side { fail :below_smallest_side }
   if side > @side_limit { fail :above_side_limit }
   @starting_side = side
 }
@@ -65,7 +65,7 @@ pub fn SignalMap.record(edit self, x: Int, y: Int, signal: Int) fails Refusal {
 
   claim @side_limit >= old @side_limit
   claim @capacity == old @capacity and @weak_below == old @weak_below
-  claim @smallest_level == old @smallest_level and @starting_side == old @starting_side
+  claim @smallest_side == old @smallest_side and @starting_side == old @starting_side
   claim if (old self).is_unwidened() { @is_unwidened() }
 
   point = point_key(x, y) else fail :off_map
@@ -78,26 +78,26 @@ pub fn SignalMap.record(edit self, x: Int, y: Int, signal: Int) fails Refusal {
     @store.add_to(row, reading)
     proof summaries.reading_joins_row(before, @store.in_use(), row, @history, taken)
   } else {
-    starts_wide = @starts_wide()
-    added = Row { key: @new_square(point), tally: reading }
+    settings = @settings()
+    added = Row { key: new_square(@store, settings, point), tally: reading }
     proof summaries.reading_starts_row(before, added, @history, taken)
     @store.insert(added)
     spec full = @store.in_use()
     if @store.size > @capacity {
-      var limit: key.Level = level_of(@side_limit)
+      var limit: key.Level = settings.limit_level
       @store.free_rows(batch_size(@capacity), edit limit, @weak_below, edit @scratch)
       @side_limit = side_of(limit)
       proof summaries.summaries_chain(@store.in_use(), full, @history + [taken])
-      proof summaries.squares_only_grow(@store.in_use(), full, @smallest_level)
-      proof singles.stay_small(@store.in_use(), full, @smallest_level)
-    } else if starts_wide {
+      proof summaries.squares_only_grow(@store.in_use(), full, settings.smallest_level)
+      proof singles.stay_small(@store.in_use(), full, settings.smallest_level)
+    } else if settings.starts_wide() {
       @store.sort_if_due()
       proof sorting_keeps_the_rules(
         @store.in_use(),
         full,
         @history + [taken],
-        @smallest_level,
-        level_of(@side_limit),
+        settings.smallest_level,
+        settings.limit_level,
       )
     }
   }
@@ -108,21 +108,20 @@ pub fn SignalMap.record(edit self, x: Int, y: Int, signal: Int) fails Refusal {
 
 // Returns the square that a reading starts, at a point that no square covers. It's narrowed to miss
 // any smaller squares, since taking them in would be a merge with room to spare.
-fn SignalMap.new_square(self, point: key.Key) -> key.Key {
-  spec rows = @store.in_use()
+fn new_square(store: Store, settings: Settings, point: key.Key) -> key.Key {
+  spec rows = store.in_use()
+  proved require settings.are_kept_by(rows)
   proved require key.level(point) == 0 and not row.is_covered(point, rows)
   claim never panics
   claim terminates
-  claim result == row.widest_clear(point, level_of(@starting_side), rows)
+  claim result == row.widest_clear(point, settings.starting_level, rows)
   claim key.holds(result, point) and row.is_clear(result, rows)
-  claim @smallest_level <= key.level(result) <= level_of(@starting_side)
+  claim settings.smallest_level <= key.level(result) <= settings.starting_level
 
-  proof new_squares.widest_fits(rows, point, @smallest_level, level_of(@starting_side))
-  if @starts_wide() {
-    return @store.widest_clear_square(point, level_of(@starting_side))
+  proof new_squares.widest_fits(rows, point, settings.smallest_level, settings.starting_level)
+  if settings.starts_wide() {
+    return store.widest_clear_square(point, settings.starting_level)
   }
 
-  key.ancestor(point, @smallest_level)
+  key.ancestor(point, settings.smallest_level)
 }
-
-fn SignalMap.starts_wide(self) -> Bool { level_of(@starting_side) > @smallest_level }

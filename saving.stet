@@ -14,17 +14,11 @@ fn SignalMap.header(self) -> Header {
   claim (result.version == 1) == @is_unwidened()
 
   // Version 1 is written whenever it will do, since other tools may read no other.
-  is_widened = @starts_wide()
-    or @store.in_use().any(row => row.tally.count == 1 and key.level(row.key) > @smallest_level)
-  Header {
-    version: if is_widened { 2 } else { 1 },
-    capacity: @capacity,
-    square_count: u32(@store.size),
-    weak_below: @weak_below,
-    smallest_level: @smallest_level,
-    limit: level_of(@side_limit),
-    starting_level: level_of(@starting_side),
-  }
+  settings = @settings()
+  is_widened = settings.starts_wide()
+    or @store.in_use()
+      .any(row => row.tally.count == 1 and key.level(row.key) > settings.smallest_level)
+  Header { version: if is_widened { 2 } else { 1 }, square_count: u32(@store.size), settings }
 }
 
 // Why a save wasn't restored: it's :damaged, has an :unknown_version or is :too_large.
@@ -105,21 +99,11 @@ pub fn Restorer.finish(take self) -> SignalMap fails BadSave {
   if stage is :refused(reason) { fail reason }
   :ended(header) = stage else fail :damaged
 
-  capacity = header.capacity
+  capacity = header.settings.capacity
   store = Store.of_rows(rows, capacity, usual_batch(capacity)) else fail :damaged
   spec history = stand_ins.readings_for(store.in_use())
   proof stand_ins.give_the_rows(store.in_use())
-  SignalMap {
-    capacity,
-    weak_below: header.weak_below,
-    side_limit: side_of(header.limit),
-    starting_side: side_of(header.starting_level),
-    reading_count,
-    smallest_level: header.smallest_level,
-    store,
-    scratch: new_scratch(capacity),
-    history: proof_only(history),
-  }
+  assemble(header.settings, store, reading_count, proof_only(history))
 }
 
 // Takes as many bytes as belong to the next record, and returns how many that was.
@@ -163,8 +147,8 @@ fn Restorer.read_record(edit self, record: [u8]) fails BadSave {
     :preamble => @stage = :header(layout.read_preamble(record))
     :header(version) => {
       header = layout.read_header(record, version) else fail :damaged
-      if header.capacity > @max_capacity { fail :too_large }
-      @rows.reserve(header.capacity + 1)
+      if header.settings.capacity > @max_capacity { fail :too_large }
+      @rows.reserve(header.settings.capacity + 1)
       @stage = stage_after_rows(header, 0)
     }
 

@@ -31,6 +31,7 @@ import ./proofs/singles
 import ./proofs/stand_ins
 import ./proofs/summaries
 import ./row { Row, are_apart, area_in, count_in, summarizes }
+import ./settings { Settings }
 import ./store { Store }
 import ./tally
 import ./weak_groups { Members }
@@ -62,9 +63,9 @@ pub type SignalMap {
   pub readonly side_limit: Side,
   // New squares are this wide, unless that would overlap another square.
   pub readonly starting_side: Side,
+  smallest_side: Side,
   // How many readings have been accepted.
   pub readonly reading_count: Size,
-  smallest_level: key.Level,
   store: Store,
   // A number for each row, which means nothing between calls.
   scratch: List<u32>,
@@ -79,10 +80,10 @@ pub type SignalMap {
   claim every reading in @history { key.level(reading.key) == 0 }
   // The squares always fit, with a row to spare for the next reading.
   claim @store.size <= @capacity and @store.room() == @scratch.size == @capacity + 1
-  claim row.have_level_at_least(@store.in_use(), @smallest_level)
-  // No square is wider than the limit, and nor is a new one.
+  // Every square is from the smallest side to the limit, and so is a new one.
+  claim row.have_level_at_least(@store.in_use(), level_of(@smallest_side))
   claim row.have_level_at_most(@store.in_use(), level_of(@side_limit))
-  claim @smallest_level <= level_of(@starting_side) <= level_of(@side_limit)
+  claim @smallest_side <= @starting_side <= @side_limit
 
 // Makes an empty map, and allocates all of its memory. The starting side begins as smallest_side,
 // and squares are neighbors only if their parent's side is at most side_limit.
@@ -98,24 +99,64 @@ pub fn SignalMap.new(
     and result.capacity == capacity
     and result.weak_below == weak_below
     and result.side_limit == side_limit
-  claim 1 << result.smallest_level == smallest_side == result.starting_side
-    and result.is_unwidened()
+  claim result.smallest_side == smallest_side == result.starting_side and result.is_unwidened()
 
-  SignalMap {
+  smallest_level = level_of(smallest_side)
+  settings = Settings {
     capacity,
     weak_below,
-    side_limit,
-    starting_side: smallest_side,
-    reading_count: 0,
-    smallest_level: level_of(smallest_side),
-    store: Store(capacity, usual_batch(capacity)),
-    scratch: new_scratch(capacity),
-    history: proof_only([]),
+    smallest_level,
+    starting_level: smallest_level,
+    limit_level: level_of(side_limit),
+  }
+
+  assemble(settings, Store(capacity, usual_batch(capacity)), reading_count: 0, proof_only([]))
+}
+
+// Every map is made here, whether it's new, restored or combined.
+fn assemble(
+  settings: Settings,
+  take store: Store,
+  reading_count: Size,
+  history: ProofOnly<List<Row>>,
+) -> SignalMap {
+  proved require summarizes(store.in_use(), history)
+  proved require reading_count == history.size == count_in(store.in_use())
+  proved require every reading in history { key.level(reading.key) == 0 }
+  proved require settings.are_kept_by(store.in_use())
+  proved require store.size <= settings.capacity and store.room() == settings.capacity + 1
+  claim result.settings() == settings and result.history == history
+  claim result.store.in_use() == (old store).in_use()
+
+  SignalMap {
+    capacity: settings.capacity,
+    weak_below: settings.weak_below,
+    side_limit: side_of(settings.limit_level),
+    starting_side: side_of(settings.starting_level),
+    smallest_side: side_of(settings.smallest_level),
+    reading_count,
+    store,
+    // A list that starts as zeros would only get its memory at the first overflow.
+    scratch: List.filled(settings.capacity + 1, u32(1)),
+    history,
   }
 }
 
-// A list that starts as zeros would only get its memory at the first overflow.
-fn new_scratch(capacity: Capacity) -> List<u32> { List.filled(capacity + 1, u32(1)) }
+fn SignalMap.settings(self) -> Settings {
+  claim result.capacity == @capacity and result.weak_below == @weak_below
+  claim 1 << result.smallest_level == @smallest_side
+    and 1 << result.starting_level == @starting_side
+    and 1 << result.limit_level == @side_limit
+  claim result.are_kept_by(@store.in_use())
+
+  Settings {
+    capacity: @capacity,
+    weak_below: @weak_below,
+    smallest_level: level_of(@smallest_side),
+    starting_level: level_of(@starting_side),
+    limit_level: level_of(@side_limit),
+  }
+}
 
 // Merging visits every square, so it frees an eighth of the table as well as the overflow.
 fn batch_size(capacity: Capacity) -> Size { 1 + capacity / 8 }
