@@ -63,8 +63,21 @@ spec fn SignalMap.is_unwidened(self) -> Bool {
   @starting_side == @smallest_side and row.have_two_above(@store.in_use(), level_of(@smallest_side))
 }
 
-// Squares are merged only when a reading needs one more than the capacity. That frees an eighth of
-// the table and at most two squares more, starting with those that agree best. Nothing else changes
+// A round frees an eighth of the table and at most two squares more, starting with those that agree
+// best. The limit is the level that it ends with.
+spec fn is_one_round(before: [Row], settings: Settings, after: [Row], limit: Int) -> Bool {
+  target = settings.capacity - settings.capacity / 8
+  round = Round {
+    rows: before,
+    limit: settings.limit_level,
+    target,
+    weak_below: settings.weak_below,
+  }
+
+  target - 2 <= after.size <= target and round.may_end_with(after, limit)
+}
+
+// There's a round only when a reading needs one square more than the capacity. Nothing else changes
 // the side limit.
 spec fn merges_by_the_rules(map: SignalMap, reading: Row, after: [Row], side_limit: Side) -> Bool {
   before = map.store.in_use()
@@ -85,23 +98,20 @@ spec fn merges_by_the_rules(map: SignalMap, reading: Row, after: [Row], side_lim
       }
   }
 
-  target = map.capacity - map.capacity / 8
-  round = Round { rows: grown, limit: level_of(map.side_limit), target, weak_below: map.weak_below }
-  target - 2 <= after.size <= target and round.may_end_with(after, level_of(side_limit))
+  is_one_round(grown, map.settings(), after, level_of(side_limit))
 }
 
-// Overlaps are settled, and then nothing is merged unless the squares don't fit. If they don't, one
-// round frees an eighth of the table and at most two squares more.
-spec fn combines_by_the_rules(parts: [Row], limit: Int, map: SignalMap) -> Bool {
+// Overlaps are settled, and then there's a round only if the squares don't fit. The limit is the
+// level that it would start with.
+spec fn combines_by_the_rules(parts: [Row], limit: key.Level, map: SignalMap) -> Bool {
   after = map.store.in_use()
-  target = map.capacity - map.capacity / 8
+  settings = Settings { ..map.settings(), limit_level: limit }
   any settled: Partway {
-    round = Round { rows: settled.rows, limit, target, weak_below: map.weak_below }
     is_settled(settled.rows, parts)
       and if settled.rows.size <= map.capacity {
         after == settled.rows and level_of(map.side_limit) == limit
       } else {
-        target - 2 <= after.size <= target and round.may_end_with(after, level_of(map.side_limit))
+        is_one_round(settled.rows, settings, after, level_of(map.side_limit))
       }
   }
 }

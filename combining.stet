@@ -66,15 +66,8 @@ pub fn SignalMap.combine(self, other: SignalMap, capacity: Capacity) -> Combined
   proof settling_keeps_levels(settled.rows, parts, settings.smallest_level, settings.limit_level)
   if all.size > capacity {
     var scratch = List.filled(all.size, u32(0))
-    all.free_rows(
-      all.size - capacity + capacity / 8,
-      edit settings.limit_level,
-      @weak_below,
-      edit scratch,
-    )
+    settings.limit_level = make_room(edit all, settings, edit scratch)
     proof summaries.summaries_chain(all.in_use(), settled.rows, parts)
-    proof summaries.squares_only_grow(all.in_use(), settled.rows, settings.smallest_level)
-    proof singles.stay_small(all.in_use(), settled.rows, settings.smallest_level)
   }
 
   proof summaries.summaries_join(

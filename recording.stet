@@ -84,12 +84,8 @@ pub fn SignalMap.record(edit self, x: Int, y: Int, signal: Int) fails Refusal {
     @store.insert(added)
     spec full = @store.in_use()
     if @store.size > @capacity {
-      var limit: key.Level = settings.limit_level
-      @store.free_rows(batch_size(@capacity), edit limit, @weak_below, edit @scratch)
-      @side_limit = side_of(limit)
+      @side_limit = side_of(make_room(edit @store, settings, edit @scratch))
       proof summaries.summaries_chain(@store.in_use(), full, @history + [taken])
-      proof summaries.squares_only_grow(@store.in_use(), full, settings.smallest_level)
-      proof singles.stay_small(@store.in_use(), full, settings.smallest_level)
     } else if settings.starts_wide() {
       @store.sort_if_due()
       proof sorting_keeps_the_rules(

@@ -15,6 +15,7 @@ part claim_words
 part combining
 part recording
 part revisits
+part room
 part saving
 part stretches
 part proofs/combining
@@ -157,12 +158,6 @@ fn SignalMap.settings(self) -> Settings {
     limit_level: level_of(@side_limit),
   }
 }
-
-// Merging visits every square, so it frees an eighth of the table as well as the overflow.
-fn batch_size(capacity: Capacity) -> Size { 1 + capacity / 8 }
-
-// The last merge of a batch can free two rows more than were wanted.
-fn usual_batch(capacity: Capacity) -> Size { batch_size(capacity) + 2 }
 
 // Returns the square that covers a point, if there is one.
 pub fn SignalMap.at(self, x: Int, y: Int) -> Square? {
