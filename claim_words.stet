@@ -77,6 +77,22 @@ spec fn is_one_round(before: [Row], settings: Settings, after: [Row], limit: Int
   target - 2 <= after.size <= target and round.may_end_with(after, limit)
 }
 
+// Whether it's a single reading at a point, which the map has room to count.
+spec fn SignalMap.can_take(self, reading: Row) -> Bool {
+  key.level(reading.key) == 0 and reading.tally.count == 1 and @reading_count < tally.max_readings
+}
+
+// Whether this is what recording a reading may make of the map before.
+spec fn SignalMap.has_recorded(self, before: SignalMap, reading: Row) -> Bool {
+  @reading_count == before.reading_count + 1
+    and @history == before.history + [reading]
+    and merges_by_the_rules(before, reading, @store.in_use(), @side_limit)
+    and @side_limit >= before.side_limit
+    and (@capacity, @weak_below) == (before.capacity, before.weak_below)
+    and (@smallest_side, @starting_side) == (before.smallest_side, before.starting_side)
+    and if before.is_unwidened() { @is_unwidened() } else { true }
+}
+
 // There's a round only when a reading needs one square more than the capacity. Nothing else changes
 // the side limit.
 spec fn merges_by_the_rules(map: SignalMap, reading: Row, after: [Row], side_limit: Side) -> Bool {

@@ -54,52 +54,58 @@ pub fn SignalMap.record(edit self, x: Int, y: Int, signal: Int) fails Refusal {
       and 0 <= y < map_side
       and -32768 <= signal <= 32767
       and old @reading_count < 0xffff_ffff)
-  claim if succeeds { @reading_count == old @reading_count + 1 } else { identical(self, old self) }
   claim if succeeds {
-    @history == old @history + [Row { key: key.of_point(x, y), tally: tally.single(i16(signal)) }]
+    @has_recorded(old self, Row { key: key.of_point(x, y), tally: tally.single(i16(signal)) })
+  } else {
+    identical(self, old self)
   }
-
-  claim if succeeds {
-    merges_by_the_rules(old self, @history[old @history.size], @store.in_use(), @side_limit)
-  }
-
-  claim @side_limit >= old @side_limit
-  claim @capacity == old @capacity and @weak_below == old @weak_below
-  claim @smallest_side == old @smallest_side and @starting_side == old @starting_side
-  claim if (old self).is_unwidened() { @is_unwidened() }
 
   point = point_key(x, y) else fail :off_map
-  reading = tally.single(i16.of(signal) else fail :signal_out_of_range)
+  strength = i16.of(signal) else fail :signal_out_of_range
   if @reading_count >= tally.max_readings { fail :too_many_readings }
 
-  spec taken = Row { key: point, tally: reading }
-  spec before = @store.in_use()
+  reading = Row { key: point, tally: tally.single(strength) }
   if @store.find_cover_nearby(point) is some(row) {
-    @store.add_to(row, reading)
-    proof summaries.reading_joins_row(before, @store.in_use(), row, @history, taken)
+    @add_to_square(row, reading)
   } else {
-    settings = @settings()
-    added = Row { key: new_square(@store, settings, point), tally: reading }
-    proof summaries.reading_starts_row(before, added, @history, taken)
-    @store.insert(added)
-    spec full = @store.in_use()
-    if @store.size > @capacity {
-      @side_limit = side_of(make_room(edit @store, settings, edit @scratch))
-      proof summaries.summaries_chain(@store.in_use(), full, @history + [taken])
-    } else if settings.starts_wide() {
-      @store.sort_if_due()
-      proof sorting_keeps_the_rules(
-        @store.in_use(),
-        full,
-        @history + [taken],
-        settings.smallest_level,
-        settings.limit_level,
-      )
-    }
+    @start_square(reading)
+  }
+}
+
+fn SignalMap.add_to_square(edit self, row: Size, reading: Row) {
+  spec before = (old self).store.in_use()
+  proved require @can_take(reading)
+  proved require row < @store.size and key.holds(@store.in_use()[row].key, reading.key)
+  claim never panics
+  claim @has_recorded(old self, reading)
+
+  @store.add_to(row, reading.tally)
+  @reading_count += 1
+  @history = proof_only(@history + [reading])
+
+  proof summaries.reading_joins_row(before, @store.in_use(), row, old @history, reading)
+}
+
+fn SignalMap.start_square(edit self, reading: Row) {
+  spec before = (old self).store.in_use()
+  proved require @can_take(reading) and not row.is_covered(reading.key, @store.in_use())
+  claim never panics
+  claim terminates
+  claim @has_recorded(old self, reading)
+
+  settings = @settings()
+  added = Row { ..reading, key: new_square(@store, settings, reading.key) }
+  @store.insert(added)
+  @reading_count += 1
+  @history = proof_only(@history + [reading])
+
+  if @store.size > @capacity {
+    @side_limit = side_of(make_room(edit @store, settings, edit @scratch))
+  } else if settings.starts_wide() {
+    @store.sort_if_due()
   }
 
-  @reading_count += 1
-  @history = proof_only(@history + [taken])
+  proof square_is_started(before, added, @store.in_use(), old @history, reading)
 }
 
 // Returns the square that a reading starts, at a point that no square covers. It's narrowed to miss

@@ -19,6 +19,7 @@ part room
 part saving
 part stretches
 part proofs/combining
+part proofs/recording
 part proofs/signalmap
 
 import crc

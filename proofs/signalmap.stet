@@ -54,16 +54,3 @@ proof fn sides_are_within(rows: [Row], side_limit: Side) {
   require row.have_level_at_most(rows, level_of(side_limit))
   claim every each in rows { outline(each).side <= side_limit }
 }
-
-proof fn sorting_keeps_the_rules(
-  sorted: [Row],
-  rows: [Row],
-  history: [Row],
-  lowest: Int,
-  highest: Int,
-) {
-  require is_permutation(sorted, rows), summarizes(rows, history)
-  require row.have_level_at_least(rows, lowest), row.have_level_at_most(rows, highest)
-  claim summarizes(sorted, history) and count_in(sorted) == count_in(rows)
-  claim row.have_level_at_least(sorted, lowest) and row.have_level_at_most(sorted, highest)
-}
