@@ -57,11 +57,7 @@ spec fn revisit_of(row: Row, weak_below: Signal) -> Revisit {
 
 // Recording and combining
 
-// Whether it shows no sign of a wider starting side. Without one, only a merge makes a wider
-// square.
-spec fn SignalMap.is_unwidened(self) -> Bool {
-  @starting_side == @smallest_side and row.have_two_above(@store.in_use(), level_of(@smallest_side))
-}
+spec fn SignalMap.fits_version_1(self) -> Bool { version_1.fits(@settings(), @store.in_use()) }
 
 // A round frees an eighth of the table and at most two squares more, starting with those that agree
 // best. The limit is the level that it ends with.
@@ -90,7 +86,7 @@ spec fn SignalMap.has_recorded(self, before: SignalMap, reading: Row) -> Bool {
     and @side_limit >= before.side_limit
     and (@capacity, @weak_below) == (before.capacity, before.weak_below)
     and (@smallest_side, @starting_side) == (before.smallest_side, before.starting_side)
-    and if before.is_unwidened() { @is_unwidened() } else { true }
+    and if before.fits_version_1() { @fits_version_1() } else { true }
 }
 
 // There's a round only when a reading needs one square more than the capacity. Nothing else changes

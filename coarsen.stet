@@ -17,14 +17,14 @@ part proofs/coarsen, proofs/limit
 import ./key { Key, Level }
 import ./merge_order { Round, merges_in_order }
 import ./proofs/borders { parent_at, spans }
-import ./proofs/singles
 import ./proofs/summaries
 import ./ranking { Cost, is_rank_for, max_cost, ranks_rise_outward }
 import ./row {
-  Row, adds_no_singles, are_in_order, count_in, have_level_at_most, inside, is_covered, is_total_of,
-  same_totals, summarizes,
+  Row, are_in_order, count_in, have_level_at_most, inside, is_covered, is_total_of, same_totals,
+  summarizes,
 }
 import ./tally { Signal, Tally, max_readings }
+import ./version_1
 
 // The rank of a parent that's above the limit.
 const unavailable: Cost = u32.max_value()
@@ -50,7 +50,7 @@ pub fn free_rows(
   claim are_in_order(rows[..result]) and have_level_at_most(rows[..result], limit)
   claim same_totals(rows[..result], old rows) and summarizes(rows[..result], old rows)
   claim round.may_end_with(rows[..result], limit)
-  claim adds_no_singles(rows[..result], old rows)
+  claim version_1.still_fits(rows[..result], old rows)
 
   target = rows.size - wanted
   var kept: Size = rows.size
@@ -64,7 +64,7 @@ pub fn free_rows(
     limit = limit_with_a_merge(rows[..kept], limit)
     kept = merge_within(edit rows[..kept], kept - target, limit, weak_below, edit scratch)
     proof round_goes_on(round, before, earlier_limit, rows[..kept], limit)
-    proof singles.chain(rows[..kept], before, old rows)
+    proof version_1.passes_chain(rows[..kept], before, old rows)
   }
 
   kept
@@ -113,7 +113,7 @@ fn merge_within(
   claim are_in_order(rows[..result]) and have_level_at_most(rows[..result], limit)
   claim same_totals(rows[..result], old rows)
   claim merges_in_order(rows[..result], old rows, limit, weak_below)
-  claim adds_no_singles(rows[..result], old rows)
+  claim version_1.still_fits(rows[..result], old rows)
 
   edit plan = scratch[..rows.size]
   rank_within(rows, limit, weak_below, edit plan)
@@ -121,7 +121,7 @@ fn merge_within(
   (last_rank, still_wanted) = where_to_stop(plan[1..], wanted)
   kept = merge_up_to(edit rows, edit plan, last_rank, still_wanted)
   proof plan_is_followed(rows[..kept], old rows, ranks, last_rank, limit, weak_below)
-  proof merges_add_no_singles(rows[..kept], old rows)
+  proof merges_keep_version_1(rows[..kept], old rows)
   kept
 }
 

@@ -37,7 +37,7 @@ pub fn SignalMap.combine(self, other: SignalMap, capacity: Capacity) -> Combined
       and result.map.starting_side == min(@starting_side, other.starting_side)
   }
 
-  claim if succeeds and @is_unwidened() and other.is_unwidened() { result.map.is_unwidened() }
+  claim if succeeds and @fits_version_1() and other.fits_version_1() { result.map.fits_version_1() }
   claim if succeeds {
     combines_by_the_rules(both, level_of(max(@side_limit, other.side_limit)), result.map)
   }

@@ -6,13 +6,13 @@
 import crc
 import ./key { Coordinate, Level }
 import ./row { Row }
-import ./settings { Settings }
-import ./store { Capacity }
+import ./settings { Capacity, Settings }
 import ./tally
+import ./version_1
 
 const magic = "SMAP"
 
-// Version 2 adds the starting side, and allows a wide square to have just one reading.
+// Version 2 can hold any map. version_1.stet says which maps the older one can.
 pub type Version = Int where 1 <= it <= 2
 
 pub const preamble_size = 8
@@ -38,23 +38,21 @@ pub BadSave is Shown {
 
 pub data Header { version: Version, square_count: u32, settings: Settings }
 
+// Version 1 leaves off the last byte, which is the starting side's level.
 pub fn header_size(version: Version) -> Size {
-  if version == 1 { 12 } else { max_header_size }
+  if version == 1 { max_header_size - 1 } else { max_header_size }
 }
 
 fn Header.is_possible(self) -> Bool {
   @square_count <= @settings.capacity
     and @settings.smallest_level <= @settings.starting_level <= @settings.limit_level
-    and (@version > 1 or not @settings.starts_wide())
+    and (@version > 1 or version_1.allows_sides(@settings))
 }
 
 // Whether a map with these settings could have this square.
 pub fn Header.allows(self, row: Row) -> Bool {
-  level = key.level(row.key)
-
-  // In version 1, a wider square can only come from a merge, which takes two readings.
-  @settings.smallest_level <= level <= @settings.limit_level
-    and (@version > 1 or level == @settings.smallest_level or row.tally.count >= 2)
+  @settings.smallest_level <= key.level(row.key) <= @settings.limit_level
+    and (@version > 1 or version_1.allows_square(@settings, row))
 }
 
 pub spec fn Header.allows_all(self, rows: [Row]) -> Bool {
@@ -89,7 +87,6 @@ pub fn read_preamble(bytes: [u8]) -> Version fails BadSave {
   Version.of(bytes.load_le32(4)) else fail :unknown_version
 }
 
-// Version 1 leaves off the last byte.
 fn header_bytes(header: Header) -> [u8; max_header_size] {
   var bytes = [u8(0); max_header_size]
   bytes.store_le32(0, u32(header.settings.capacity))
@@ -105,12 +102,13 @@ fn header_bytes(header: Header) -> [u8; max_header_size] {
 pub fn read_header(bytes: [u8], version: Version) -> Header? {
   require bytes.size == header_size(version)
 
+  // A header that stops short of the starting side starts squares at the smallest.
   settings = Settings {
     capacity: try Capacity.of(bytes.load_le32(0)),
     weak_below: i16.wrap(bytes.load_le16(8)),
     smallest_level: try Level.of(bytes[10]),
+    starting_level: try Level.of(bytes.get(12) else bytes[10]),
     limit_level: try Level.of(bytes[11]),
-    starting_level: try Level.of(if version == 1 { bytes[10] } else { bytes[12] }),
   }
 
   header = Header { version, square_count: bytes.load_le32(4), settings }

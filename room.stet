@@ -20,14 +20,12 @@ fn make_room(edit store: Store, settings: Settings, edit scratch: [u32]) -> key.
   claim summarizes(store.in_use(), before) and count_in(store.in_use()) == count_in(before)
   claim is_one_round(before, settings, store.in_use(), result)
   claim Settings { ..settings, limit_level: result }.are_kept_by(store.in_use())
-  claim if row.have_two_above(before, settings.smallest_level) {
-    row.have_two_above(store.in_use(), settings.smallest_level)
-  }
+  claim if version_1.fits(settings, before) { version_1.fits(settings, store.in_use()) }
 
   wanted = store.size - settings.capacity + eighth_of(settings.capacity)
   var limit: key.Level = settings.limit_level
   store.free_rows(wanted, edit limit, settings.weak_below, edit scratch)
   proof summaries.squares_only_grow(store.in_use(), before, settings.smallest_level)
-  proof singles.stay_small(store.in_use(), before, settings.smallest_level)
+  proof version_1.squares_still_fit(store.in_use(), before, settings.smallest_level)
   limit
 }

@@ -27,24 +27,6 @@ pub spec fn have_level_at_most(rows: [Row], level: Int) -> Bool {
   every row in rows { key.level(row.key) <= level }
 }
 
-// Whether each row above a level has more than one reading.
-pub spec fn have_two_above(rows: [Row], level: Int) -> Bool {
-  every row in rows { key.level(row.key) <= level or row.tally.count >= 2 }
-}
-
-// Whether each row with just one reading was there before.
-pub spec fn adds_no_singles(after: [Row], before: [Row]) -> Bool {
-  opaque
-
-  every row in after { row.tally.count >= 2 or is_single_in(row.key, before) }
-}
-
-pub spec fn is_single_in(square: Key, rows: [Row]) -> Bool {
-  opaque
-
-  any row in rows { row.key == square and row.tally.count == 1 }
-}
-
 pub spec fn inside(rows: [Row], square: Key) -> [Row] {
   rows.filter(row => key.holds(square, row.key))
 }

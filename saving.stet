@@ -11,14 +11,11 @@ pub fn SignalMap.save<E>(self, write: fn([u8]) fails E) fails E {
 fn SignalMap.header(self) -> Header {
   // No map has settings or squares that restoring would refuse.
   claim result.allows_all(@store.in_use()) and result.square_count == @store.size
-  claim (result.version == 1) == @is_unwidened()
+  claim (result.version == 1) == @fits_version_1()
 
-  // Version 1 is written whenever it will do, since other tools may read no other.
   settings = @settings()
-  is_widened = settings.starts_wide()
-    or @store.in_use()
-      .any(row => row.tally.count == 1 and key.level(row.key) > settings.smallest_level)
-  Header { version: if is_widened { 2 } else { 1 }, square_count: u32(@store.size), settings }
+  version = if version_1.allows_map(settings, @store.in_use()) { 1 } else { 2 }
+  Header { version, square_count: u32(@store.size), settings }
 }
 
 // Why a save wasn't restored: it's :damaged, has an :unknown_version or is :too_large.

@@ -5,8 +5,10 @@
 
 import ./key { Level }
 import ./row { Row, have_level_at_least, have_level_at_most }
-import ./store { Capacity }
 import ./tally { Signal }
+
+// Rows are numbered by u32s, and there's one more of them than the capacity.
+pub type Capacity = Int where 1 <= it < 0xffff_ffff
 
 pub data Settings {
   capacity: Capacity,

@@ -29,13 +29,13 @@ import ./layout { Header }
 import ./merge_order { Partway, Round }
 import ./proofs/areas
 import ./proofs/new_squares
-import ./proofs/singles
 import ./proofs/stand_ins
 import ./proofs/summaries
 import ./row { Row, are_apart, area_in, count_in, summarizes }
 import ./settings { Settings }
 import ./store { Store }
 import ./tally
+import ./version_1
 import ./weak_groups { Members }
 
 // A signal strength, in dBm or any other whole unit in which more is better.
@@ -46,7 +46,7 @@ pub type Signal = tally.Signal
 pub type Tally = tally.Tally
 
 // The most squares that a map keeps.
-pub type Capacity = store.Capacity
+pub type Capacity = settings.Capacity
 
 // Coordinates run from 0 to one less than this, in any unit, such as meters.
 pub const map_side = key.map_side
@@ -101,7 +101,7 @@ pub fn SignalMap.new(
     and result.capacity == capacity
     and result.weak_below == weak_below
     and result.side_limit == side_limit
-  claim result.smallest_side == smallest_side == result.starting_side and result.is_unwidened()
+  claim result.smallest_side == smallest_side == result.starting_side and result.fits_version_1()
 
   smallest_level = level_of(smallest_side)
   settings = Settings {

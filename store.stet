@@ -11,17 +11,14 @@ import ./level_set {
 import ./merge_order { Round }
 import ./proofs/new_squares { are_beyond }
 import ./proofs/overlaps { have_different_keys, is_inside_another }
-import ./proofs/singles
 import ./proofs/summaries
 import ./row {
-  Row, adds_no_singles, are_apart, count_in, have_level_at_most, is_clear, is_covered, summarizes,
-  widest_clear,
+  Row, are_apart, count_in, have_level_at_most, is_clear, is_covered, summarizes, widest_clear,
 }
+import ./settings { Capacity }
 import ./sorting { are_sorted, sort_rows }
 import ./tally { Signal, Tally, max_readings }
-
-// Rows are numbered by u32s, and there's one more of them than the capacity.
-pub type Capacity = Int where 1 <= it < 0xffff_ffff
+import ./version_1
 
 pub type Store {
   // The first `size` are in use. The last takes the square that makes the table overflow, so that
@@ -286,7 +283,7 @@ pub fn Store.free_rows(
   claim @room() == (old self).room() and wanted <= before.size - @size <= wanted + 2
   claim summarizes(@in_use(), before) and count_in(@in_use()) == count_in(before)
   claim round.may_end_with(@in_use(), limit) and have_level_at_most(@in_use(), limit)
-  claim adds_no_singles(@in_use(), before)
+  claim version_1.still_fits(@in_use(), before)
 
   @size = sort_and_merge(
     edit @rows[..@size],
@@ -321,7 +318,7 @@ fn sort_and_merge(
   claim are_apart(rows[..result]) and are_sorted(rows, 0, result)
   claim summarizes(rows[..result], old rows) and count_in(rows[..result]) == count_in(old rows)
   claim round.may_end_with(rows[..result], limit) and have_level_at_most(rows[..result], limit)
-  claim adds_no_singles(rows[..result], old rows)
+  claim version_1.still_fits(rows[..result], old rows)
 
   sort_rows(edit rows, sorted_size, edit spare)
   spec sorted = rows
@@ -330,7 +327,7 @@ fn sort_and_merge(
   proof summaries.sorted_rows_are_in_order(sorted, old rows)
   kept = coarsen.free_rows(edit rows, wanted, edit limit, weak_below, edit scratch)
   proof summaries.order_is_ignored(rows[..kept], sorted, old rows)
-  proof singles.order_is_ignored(rows[..kept], sorted, old rows)
+  proof version_1.order_is_ignored(rows[..kept], sorted, old rows)
   proof merge_order.round_ignores_order(
     Round { ..round, rows: sorted },
     old rows,

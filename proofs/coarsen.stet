@@ -527,29 +527,29 @@ proof fn pass_adds_no_parents(pass: Pass) {
   }
 }
 
-proof fn merges_add_no_singles(after: [Row], before: [Row]) {
+proof fn merges_keep_version_1(after: [Row], before: [Row]) {
   require are_in_order(before), summarizes(after, before), has_no_new_parents(after, before)
-  claim adds_no_singles(after, before)
+  claim version_1.still_fits(after, before)
 
   prove every merged in after {
-    merged.tally.count >= 2 or row.is_single_in(merged.key, before)
+    merged.tally.count >= 2 or version_1.is_single_in(merged.key, before)
   } by {
-    merge_is_no_new_single(merged, before)
+    merge_keeps_version_1(merged, before)
   }
 }
 
-proof fn merge_is_no_new_single(merged: Row, rows: [Row]) {
+proof fn merge_keeps_version_1(merged: Row, rows: [Row]) {
   require are_in_order(rows), is_row_or_parent(merged.key, rows)
   require is_total_of(merged.tally, inside(rows, merged.key))
-  claim merged.tally.count >= 2 or row.is_single_in(merged.key, rows)
+  claim merged.tally.count >= 2 or version_1.is_single_in(merged.key, rows)
 
   if has_border(merged.key, rows) {
     prove every border in 1..rows.size {
       if parent_at(rows, border) == merged.key { merged.tally.count >= 2 }
     } by {
-      singles.has_readings_of(merged.key, rows, border - 1, border)
+      version_1.has_readings_of(merged.key, rows, border - 1, border)
     }
   } else {
-    singles.same_key_has_no_fewer(merged, rows)
+    version_1.same_key_has_no_fewer(merged, rows)
   }
 }

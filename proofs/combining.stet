@@ -46,9 +46,11 @@ proof fn settling_keeps_levels(rows: [Row], parts: [Row], lowest: Int, highest: 
   require is_settled(rows, parts)
   require row.have_level_at_least(parts, lowest), row.have_level_at_most(parts, highest)
   claim row.have_level_at_least(rows, lowest) and row.have_level_at_most(rows, highest)
-  claim if row.have_two_above(parts, lowest) { row.have_two_above(rows, lowest) } by {
-    prove every outer in rows { outer.tally.count >= 2 or row.is_single_in(outer.key, parts) } by {
-      singles.same_key_has_no_fewer(outer, parts)
+  claim if version_1.squares_fit(parts, lowest) { version_1.squares_fit(rows, lowest) } by {
+    prove every outer in rows {
+      outer.tally.count >= 2 or version_1.is_single_in(outer.key, parts)
+    } by {
+      version_1.same_key_has_no_fewer(outer, parts)
     }
   }
 }

@@ -1,21 +1,20 @@
-// Why a square with one reading never grows, so that restoring can refuse a wide one.
+// Why a map that fits version 1 goes on fitting it: a square with one reading never grows.
 
-import ../key { Key }
-import ../row { Row, adds_no_singles, count_in, have_two_above, inside, is_single_in, summarizes }
+part of version_1
 
-pub proof fn chain(after: [Row], between: [Row], before: [Row]) {
-  require adds_no_singles(after, between), adds_no_singles(between, before)
-  claim adds_no_singles(after, before)
+pub proof fn passes_chain(after: [Row], between: [Row], before: [Row]) {
+  require still_fits(after, between), still_fits(between, before)
+  claim still_fits(after, before)
 }
 
-pub proof fn stay_small(after: [Row], before: [Row], level: Int) {
-  require adds_no_singles(after, before)
-  claim if have_two_above(before, level) { have_two_above(after, level) }
+pub proof fn squares_still_fit(after: [Row], before: [Row], level: Int) {
+  require still_fits(after, before)
+  claim if squares_fit(before, level) { squares_fit(after, level) }
 }
 
 pub proof fn order_is_ignored(after: [Row], sorted: [Row], before: [Row]) {
-  require adds_no_singles(after, sorted), is_permutation(sorted, before)
-  claim adds_no_singles(after, before)
+  require still_fits(after, sorted), is_permutation(sorted, before)
+  claim still_fits(after, before)
 
   permutation_has_same_items(sorted, before)
 }
