@@ -179,17 +179,17 @@ fn lowest_rank_that_frees(ranks: [Cost], wanted: Size) -> Cost {
   low
 }
 
-// Returns how many rows would be freed by merging every parent that's ranked below the limit.
-simd fn freed_below(ranks: [Cost], limit: Cost) -> Size {
-  claim if ranks.size <= max_readings { result == count_below(ranks, limit) }
+// Returns how many rows would be freed by merging every parent that's ranked below the cutoff.
+simd fn freed_below(ranks: [Cost], cutoff: Cost) -> Size {
+  claim if ranks.size <= max_readings { result == count_below(ranks, cutoff) }
 
   var freed: u32 = 0
-  for rank in ranks { freed = freed +% u32(rank < limit) }
+  for rank in ranks { freed = freed +% u32(rank < cutoff) }
 
   freed
 }
 
-spec fn count_below(ranks: [Cost], limit: Int) -> Int { ranks.count(rank => rank < limit) }
+spec fn count_below(ranks: [Cost], cutoff: Int) -> Int { ranks.count(rank => rank < cutoff) }
 
 // Parents at last_rank are merged only until they've freed `still_wanted` rows.
 fn merge_up_to(edit rows: [Row], edit plan: [Cost], last_rank: Cost, still_wanted: Size) -> Size {

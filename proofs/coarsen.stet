@@ -103,11 +103,11 @@ spec fn Pass.has_right_ranks(self) -> Bool {
   }
 }
 
-// How many of the borders that are ranked below a limit have been merged away.
-spec fn Pass.freed(self, limit: Int) -> Int {
+// How many of the borders that are ranked below a cutoff have been merged away.
+spec fn Pass.freed(self, cutoff: Int) -> Int {
   require 0 <= @taken <= @plan.size
 
-  count_below(@plan[..@taken], limit) - count_below(@ranks, limit)
+  count_below(@plan[..@taken], cutoff) - count_below(@ranks, cutoff)
 }
 
 spec fn Pass.has_right_counts(self) -> Bool {
@@ -454,10 +454,10 @@ proof fn merge_keeps_ranks(pass: Pass, first: Int, merged: Row, rank: Cost) {
   unfold next.has_right_ranks()
 }
 
-proof fn count_without_run(ranks: [Cost], from: Int, rank: Cost, limit: Int) {
+proof fn count_without_run(ranks: [Cost], from: Int, rank: Cost, cutoff: Int) {
   require 0 <= from <= ranks.size, every at in from..ranks.size { ranks[at] == rank }
-  claim count_below(ranks, limit) - count_below(ranks[..from], limit)
-    == if rank < limit { ranks.size - from } else { 0 }
+  claim count_below(ranks, cutoff) - count_below(ranks[..from], cutoff)
+    == if rank < cutoff { ranks.size - from } else { 0 }
 }
 
 proof fn pass_ends(pass: Pass) {
