@@ -146,25 +146,7 @@ pub spec fn has_point(square: Key, x: Int, y: Int) -> Bool {
   left <= x < left + side(square) and top <= y < top + side(square)
 }
 
-// The same, for the square that a reading starts.
-pub proof fn covers_its_points(
-  x: Coordinate,
-  y: Coordinate,
-  n: Level,
-  point_x: Coordinate,
-  point_y: Coordinate,
-) {
-  claim covers(ancestor(of_point(x, y), n), of_point(point_x, point_y))
-    == (x >> n == point_x >> n and y >> n == point_y >> n)
-
-  square = ancestor(of_point(x, y), n)
-  holds_its_points(square, of_point(x, y))
-  holds_its_points(square, of_point(point_x, point_y))
-  corner_is_aligned(square)
-  share_high_bits(corner(square).0, x, point_x, n)
-  share_high_bits(corner(square).1, y, point_y, n)
-}
-
+// No proof uses this, but it's the only claim that a square's x and y are multiples of its side.
 pub proof fn corner_is_aligned(square: Key) {
   claim corner(square).0 & (side(square) - 1) == 0 by bits
   claim corner(square).1 & (side(square) - 1) == 0 by bits
@@ -172,11 +154,6 @@ pub proof fn corner_is_aligned(square: Key) {
 
 pub proof fn is_named_by_corner(square: Key) {
   claim ancestor(of_point(corner(square).0, corner(square).1), level(square)) == square by bits
-}
-
-proof fn share_high_bits(low: Coordinate, a: Coordinate, b: Coordinate, n: Level) {
-  require low & ((1 << n) - 1) == 0, low <= a < low + (1 << n)
-  claim (a >> n == b >> n) == (low <= b < low + (1 << n)) by bits
 }
 
 // Moves bit n of a 32-bit number to bit 2n.

@@ -150,7 +150,8 @@ pub fn read_row(bytes: [u8]) -> Row? {
   Row { key: square, tally: totals }
 }
 
-// Nothing is lost in a record, and none that a map writes is refused.
+// Nothing is lost in a record, and none that a map writes is refused. No proof uses this, but it's
+// the only claim that ties reading to writing.
 pub proof fn records_read_back(header: Header, row: Row) {
   claim if header.is_possible() {
     read_header(header_bytes(header)[..header_size(header.version)], header.version) == header

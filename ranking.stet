@@ -168,11 +168,11 @@ fn Parent.cost(self, level: Level) -> Cost {
   (u32(crosses_threshold) << 21) | (u32(@branch.tally.spread()) << 5) | u32(level)
 }
 
-// However badly the squares on one side agree, merging them costs less than crossing the threshold.
-// Otherwise the squares that agree better cost less, whatever their size.
-pub proof fn costs_are_in_order(a: Parent, a_level: Level, b: Parent, b_level: Level) {
-  claim if not a.has_both_sides() and b.has_both_sides() { a.cost(a_level) < b.cost(b_level) }
-  claim if a.has_both_sides() == b.has_both_sides() and a.agrees_better_than(b) {
+// Of two merges across the threshold, the one that agrees better costs less, whatever their sizes.
+// No proof uses this, but the claims about a round can't say it, since they count all such merges
+// as equally bad.
+pub proof fn crossings_are_in_order(a: Parent, a_level: Level, b: Parent, b_level: Level) {
+  claim if a.has_both_sides() and b.has_both_sides() and a.agrees_better_than(b) {
     a.cost(a_level) < b.cost(b_level)
   }
 }

@@ -6,15 +6,13 @@ import ./coarsen
 import ./index { Index, seed_for }
 import ./key { Key, Level }
 import ./level_set {
-  Levels, added_level, from_level, has_level, lowest, lowest_level, with_level, without_lowest,
+  Levels, from_level, has_level, lowest, lowest_level, with_level, without_lowest,
 }
 import ./merge_order { Round }
 import ./proofs/new_squares { are_beyond }
-import ./proofs/overlaps { have_different_keys, is_inside_another }
+import ./proofs/overlaps { is_inside_another }
 import ./proofs/summaries
-import ./row {
-  Row, are_apart, count_in, have_level_at_most, is_clear, is_covered, summarizes, widest_clear,
-}
+import ./row { Row, are_apart, count_in, have_level_at_most, is_covered, summarizes, widest_clear }
 import ./settings { Capacity }
 import ./sorting { are_sorted, sort_rows }
 import ./tally { Signal, Tally, max_readings }

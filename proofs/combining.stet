@@ -31,7 +31,7 @@ proof fn part_stands_alone(rows: [Row], parts: [Row], at: Int) {
   claim is_settled(rows + [parts[at]], parts[..at + 1])
 
   summaries.new_square_is_apart(rows, parts[at].key, parts[at].key)
-  summaries.reading_starts_row(rows, parts[at], parts[..at], parts[at])
+  summaries.readings_start_row(rows, parts[at], parts[..at], [parts[at]])
 }
 
 proof fn settling_ignores_order(rows: [Row], sorted: [Row], parts: [Row]) {

@@ -15,7 +15,7 @@ proof fn square_is_started(before: [Row], added: Row, after: [Row], history: [Ro
     count_in(after) == count_in(grown) and every each in after { grown.has(each) }
   }
 
-  summaries.reading_starts_row(before, added, history, reading)
+  summaries.readings_start_row(before, added, history, [reading])
   if is_permutation(after, grown) {
     permutation_has_same_items(after, grown)
   } else {

@@ -2,7 +2,7 @@
 // some shows that a save can't smuggle in impossible totals. None of it is compiled.
 
 import ../key { Key }
-import ../row { Row, are_apart, count_in, inside, is_total_of, sum_in, summarizes }
+import ../row { Row, are_apart, count_in, is_total_of, sum_in, summarizes }
 import ../tally { Signal }
 import ./summaries
 

@@ -2,7 +2,7 @@
 
 import ../key { Key }
 import ../row {
-  Row, are_apart, are_in_order, count_in, inside, is_covered, is_total_of, sum_in, summarizes,
+  Row, are_apart, are_in_order, count_in, inside, is_covered, is_total_of, summarizes,
 }
 import ../sorting { are_sorted }
 import ../tally { Tally, max_readings }
@@ -34,7 +34,7 @@ pub proof fn reading_joins_row(
   }
 }
 
-// No square is smaller than a new one, so any that overlapped it would cover the point.
+// If no row is smaller than a square, then any that overlapped it would cover all of its points.
 pub proof fn new_square_is_apart(rows: [Row], square: Key, point: Key) {
   require row.have_level_at_least(rows, key.level(square))
   require key.holds(square, point), not is_covered(point, rows)
@@ -50,16 +50,6 @@ pub proof fn squares_only_grow(merged: [Row], rows: [Row], level: Int) {
   prove every outer in merged { key.level(outer.key) >= level } by {
     key.nested_or_apart(outer.key, inside(rows, outer.key)[0].key)
   }
-}
-
-pub proof fn reading_starts_row(rows: [Row], added: Row, readings: [Row], reading: Row) {
-  require summarizes(rows, readings), every row in rows { key.are_apart(row.key, added.key) }
-  require key.holds(added.key, reading.key), added.tally == reading.tally
-  claim summarizes(rows + [added], readings + [reading])
-
-  prove every part in readings { not key.holds(added.key, part.key) }
-  prove inside(readings + [reading], added.key) == [reading]
-  prove is_total_of(added.tally, [reading])
 }
 
 pub proof fn readings_start_row(rows: [Row], added: Row, readings: [Row], more: [Row]) {
@@ -105,7 +95,7 @@ pub proof fn rows_summarize_themselves(rows: [Row]) {
   if rows.is_empty() { return }
   (others, last) = (rows[..rows.size - 1], rows[rows.size - 1])
   rows_summarize_themselves(others)
-  reading_starts_row(others, last, others, last)
+  readings_start_row(others, last, others, [last])
 }
 
 // A summary of a summary is a summary of the readings themselves.
