@@ -50,6 +50,7 @@ proof fn settling_keeps_levels(rows: [Row], parts: [Row], lowest: Int, highest: 
     prove every outer in rows {
       outer.tally.count >= 2 or version_1.is_single_in(outer.key, parts)
     } by {
+      // A settled square was one of the parts, and has at least that part's readings.
       version_1.same_key_has_no_fewer(outer, parts)
     }
   }

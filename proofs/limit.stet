@@ -40,16 +40,13 @@ proof fn plan_is_followed(
   claim have_level_at_most(after, limit) by {
     // A new row is a parent that was merged, so it hadn't been ruled out.
     prove every row in after { key.level(row.key) <= limit } by {
-      prove is_covered(row.key, after)
       unfold is_row_or_parent(row.key, before)
-      unfold has_border(row.key, before)
     }
   }
 
   claim if last_rank > max_cost { borders.are_above(after, limit) } by {
     // A parent that's left wasn't merged, so it must have been ruled out.
     prove every border in 1..after.size { key.level(parent_at(after, border)) > limit } by {
-      unfold has_no_new_parents(after, before)
       parent_is_uncovered(after, border)
     }
   }

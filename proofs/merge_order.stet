@@ -82,6 +82,7 @@ pub proof fn round_ignores_order(sorted: Round, rows: [Row], after: [Row], limit
     prove every stuck: Partway {
       if sorted.is_stuck_at(stuck.rows, limit - 1) { round.is_stuck_at(stuck.rows, limit - 1) }
     } by {
+      // Only the totals depend on the rows that it started with.
       summaries.order_is_ignored(stuck.rows, sorted.rows, rows)
     }
   }

@@ -54,8 +54,10 @@ pub proof fn neighbors_decide(rows: [Row], next: Int, point: Key, square: Key) {
   require is_clear(square, rows[max(next - 1, 0)..min(next + 1, rows.size)])
   claim is_clear(square, rows)
 
-  // The square lies between those two rows, and the others are further out.
+  // The square lies after the first of those two rows, and so after any earlier one.
   prove next == 0 or key.is_before(rows[next - 1].key, square)
+
+  // Likewise, it lies before the second.
   prove next == rows.size or key.is_before(square, rows[next].key)
 }
 
