@@ -59,6 +59,7 @@ This example and the demo assume exact positions. The demo surveys a county and 
 - Coordinates are whole numbers from 0 to 2³¹ − 1, in any unit, such as meters east and north of a corner of your area. Signals run from −32,768 to 32,767. A map takes up to 2³² − 1 readings.
 - Keep the starting side at least the distance between two readings plus twice the greatest error in a coordinate, or the gaps will cut a weak road into many stretches. "From town to motorway, and back" has a table.
 - A merged square is never split, and may cover land that nobody drove. If a dead spot turns up later inside a good square, `revisits` lists that square as mixed, but it isn't a weak stretch while the mean stays good. With no side limit, good land becomes a few huge squares, which can hide whole weak roads this way.
+- With no side limit, weak land spreads too. A weak road of 16 km became one weak square of 268 km², and a good road that was driven there later was weak by `at`. A limit of 512 kept it good.
 - Give `Restorer` the room that you really have. It sets aside the table as soon as it has read the capacity, before it can tell whether that number was damaged.
 - A `Tally`, a `Square`, a `Stretch` and a `Revisit` can each be printed with all of their fields, as in `"{square}"`.
 
@@ -222,6 +223,8 @@ readings this morning: 2
 readings this morning: 3
 ```
 
+If either slot can't be read, the day ends with that error, even if the other is sound. The promise about power cuts doesn't cover an earlier sync that failed. That save can read back as sound though it isn't on the disk, so the next night can write over the only one that is.
+
 **If a save is refused as too large or of an unknown version,** the program gives the slot and the reason, and fails before the day's driving, with both slots as they were. The save may be sound, but damage can look the same, so find out which it is:
 1. Copy both slots off the logger, and keep the copies.
 2. In the office, try to restore the refused save, with more room or a newer version of this package.
@@ -242,6 +245,8 @@ readings this morning: 3
 3. If the squares don't fit the capacity, one round merges them by the usual rules, until an eighth of it is free.
 
 `hidden_weak_squares` counts the weak squares of either map that are now part or all of a good square.
+
+**A combined map can show fewer dead spots than either car's, even with room to spare.** One car's small weak square can be taken in by the other's wide good one. In one trial with 100 dead spots, two cars found 94 and 92, and their combined map showed 85. So keep each car's map, and look at `revisits`, which lists such a square as mixed.
 
 To move a survey to a larger or smaller logger, combine it with an empty map. Give that map a low `side_limit`, since with none the result has none, and set the starting side again afterward. **Copy both of that logger's slots off it and remove them, before you put the result in slot 0,** as under "Changing surveys". The saving example tells surveys apart only by capacity and threshold. If a save that's left behind matches in both, the one with fewer readings is written over.
 
@@ -290,7 +295,7 @@ The reading that overflows the table frees an eighth of it, so that one call tak
 
 With a side limit, `record` takes up to about 15 ns more on that drive. A call that raises the limit goes over the table again for each rise. One that was made to raise it 22 times took 230 ms at a capacity of 1,000,000.
 
-While the starting side is wider than `smallest_side`, a reading that starts a square has to look for smaller ones in its way. That averages about 0.5 µs at a capacity of 1,000, 2 µs at 30,000 and 13 µs at 1,000,000. Now and then such a call sorts the table, which takes up to 25 ms at 1,000,000.
+While the starting side is wider than `smallest_side`, a reading that starts a square has to look for smaller ones in its way. That averages about 0.5 µs at a capacity of 1,000, 2 µs at 30,000 and 13 µs at 1,000,000. Now and then such a call sorts the table, which usually takes up to 25 ms at 1,000,000. But the first wide square after 990,000 small ones has to sort them all, and took 65 to 120 ms.
 
 For maps of 1,000,000 squares, test/large_saves.stet takes about 20 ms to save one to memory, 60 ms to restore it, and 300 to 650 ms to combine two. Squares of many sizes take longer, since each is looked for inside every larger size. Heavily merged maps took 0.3 s to restore and 1 s to combine at that capacity, and 38 s and 90 s at 25,000,000.
 

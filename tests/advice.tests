@@ -1,7 +1,7 @@
 // Follows README.md's advice on sides, taking the numbers from README.md itself.
 
 import random
-import signalmap { SignalMap }
+import signalmap { SignalMap, map_side }
 import ./maps { empty_map }
 
 const readme: [u8] = embed "../README.md"
@@ -145,4 +145,27 @@ test "the README says how badly smaller squares cut up a weak motorway" {
   ]
   expect counts == [1, 97, 91, 97, 91]
   expect readme_table("Driven earlier, at side 8").map(row => number_in(row[1])) == counts
+}
+
+// Drives 16 km of weak road, then a distant town that overflows the table, and then a good road
+// that's 10 km from the first.
+fn weak_road_and_later_good_one(side_limit: Int) -> SignalMap {
+  var map = empty_map(10_000, side_limit)
+  for x in 0..16_384 by 8 { map.record(x, 50_000, -110) }
+  for at in 0..10_000 {
+    map.record(200_000 + 8 * (at % 100), 8 * (at / 100), -80 + at % 7)
+  }
+
+  for x in 0..4000 by 8 { map.record(x, 60_000, -70) }
+  map
+}
+
+test "with no limit a weak road spreads over a later good one, and the advised limit stops that" {
+  unlimited = weak_road_and_later_good_one(map_side)
+  expect unlimited.weak_stretches().map(each => (each.square_count, each.area / 1_000_000))
+    == [(1, 268)]
+  expect unlimited.at(2000, 60_000)?.readings.is_weak(-100) == true
+
+  limited = weak_road_and_later_good_one(512)
+  expect limited.at(2000, 60_000)?.readings.is_weak(-100) == false and limited.side_limit == 512
 }
