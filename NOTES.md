@@ -20,9 +20,6 @@ None.
 
 ## Other rules
 - A square's mean decides its side of the threshold in a merge too, so a good square with a dead spot in it merges like any other good one.
-- A parent is the smallest square that holds two or more, however far apart they are within the side limit.
-- Agreement is the gap between the lowest and the highest reading that the parent would hold.
-- A round of merging frees its whole eighth of the table, even if that takes crossing the threshold or raising the side limit.
 - Of two merges that agree equally, the one with the smaller parent is made first. If they tie on that too, they're made in Z order, starting at (0, 0).
 - `squares` is in order of y and then x, which also breaks ties in the other two lists.
 - Two weak stretches with the same area, x and y are listed in an order that depends on how the map was filled. A restored map keeps that order, and a combined one may not.

@@ -1,24 +1,26 @@
 # signalmap
 
-A Stet package that maps mobile signal strength in a fixed amount of memory, for a logger that's driven around for weeks.
+This Stet package maps mobile signal strength for a logger that's driven around for weeks, and whose memory can't grow. It tells you the signal at a point, where the weak stretches are, and which places deserve another drive.
 
-Each reading is filed under a square of the map, which keeps a count, a sum, a minimum and a maximum. When the table overflows, neighboring squares are merged into their parent, starting with those that agree best. Weak squares are merged with good ones only when no other merge is available, so the detail stays where the signal changes. You can also limit how far a merge may reach, start wider squares on fast roads, save a map and restore it, and combine two cars' maps.
+Each reading is filed under a square of the map, which keeps a count, a sum, a minimum and a maximum. When the table overflows, a *round* of merging frees an eighth of it. Neighbors are merged into their *parent*, the smallest square that holds them, starting with those whose readings have the narrowest range. Weak squares are merged with good ones only when no other merge is available, so the detail stays where the signal changes.
 
-## Using it
-Add it to your project with `stet add PATH_TO_THIS_FOLDER local/signalmap`. It needs no permissions.
+## Running a survey
+Add the package to your project with `stet add PATH_TO_THIS_FOLDER local/signalmap`. It needs no permissions.
 
 ```stet
 import local/signalmap { SignalMap }
 
 fn main() {
-  // There's room for three squares, which start 16 m wide. Below -100 dBm is weak.
-  var map = SignalMap(capacity: 3, weak_below: -100, smallest_side: 16)
-  map.record(x: 5, y: 5, signal: -80)
-  map.record(x: 20, y: 5, signal: -82)
-  map.record(x: 40, y: 5, signal: -99)
-  map.record(x: 55, y: 5, signal: -112)  // This is a fourth square, so the first two merge.
+  // Sides are in meters, and below -100 dBm is weak. A real logger has a far larger capacity.
+  var map = SignalMap(capacity: 100, weak_below: -100, smallest_side: 16, side_limit: 512)
 
-  if map.at(5, 5) is some(square) {
+  // The car drives 3 km east, with a reading every 10 m. There's a dead spot in the middle.
+  for x in 0..3000 by 10 {
+    map.record(x, y: 0, signal: if 1210 <= x < 1610 { -112 } else { -80 })
+  }
+
+  Console.print("{map.reading_count} readings in {map.square_count()} squares")
+  if map.at(x: 500, y: 0) is some(square) {
     Console.print("a {square.side} m square, with a mean of {square.readings.mean()} dBm")
   }
 
@@ -26,56 +28,107 @@ fn main() {
     Console.print("weak for {stretch.width} m from x = {stretch.x}")
   }
 
-  for revisit in map.revisits(min_readings: 2) {
+  for revisit in map.revisits(min_readings: 2).first_items(3) {
     Console.print("drive x = {revisit.square.x} again: {revisit.reason.name}")
   }
 }
 ```
 ```
-a 32 m square, with a mean of -81 dBm
-weak for 16 m from x = 48
-drive x = 48 again: few_readings
-drive x = 32 again: few_readings
+300 readings in 96 squares
+a 32 m square, with a mean of -80 dBm
+weak for 384 m from x = 1216
+drive x = 1200 again: mixed
+drive x = 1600 again: mixed
+drive x = 1184 again: few_readings
 ```
 
-This example and the demo assume exact positions. The demo surveys a county and draws its map. Build it with `stet build demo/main.stet -o tmp/demo`, and run `tmp/demo`.
+In a real survey:
+1. **Make the map,** with as much capacity as the logger can hold, at about 39 bytes a square. [Choose its sides](#choosing-the-sides) first, since the defaults don't suit a real road in meters.
+2. **Record each reading,** and change the starting side as the car's speed changes.
+3. **[Save the map](#saving-at-night-and-restoring-in-the-morning) each night,** and restore it each morning.
+4. **Read the results** at any time. If there are several cars, [combine their maps](#combining-two-maps) in the office.
 
+A square is *weak* if its mean is below `weak_below`, and *good* otherwise. **A merged square is never split, and may cover land that nobody drove.** So if a dead spot turns up later inside a good square, it isn't a weak stretch while the mean stays good. `revisits` lists that square as *mixed*, since it has readings on both sides of the threshold.
+
+To see a county's map, build the demo with `stet build demo/main.stet -o tmp/demo`, and run it. It and the examples assume exact positions, and real ones need a margin for error.
+
+## What's proved, and what's tested
+These rules are proved, for every capacity, threshold, side limit and sequence of readings and starting sides:
+- **No reading is lost.** One is refused only if it's outside [the limits](#the-calls), and then it changes nothing. Every other is counted in exactly one square, which covers the place where it was taken.
+- **Squares never overlap,** and each has exactly the count, sum, minimum and maximum of the readings taken within its sides, however often it has been merged. That's true of what `squares` and `at` return, and `at` returns none only if no square covers the point.
+- **The squares always fit.** Nothing is merged until a reading needs one square more than the capacity. Then a round leaves an eighth of the capacity free, rounded down, and at most two squares more.
+- **The starting side stays between the smallest side and the limit.** `set_starting_side` accepts just the powers of two in that range, and changes nothing else. A refusal changes nothing at all. No other call changes the starting side, and a combined map has the smaller of the two.
+- **A new square has the starting side,** unless it would overlap another. Then it's the widest that overlaps none, which is never less than the smallest side. If it overflows the table, it may be merged at once.
+- **No square is wider than the side limit,** which never falls. It rises only in a round, and only if no lower limit would let that round free its eighth.
+- **The threshold is crossed last.** A round that merges a weak square with a good one also merges every group that's all weak or all good. A *group* is all the squares in one parent that's no wider than the limit.
+- **The best agreement goes first.** A round that merges an all-weak or all-good group also merges every other such group whose readings have a narrower range. If a round raises the limit, this rule and the one before apply from its last rise.
+- **No doubtful square is left out.** `revisits` lists each square that's mixed or has too few readings once, with the right reason, and lists no other.
+- **The logger doesn't stop.** `record`, `set_starting_side`, `at`, `squares`, `weak_stretches` and `revisits` never panic or loop forever.
+- **No bytes can restore a broken map.** `add` and `finish` never panic or loop forever, though a save can ask for as much memory as `max_capacity` allows. A map that they return has squares that don't overlap, fit its capacity, lie between its smallest side and its limit, and have totals that some readings would give. The rules above hold from then on, taking those totals as true.
+- **Each part of a save reads back.** Any map's settings, and any one of its squares, are read back exactly from their bytes and pass restoring's checks.
+- **Combining loses no reading.** Every reading of both maps is counted in exactly one square of the result, with exact counts, sums and extremes. `combine` is refused in just [three cases](#combining-two-maps), and never panics or loops forever.
+- **Combining merges only if the squares don't fit,** once their overlaps are settled. If they fit, those are the result, with the larger limit. Otherwise there's one round, under the rules above. The count of hidden weak squares is exact.
+
+The compiler also checks that `record`, `set_starting_side` and `at` never allocate. What `save` and the three `each_` calls do depends on your closure. For simple ones, test/users_claims.sh shows that they never allocate, panic or loop forever, and you can claim the same for yours.
+
+These are only tested:
+- A round stops as soon as it has freed its eighth. The proofs would let it free up to two squares more than it needed to, even across the threshold.
+- The best merges still go first once a round has to cross the threshold. For example, if one crossing leaves a group all good, that group is merged before the next crossing.
+- Ties are broken in a fixed order, and a round makes no square wider than it has to.
+- The weak stretches are right, and every weak square is in one.
+- The three lists are in order, the `each_` calls visit the same items, and `mean()` is right.
+- A whole save restores, to a map that can't be told from the one that was saved. It has [its layout](#the-layout-of-a-save) and comes in small pieces.
+- A save is refused if it's cut short, changed, followed by more bytes or too large for `max_capacity`.
+- Each refusal has the right reason and text, and the answers print as they should.
+- It makes no difference which of two combined maps comes first.
+- Restoring stays fast for a save whose squares were forged to collide in the hash table, and so does recording when wide squares start among small ones.
+- The saving example copes with spoiled saves, different surveys and power cuts, on a fake disk.
+- The advice on sides keeps a straight weak road in one stretch, on random headings and with random errors.
+
+Times and memory are only measured.
+
+Some things are checked at run time, and panic if they're wrong: the arguments of `SignalMap(…)`, the capacity for `combine`, that `min_readings` is a valid size, and that tallies which you add yourself with `plus` have at most 2³² − 1 readings. The proofs don't cover your closures, or running out of memory while making, restoring or combining a map, or making a list.
+
+`stet add` still reports some unproved guards and loops. The proofs above show that they can't fail in the calls that they name. Even so, a module that says `must not panic` can't call `record`. Put `claim never panics` on your function instead. Your first release may spend about 30 seconds on this package's proofs.
+
+# Reference
+
+## The calls
 | Call | What it does |
 |-|-|
-| `SignalMap(capacity, weak_below, smallest_side, side_limit)` | Allocates all of the map's memory, about 39 bytes a square. `smallest_side` has to be a power of two, and is 1 if it's left out. `side_limit` has to be a power of two from `smallest_side` to 2³¹, and is 2³¹ if it's left out |
-| `record(x, y, signal)` | Counts a reading, or fails with a `Refusal` |
-| `at(x, y)` | Returns the square that covers a point, or none |
-| `side_limit` | Is the limit as it now stands, which says how coarse the survey has become. It's a field that you can read at any time |
-| `starting_side` | Is how wide new squares start. It's a field that you can read at any time, and it begins as `smallest_side` |
-| `set_starting_side(side)` | Sets it, without changing a square or allocating. Or it changes nothing and fails with a `BadSide`, which is `:not_a_power_of_two`, `:below_smallest_side` or `:above_side_limit` |
-| `squares()` | Lists every square |
-| `weak_stretches()` | Lists the runs of weak squares that touch at edges or corners, largest area first. A square is weak if its mean is below `weak_below` |
-| `revisits(min_readings)` | Lists the squares that have readings on both sides of the threshold, or too few readings, worst reading first |
-| `each_square`, `each_weak_stretch`, `each_revisit` | Pass the same items to a closure, in no particular order. Unlike the lists, they allocate nothing. `each_weak_stretch` edits the map's scratch space, so its closure can't use the map |
-| `save(write)` | Passes a save to a closure, in pieces of at most 4,096 bytes, and stops with the closure's failure if it has one. It allocates nothing |
-| `Restorer(max_capacity)`, `add(piece)`, `finish()` | Restore a map from the pieces of a save, which can be any size, in just that map's memory. `add` and `finish` fail with a `BadSave`, which is `:damaged`, `:unknown_version` or `:too_large`. Damage to the version or the capacity can look like one of the last two |
-| `combine(other, capacity)` | Returns a new `map` with the readings of both, and a count of `hidden_weak_squares`. Or it fails with a `Mismatch` |
+| `SignalMap(capacity, weak_below, smallest_side, side_limit)` | It makes a map, and allocates all of its memory. The sides have to be powers of two, with the limit no less than the smallest. They default to 1 and 2³¹, which is no limit. |
+| `record(x, y, signal)` | It counts a reading, or fails with a `Refusal`. |
+| `set_starting_side(side)` | It sets how wide new squares start, or fails with a `BadSide`, which is `:not_a_power_of_two`, `:below_smallest_side` or `:above_side_limit`. |
+| `side_limit`, `starting_side` | You can read these fields at any time. The limit says how coarse the survey has become. |
+| `at(x, y)` | It returns the square that covers a point, or none. |
+| `squares()` | It lists every square. |
+| `weak_stretches()` | It lists the runs of weak squares that touch at edges or corners, largest area first. |
+| `revisits(min_readings)` | It lists the squares that are mixed or have too few readings, worst reading first. |
+| `each_square`, `each_weak_stretch`, `each_revisit` | They pass the same items to a closure, in no particular order, and allocate nothing. `each_weak_stretch` edits the map's scratch space, so its closure can't use the map. |
+| `save(write)` | It passes a save to a closure, in pieces of at most 4,096 bytes, and stops if that fails. It allocates nothing. |
+| `Restorer(max_capacity)`, `add(piece)`, `finish()` | They restore a map from the pieces of a save, which can be any size, in just that map's memory. `add` and `finish` fail with a `BadSave`, which is `:damaged`, `:unknown_version` or `:too_large`. Damage to the version or the capacity can look like one of the last two. |
+| `combine(other, capacity)` | It returns a new `map` with the readings of both, and a count of `hidden_weak_squares`. Or it fails with a `Mismatch`. |
 
 - Coordinates are whole numbers from 0 to 2³¹ − 1, in any unit, such as meters east and north of a corner of your area. Signals run from −32,768 to 32,767. A map takes up to 2³² − 1 readings.
-- Keep the starting side at least the distance between two readings plus twice the greatest error in a coordinate, or the gaps will cut a weak road into many stretches. "From town to motorway, and back" has a table.
-- A merged square is never split, and may cover land that nobody drove. If a dead spot turns up later inside a good square, `revisits` lists that square as mixed, but it isn't a weak stretch while the mean stays good. With no side limit, good land becomes a few huge squares, which can hide whole weak roads this way.
-- With no side limit, weak land spreads too. A weak road of 16 km became one weak square of 268 km², and a good road that was driven there later was weak by `at`. A limit of 512 kept it good.
 - Give `Restorer` the room that you really have. It sets aside the table as soon as it has read the capacity, before it can tell whether that number was damaged.
-- A `Tally`, a `Square`, a `Stretch` and a `Revisit` can each be printed with all of their fields, as in `"{square}"`.
+- Each answer can be printed with all of its fields, as in `"{square}"`.
 
-## Choosing a side limit
-Squares are neighbors only if their parent's side is at most `side_limit`. So a merge across the threshold within the limit is made before a merge on one side beyond it. If room has to be freed and no merge at all is available, the limit doubles until one is. It never falls again.
+## Choosing the sides
+New squares have the *starting side*, which begins as the *smallest side*. You can change it to any power of two from there to the *side limit* as that now stands. Merging leaves it alone, and a save keeps it.
 
-**Choose a limit a little wider than the dead spots that matter, with enough capacity to cover the roads in squares of that side.** Merging frees an eighth of the table, so those squares have to fit in the other seven eighths, or the limit may rise. For dead spots of 400 m in an area of 40 km by 40 km, try `SignalMap(capacity: 10_000, weak_below: -100, side_limit: 512)`, since 6,400 such squares cover it all.
+### The smallest side and the starting side
+Squares that are too small leave gaps between readings, which cut a weak road into many stretches. So **take the distance between readings, add twice the greatest error in a coordinate, and round up to a power of two.** The error counts twice since one position can fall short and the next run long. On fresh land, with room to spare, a weak road that's driven at that side is one stretch, on any heading.
 
-- The starting side can't be set above the limit, so keep the limit at least the side that your fastest road needs.
-- A low limit blurs the edges of large weak areas. Uniform land takes more squares, so weak and good ones along an edge are merged sooner.
-- A merged square can still hide a spot that's much smaller than itself.
+This table is for coordinates in meters, a reading a second, and **an error of up to 3 m** in each coordinate:
 
-## From town to motorway, and back
-Set `smallest_side` to the side that the slowest streets need, by the rule below, and change the starting side as the road changes. It can be any power of two from `smallest_side` to `side_limit` as that now stands. Merging leaves it alone, and a save keeps it.
+| Speed up to | Starting side |
+|-|-:|
+| 2 m/s, or 7 km/h | 8 |
+| 10 m/s, or 36 km/h | 16 |
+| 26 m/s, or 93 km/h | 32 |
+| 58 m/s, or 208 km/h | 64 |
 
-This example assumes exact positions. With an error of 3 m, it would need sides of 16 and 64 in place of 8 and 32.
+Set `smallest_side` to the side that the slowest streets need, and change the starting side as the road changes. With an error of 3 m, this example would need sides of 16 and 64 in place of 8 and 32.
 
 ```stet
 import local/signalmap { SignalMap }
@@ -107,23 +160,11 @@ side 8 at x = 3100
 weak for 3008 m from x = 64
 ```
 
-**Take the distance between readings, add twice the greatest error in a coordinate, and round up to a power of two.** The distance is the car's speed times the time between readings. The error counts twice since one position can fall short and the next run long. On fresh land, with room to spare, a weak road that's driven at that side is one stretch, on any heading.
-
-For coordinates in meters, a reading a second, and **an error of up to 3 m** in each coordinate:
-
-| Speed up to | Starting side |
-|-|-:|
-| 2 m/s, or 7 km/h | 8 |
-| 10 m/s, or 36 km/h | 16 |
-| 26 m/s, or 93 km/h | 32 |
-| 58 m/s, or 208 km/h | 64 |
-
-- Widen it well before the car speeds up: keep to the old side's speed until you've taken a reading twice the new side further on. Until then, the road's own small squares can narrow the new ones, and cut it.
+- Widen the starting side well before the car speeds up: keep to the old side's speed until you've taken a reading twice the new side further on. Until then, the road's own small squares can narrow the new ones, and cut it.
 - Narrow it once the car has slowed down, and has taken a reading at the lower speed.
 - A reading at a covered place is counted in that square, whatever the starting side. So a street that's driven later gets no detail inside a motorway's square.
-- If a square of the starting side would overlap smaller ones, the reading starts the widest square that overlaps none. That keeps the town's detail, at the cost below.
 
-**Beside or over smaller squares, a fast weak road can come out as a stretch for every reading,** for as long as it runs by them. It happens beside a street that was driven at a smaller side, and on a road that was itself first driven at one. These are for 3 km of weak motorway along y = 0, driven at side 32, with 97 readings at exact positions 31 m apart:
+A new square is narrowed to miss smaller ones, which keeps a town's detail. But **beside or over smaller squares, a fast weak road can come out as a stretch for every reading.** These counts are for 3 km of weak motorway along y = 0, driven at side 32, with 97 readings at exact positions 31 m apart:
 
 | Driven earlier, at side 8 | Weak stretches |
 |-|-:|
@@ -133,7 +174,18 @@ For coordinates in meters, a reading a second, and **an error of up to 3 m** in 
 | The motorway itself, with readings at the same places | 97 |
 | The motorway itself, with each reading 15 m further back | 91 |
 
-A wider starting side doesn't mend it, and at 64 the counts are the same. The readings are all still counted, but the road is listed as many small stretches, which can rank below a shorter weak road that's in one piece.
+A wider starting side doesn't mend it, and at 64 the counts are the same. The readings are all still counted, but the small stretches can rank below a shorter weak road that's in one piece.
+
+### The side limit
+Squares are neighbors only if their parent's side is at most the limit, so a round crosses the threshold before it goes beyond that. If no merge at all is available, the limit doubles until one is.
+
+**With no side limit, both good and weak land spread.** Good land becomes a few huge squares, which can hide whole weak roads that are driven later. Likewise, a weak road of 16 km became one weak square of 268 km², and a good road that was driven there later was weak by `at`. A limit of 512 kept it good.
+
+**Choose a limit a little wider than the dead spots that matter, with enough capacity to cover the roads in squares of that side.** Those squares have to fit in the seven eighths that a round leaves, or the limit may rise. For dead spots of 400 m in an area of 40 km by 40 km, try a capacity of 10,000 and a limit of 512, since 6,400 such squares cover it all.
+
+- The starting side can't be set above the limit, so keep the limit at least the side that your fastest road needs.
+- A low limit blurs the edges of large weak areas. Uniform land takes more squares, so weak and good ones along an edge are merged sooner.
+- A merged square can still hide a spot that's much smaller than itself.
 
 ## Saving at night, and restoring in the morning
 Power can fail during a write, so keep two saves and write them in turn. Each morning, restore the sound one with more readings, or slot 0 if they tie, and that night write over the *other*. If the day took no readings, then write over the first as well, so that a new starting side isn't lost in the tie. A torn save is refused, and loses only a day. Each run of this program is one day:
@@ -211,7 +263,7 @@ fn main() {
   })
 }
 ```
-Run `stet needs src/main.stet --fix` to let your program use those two files. Its new survey has a smallest side of 1, which is too small for a real road in meters, so choose your sides as under "From town to motorway, and back".
+Run `stet needs src/main.stet --fix` to let your program use those two files. Its new survey has a smallest side of 1, which is too small for a real road in meters, so [choose your own sides](#choosing-the-sides).
 
 If the third night's save is torn, five days print:
 ```
@@ -223,19 +275,20 @@ readings this morning: 2
 readings this morning: 3
 ```
 
-If either slot can't be read, the day ends with that error, even if the other is sound. The promise about power cuts doesn't cover an earlier sync that failed. That save can read back as sound though it isn't on the disk, so the next night can write over the only one that is.
+If either slot can't be read, the day ends with that error, even if the other is sound. A power cut can lose more than a day if an earlier sync failed. That save can read back as sound though it isn't on the disk, so the next night can write over the only one that is.
 
 **If a save is refused as too large or of an unknown version,** the program gives the slot and the reason, and fails before the day's driving, with both slots as they were. The save may be sound, but damage can look the same, so find out which it is:
 1. Copy both slots off the logger, and keep the copies.
 2. In the office, try to restore the refused save, with more room or a newer version of this package.
-3. If it restores, it's sound. Carry on with a logger that has that room or that version. Or, if it's just too large, shrink it as under "Combining two maps", and put the result on the logger by the steps below.
+3. If it restores, it's sound. Carry on with a logger that has that room or that version. Or, if it's just too large, [move it to a smaller capacity](#moving-or-changing-a-survey).
 4. If nothing restores it, take it as damaged, and remove just that slot from the logger. The next day carries on from the other slot, or starts a new survey if that has no sound save.
 
-### Changing surveys
-**A save doesn't say which survey it belongs to.** If both slots restore, and their capacities or thresholds differ, the program says so and stops in the same way. Otherwise it takes them as one survey, even if they aren't: it carries on with the one that has more readings, and writes over the other without a word. So after that stop, or to start a new survey or put another on a logger:
-1. While the program isn't running, copy both slots off the logger, check that the copies restore, and keep them. If they're of one survey, its latest save is the sound one with more readings, or slot 0 if they tie.
-2. Remove **both** slots' files from the logger.
-3. For a new survey, that's all. Otherwise put the save that you want in slot 0, and nothing in slot 1. Its capacity has to be at most the program's `capacity`.
+## Moving or changing a survey
+**A save doesn't say which survey it belongs to.** If both slots restore, and their capacities or thresholds differ, the saving example says so and stops, with both slots as they were. Otherwise it takes them as one survey, even if they aren't. It carries on with the one that has more readings, and writes over the other without a word. So follow these steps after that stop, to start a new survey, or to move one to a logger:
+1. While the program isn't running, copy both slots off that logger, check that the copies restore, and keep them. If they're of one survey, its latest save is the sound one with more readings, or slot 0 if they tie.
+2. Remove **both** slots' files from the logger. For a new survey, that's all.
+3. The survey's capacity has to be at most the program's `capacity`. To make it smaller or larger, combine the survey with an empty map of the same threshold and smallest side. Give that map a low `side_limit`, since with none the result has none, and set the starting side again afterward.
+4. Put the save that you want in slot 0, and nothing in slot 1.
 
 ## Combining two maps
 `north.combine(south, capacity: 50_000)` leaves both maps as they were. It's meant for the office, and takes temporary memory. It fails with `:thresholds_differ`, else `:smallest_sides_differ`, else `:too_many_readings` if together they have more than 2³² − 1.
@@ -247,8 +300,6 @@ If either slot can't be read, the day ends with that error, even if the other is
 `hidden_weak_squares` counts the weak squares of either map that are now part or all of a good square.
 
 **A combined map can show fewer dead spots than either car's, even with room to spare.** One car's small weak square can be taken in by the other's wide good one. In one trial with 100 dead spots, two cars found 94 and 92, and their combined map showed 85. So keep each car's map, and look at `revisits`, which lists such a square as mixed.
-
-To move a survey to a larger or smaller logger, combine it with an empty map. Give that map a low `side_limit`, since with none the result has none, and set the starting side again afterward. **Copy both of that logger's slots off it and remove them, before you put the result in slot 0,** as under "Changing surveys". The saving example tells surveys apart only by capacity and threshold. If a save that's left behind matches in both, the one with fewer readings is written over.
 
 **Don't combine maps that share readings,** such as two saves of one survey, or a combined map and one that went into it. Those readings would be counted twice, and nothing can detect it.
 
@@ -293,48 +344,16 @@ test/long_drive.stet records six weeks of driving, which is 12 million readings,
 
 The reading that overflows the table frees an eighth of it, so that one call takes much longer: about 1 ms at a capacity of 30,000, and 25 to 80 ms at 1,000,000.
 
-With a side limit, `record` takes up to about 15 ns more on that drive. A call that raises the limit goes over the table again for each rise. One that was made to raise it 22 times took 230 ms at a capacity of 1,000,000.
+A side limit adds up to about 15 ns to `record`. Each rise of the limit goes over the table again, and a call that raised it 22 times took 230 ms at 1,000,000.
 
-While the starting side is wider than `smallest_side`, a reading that starts a square has to look for smaller ones in its way. That averages about 0.5 µs at a capacity of 1,000, 2 µs at 30,000 and 13 µs at 1,000,000. Now and then such a call sorts the table, which usually takes up to 25 ms at 1,000,000. But the first wide square after 990,000 small ones has to sort them all, and took 65 to 120 ms.
+While the starting side is wider than `smallest_side`, a reading that starts a square has to look for smaller ones in its way. That averages about 0.5 µs at a capacity of 1,000, 2 µs at 30,000 and 13 µs at 1,000,000. Now and then such a call sorts the table, which usually takes up to 25 ms at 1,000,000. But the first wide square after 990,000 small ones sorted them all, and took 65 to 120 ms.
 
 For maps of 1,000,000 squares, test/large_saves.stet takes about 20 ms to save one to memory, 60 ms to restore it, and 300 to 650 ms to combine two. Squares of many sizes take longer, since each is looked for inside every larger size. Heavily merged maps took 0.3 s to restore and 1 s to combine at that capacity, and 38 s and 90 s at 25,000,000.
 
-## What's proved, and what's tested
-These are proved, for every capacity, threshold, side limit and sequence of readings and starting sides. Their claims are in signalmap.stet, merge_order.stet, saving.stet, layout.stet and combining.stet, and most of the lemmas are in proofs/.
-- **No reading is lost.** One is refused only if it's outside the limits above, and then it changes nothing. Every other is counted in exactly one square, which covers the place where it was taken.
-- **Squares never overlap,** and each has exactly the count, sum, minimum and maximum of the readings taken within its sides, however often it has been merged. That's proved of what `squares` and `at` return, and `at` returns none only if no square covers the point.
-- **The squares always fit.** Nothing is merged until a reading needs one square more than the capacity. Then a *round* of merging leaves an eighth of the capacity free, rounded down, and at most two squares more.
-- **No square is wider than `side_limit`.**
-- **The starting side stays between the smallest side and the limit.** `set_starting_side` accepts just the powers of two in that range, and changes nothing else. A refusal changes nothing at all. No other call changes a map's starting side, and a combined map has the smaller of the two.
-- **A new square has the starting side,** unless it would overlap another. Then it's the widest that overlaps none, which is never less than the smallest side. If it overflows the table, it may be merged at once.
-- **The limit rises only when it must,** and never falls. It rises only in a round, and only if no lower limit would let that round free its eighth.
-- **The threshold is crossed last.** A round that merges a weak square with a good one also merges every group that's all weak or all good. A *group* is all the squares in one parent that's no wider than the limit.
-- **The best agreement goes first.** A round that merges an all-weak or all-good group also merges every other such group whose readings have a narrower range. If a round raises the limit, this rule and the one before apply from its last rise.
-- **No doubtful square is left out.** `revisits` lists each square that's mixed or has too few readings once, with the right reason, and lists no other.
-- **The logger doesn't stop.** `record`, `set_starting_side`, `at`, `squares`, `weak_stretches` and `revisits` never panic or loop forever.
-- **No bytes can restore a broken map.** `add` and `finish` never panic or loop forever, though a save can ask for as much memory as `max_capacity` allows. A map that they return has squares that don't overlap, fit its capacity, lie between its smallest side and its limit, and have totals that some readings would give. The rules above hold from then on, taking those totals as true.
-- **Each part of a save reads back.** Any map's settings, and any one of its squares, are read back exactly from their bytes and pass restoring's checks. That a whole save restores at all, and to the same map, is only tested.
-- **Combining loses no reading.** Every reading of both maps is counted in exactly one square of the result, with exact counts, sums and extremes. `combine` is refused in just the three cases above, and never panics or loops forever.
-- **Combining merges only if the squares don't fit,** once their overlaps are settled. If they fit, those are the result, with the larger limit. Otherwise there's one round, under the rules above. The count of hidden weak squares is exact.
+## Where things are
+- **The code** is in this folder. signalmap.stet has the map, and its parts have the other public calls: recording.stet, stretches.stet, revisits.stet, saving.stet and combining.stet. Each file begins by saying what it's for.
+- **The claims** are beside the code, in words from claim_words.stet, row.stet and merge_order.stet. Most of the lemmas are in proofs/.
+- **The tests** of one module are beside it, and those of the public calls are in signalmap.tests and tests/. There, drives.tests compares random drives with a plain model that keeps every reading, at capacities up to 33, and advice.tests checks this page's advice on sides. demo/ tests the saving example.
+- **The scripts** in test/ compare with the model at capacities up to 700, check totals and times at up to 1,000,000, and release this page's examples from a new project. slow/resident_memory.stet is run by hand, and checks that a map's memory never grows.
 
-The compiler also checks that `record`, `set_starting_side` and `at` never allocate. What `save` and the three `each_` calls do depends on your closure. For simple ones, test/users_claims.sh shows that they never allocate, panic or loop forever, and you can claim the same for yours.
-
-These are only tested:
-- That a round stops as soon as it has freed its eighth. The proofs would let it free up to two squares more than it needed to, even across the threshold.
-- Which merges go first once a round has to cross the threshold. For example, if one crossing leaves a group all good, that group is merged before the next crossing.
-- How ties are broken, and that a round makes no square wider than it has to.
-- What's in the weak stretches, including that every weak square is in one.
-- The order of the three lists, that the `each_` calls visit the same items, and `mean()`.
-- That a restored map can't be told from the one that was saved, and that a save has the layout above and comes in small pieces.
-- That a save is refused if it's cut short, changed, followed by more bytes or too large for `max_capacity`, and which reason a bad save, a bad starting side or a mismatch is given.
-- That it makes no difference which of two combined maps comes first.
-- That restoring stays fast for a save whose squares were forged to collide in the hash table, and that recording does when wide squares start among small ones.
-- The text of each refusal, and how the answers are printed.
-- The saving example, which demo/logger.tests runs on a fake disk, with spoiled saves, different surveys and power cuts.
-- That the advice on sides keeps a weak road in one stretch. tests/advice.tests drives straight roads at the table's speeds, on random headings and with random errors.
-
-The tests compare random drives with a plain model that keeps every reading, at thresholds from −32,768 to 32,767, with a side limit and without, and with the starting side changing and left alone. They compare the squares, the limit and the places to drive again after every reading at capacities up to 33, and after each of six overflows at five capacities from 64 to 700. Combined maps are compared with it too, at capacities up to 400. The long drive checks totals and sides at capacities up to 1,000,000. Times and memory are only measured, and slow/resident_memory.stet checks that a map holds all of its memory from the start, and that restoring it takes no more.
-
-Some things are checked at run time, and panic if they're wrong: the arguments of `SignalMap(…)`, the capacity for `combine`, that `min_readings` is a valid size, and that tallies which you add yourself with `plus` have at most 2³² − 1 readings. The proofs don't cover your closures, or running out of memory while making, restoring or combining a map, or making a list.
-
-`stet add` still reports some unproved guards and loops. Those are checks that stay in the compiled code, and the proofs above show that they can't fail in the calls that they name. Even so, a module that says `must not panic` can't call `record`. Put `claim never panics` on your function instead. Your first release may spend about 30 seconds on this package's proofs.
+NOTES.md lists the rules that must always hold.
